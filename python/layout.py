@@ -1,0 +1,66 @@
+"""Finds where statements lie in the text."""
+import ast
+import io
+import tokenize
+
+from stet import LineKind, Span
+
+FUNCTIONS = (ast.FunctionDef, ast.AsyncFunctionDef)
+DEFINITIONS = (*FUNCTIONS, ast.ClassDef)
+
+
+class Layout:
+    def __init__(self, source):
+        self.lines = io.StringIO(source, newline="\n").readlines()
+        self.kinds = [LineKind.continuation if line.strip() else LineKind.blank for line in self.lines]
+        self.logical_lines = {}  # from each line of code to the Span of the logical line that it's in
+        self.statement_starts = set()
+        self.read_tokens()
+
+    def read_tokens(self):
+        first = None
+        for token in tokenize.generate_tokens(iter(self.lines).__next__):
+            line = token.start[0]
+            if token.type == tokenize.COMMENT:
+                if first is None:
+                    self.kinds[line - 1] = LineKind.comment
+            elif token.type == tokenize.NEWLINE:
+                if first is not None:
+                    self.logical_lines.update(dict.fromkeys(range(first, line + 1), Span(first, line)))
+                first = None
+            elif token.type not in (tokenize.NL, tokenize.INDENT, tokenize.DEDENT, tokenize.ENDMARKER):
+                if first is None:
+                    first = line
+                    self.kinds[line - 1] = LineKind.statement
+                    self.statement_starts.add(token.start)
+                for inner in range(line, token.end[0]):
+                    self.kinds[inner] = LineKind.string
+
+    def span(self, statement):
+        top = (getattr(statement, "decorator_list", None) or [statement])[0]
+        return Span(self.logical_lines[top.lineno].first, self.logical_lines[statement.end_lineno].last)
+
+    def is_indented_block(self, statements):
+        """False for a body on its header's line, and for an `elif`, which ast shows as a block."""
+        if not statements:
+            return False
+        first = statements[0]
+        if isinstance(first, ast.If) and self.lines[first.lineno - 1].lstrip().startswith("elif"):
+            return False
+        return (first.lineno, first.col_offset) in self.statement_starts
+
+    def blocks(self, statements):
+        """Lists these statements' block and those inside it, apart from nested functions and classes."""
+        found = []
+        if self.is_indented_block(statements):
+            found.append(list(dict.fromkeys(self.span(statement) for statement in statements)))
+        for statement in statements:
+            if not isinstance(statement, DEFINITIONS):
+                for body in bodies(statement):
+                    found += self.blocks(body)
+        return found
+
+
+def bodies(statement):
+    clauses = [statement, *getattr(statement, "handlers", []), *getattr(statement, "cases", [])]
+    return [getattr(clause, field, []) for clause in clauses for field in ("body", "orelse", "finalbody")]

@@ -1,0 +1,2 @@
+# The Python side needs only the standard library and the project's own modules.
+# files: python/layout.py

@@ -1,0 +1,43 @@
+"""The Python side of python.stet."""
+import ast
+import sys
+import warnings
+
+from layout import FUNCTIONS, Layout
+from stet import Function, InvalidSource, Outline, Span
+
+# Python accepts expressions some 3,000 levels deep, and each level takes several calls here.
+sys.setrecursionlimit(20_000)
+
+# The user's code may have invalid escapes and the like, which aren't ours to report.
+warnings.simplefilter("ignore")
+
+
+def check_syntax(source):
+    try:
+        compile(source.encode(), "<source>", "exec", dont_inherit=True)
+    except SyntaxError as error:
+        raise InvalidSource(error.lineno or None, error.msg) from None
+    except ValueError as error:
+        raise InvalidSource(None, str(error)) from None
+    except (RecursionError, MemoryError):
+        raise InvalidSource(None, "the code is nested too deeply for Python") from None
+
+
+def outline(source):
+    check_syntax(source)
+    layout = Layout(source)
+    # Later versions add kinds of scope that this code doesn't know.
+    try:
+        tree = ast.parse(source, feature_version=(3, 11))
+    except SyntaxError as error:
+        raise InvalidSource(error.lineno, error.msg) from None
+    functions = [describe(node, layout) for node in ast.walk(tree) if isinstance(node, FUNCTIONS)]
+    return Outline(layout.kinds, functions)
+
+
+def describe(node, layout):
+    return Function(
+        body=Span(layout.span(node.body[0]).first, layout.span(node).last),
+        blocks=layout.blocks(node.body),
+    )

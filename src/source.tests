@@ -1,0 +1,13 @@
+test "each line has a kind" {
+  source = Source.parse("# a\n\nx = ('''\n\n''',\n  # b\n  1)\r\ny = \\\n 2")
+  expect source.outline.line_kinds.map(kind => kind.name).join(" ")
+    == "comment blank statement string string continuation continuation statement continuation"
+  expect source.lines.size == 9 and source.line(7) == "  1)\r\n"
+}
+
+test "an empty file has no lines" { expect Source.parse("").lines.is_empty() }
+
+test "text that Python or patch would misread is rejected" {
+  expect Source.parse("x = 1\ndef f(:\n") fails InvalidSource { line: some(2), .. }
+  expect Source.parse(each("break\n", "x = 1\0\n", "x = 1\ry = 2\n")) fails InvalidSource { .. }
+}
