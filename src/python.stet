@@ -16,6 +16,9 @@ pub type LineKind =
   | continuation  // more of the statement on the line above
   | string        // more of a string, so its leading spaces are data
 
+// The ways that control can leave a statement.
+pub type Exit = next | returns | breaks | continues | raises
+
 pub data Function {
   body: Span,
 
