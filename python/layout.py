@@ -60,6 +60,16 @@ class Layout:
                     found += self.blocks(body)
         return found
 
+    def is_bare_tuple(self, node):
+        """True for `a, b` and `(a), (b)`, but not for `(a, b)`."""
+        if not isinstance(node, ast.Tuple):
+            return False
+        lines = [line.encode() for line in self.lines[node.lineno - 1 : node.end_lineno]]
+        lines[-1] = lines[-1][: node.end_col_offset]
+        text = b"".join(lines)[node.col_offset :].decode()
+        items = ast.parse(f"[{text}]", mode="eval").body.elts
+        return [ast.dump(item) for item in items] != [ast.dump(node)]
+
 
 def bodies(statement):
     clauses = [statement, *getattr(statement, "handlers", []), *getattr(statement, "cases", [])]

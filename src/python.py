@@ -3,7 +3,9 @@ import ast
 import sys
 import warnings
 
-from layout import FUNCTIONS, Layout
+from layout import Layout
+from lowering import Lowering
+from scopes import Scope
 from stet import Function, InvalidSource, Outline, Span
 
 # Python accepts expressions some 3,000 levels deep, and each level takes several calls here.
@@ -32,12 +34,17 @@ def outline(source):
         tree = ast.parse(source, feature_version=(3, 11))
     except SyntaxError as error:
         raise InvalidSource(error.lineno, error.msg) from None
-    functions = [describe(node, layout) for node in ast.walk(tree) if isinstance(node, FUNCTIONS)]
+    functions = [describe(scope, layout) for scope in Scope.of_module(tree, source).functions()]
     return Outline(layout.kinds, functions)
 
 
-def describe(node, layout):
+def describe(scope, layout):
+    node, lowering = scope.node, Lowering(scope, layout)
+    root = lowering.function()
     return Function(
         body=Span(layout.span(node.body[0]).first, layout.span(node).last),
         blocks=layout.blocks(node.body),
+        variables=list(lowering.variables),
+        steps=lowering.steps,
+        root=root,
     )

@@ -19,12 +19,49 @@ pub type LineKind =
 // The ways that control can leave a statement.
 pub type Exit = next | returns | breaks | continues | raises
 
+pub data Position { line: LineNumber, column: Size }  // The column counts bytes.
+
+pub type ReturnValue = absent | single | bare_tuple
+
+// A `return`, `break` or `continue` statement.
+pub data Jump { exit: Exit, start: Position, end: Position, value: ReturnValue }
+
+// What code does to one of the function's local variables.
+pub type Access =
+  | read
+  | write
+  | unset
+  | declare  // `x: int` makes x local, and leaves its value alone.
+
+pub type Variable = Size  // an index into the function's variables
+
+// An index into the function's steps. A tree that's as deep as real code couldn't cross the port.
+pub type StepId = Size
+
+// Python's statements and expressions, reduced to what matters for the flow of values. A test is a
+// step too. It's true if it runs to its end.
+pub type Step =
+  | access(Access, Variable)
+  | may_raise
+  | always_raises
+  | may_be_false
+  | is_false
+  | jump(Jump)
+  | sequence(List<StepId>)
+  | statement(line: LineNumber, body: StepId)
+  | branch(condition: StepId, then: StepId, otherwise: StepId)
+  | repeat(condition: StepId, body: StepId, otherwise: StepId)
+
 pub data Function {
   body: Span,
 
   // Each indented block of the function's own, with the body first. A block lists the lines of its
   // statements, and statements that share a line count as one.
   blocks: List<List<Span>>,
+
+  variables: List<Text>,  // the local ones, in order of first use
+  steps: List<Step>,
+  root: StepId,
 }
 
 pub data Outline { line_kinds: List<LineKind>, functions: List<Function> }

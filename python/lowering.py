@@ -1,0 +1,157 @@
+"""Restates a function as the steps that python.stet declares, in the order that Python runs them."""
+import ast
+
+from scopes import parameters
+from stet import Access, Exit, Jump, Position, ReturnValue, Step
+
+
+class Lowering:
+    """Each method adds steps to the table, and returns the index of the one that stands for its node."""
+
+    def __init__(self, scope, layout):
+        self.scope, self.layout = scope, layout
+        self.steps = []
+        self.variables = {}
+        self.nothing = self.add(Step.sequence([]))
+        self.may_raise, self.always_raises = self.add(Step.may_raise), self.add(Step.always_raises)
+        self.may_be_false, self.is_false = self.add(Step.may_be_false), self.add(Step.is_false)
+
+    def function(self):
+        node = self.scope.node
+        bound = [self.access(Access.write, parameter.arg) for parameter in parameters(node.args)]
+        return self.sequence(*bound, self.block(node.body))
+
+    def add(self, step):
+        self.steps.append(step)
+        return len(self.steps) - 1
+
+    def sequence(self, *steps):
+        steps = [step for step in steps if step != self.nothing]
+        if len(steps) > 1:
+            return self.add(Step.sequence(steps))
+        return steps[0] if steps else self.nothing
+
+    def branch(self, test, then, otherwise):
+        return self.add(Step.branch(test, then, otherwise))
+
+    def maybe(self, step):
+        return self.branch(self.may_be_false, step, self.nothing)
+
+    def access(self, access, name):
+        name = self.scope.mangle(name)
+        if not self.scope.is_local(name):
+            return self.nothing
+        return self.add(Step.access(access, self.variables.setdefault(name, len(self.variables))))
+
+    def block(self, statements):
+        steps = [self.add(Step.statement(self.layout.span(node).first, self.statement(node))) for node in statements]
+        return self.sequence(*steps)
+
+    def statement(self, node):
+        match node:
+            case ast.Assign():
+                return self.values(node.value, *node.targets)
+            case ast.AugAssign(target=ast.Name(id=name)):
+                read = self.sequence(self.access(Access.read, name), self.may_raise)
+                return self.sequence(read, self.value(node.value), self.may_raise, self.value(node.target))
+            case ast.AugAssign():
+                return self.sequence(self.values(node.target, node.value), self.may_raise)
+            case ast.AnnAssign(value=None, target=ast.Name(id=name)):
+                return self.access(Access.declare, name)
+            case ast.AnnAssign():  # A function doesn't evaluate its variables' annotations.
+                return self.values(node.value, node.target)
+            case ast.Expr() | ast.Delete() | ast.Pass() | ast.Global() | ast.Nonlocal():
+                return self.values(*ast.iter_child_nodes(node))
+            case ast.Import() | ast.ImportFrom():
+                names = [alias.asname or alias.name.partition(".")[0] for alias in node.names]
+                return self.sequence(*[self.bind(name) for name in names])
+            case ast.FunctionDef() | ast.AsyncFunctionDef() | ast.ClassDef():
+                return self.bind(node.name)
+            case ast.If():
+                return self.branch(self.test(node.test), self.block(node.body), self.block(node.orelse))
+            case ast.While():
+                return self.add(Step.repeat(self.test(node.test), self.block(node.body), self.block(node.orelse)))
+            case ast.For() | ast.AsyncFor():
+                start = self.sequence(self.value(node.iter), self.may_raise)
+                loop = Step.repeat(self.next_item(node.target), self.block(node.body), self.block(node.orelse))
+                return self.sequence(start, self.add(loop))
+            case ast.Return():
+                return self.sequence(self.value(node.value), self.jump(node, Exit.returns))
+            case ast.Break():
+                return self.jump(node, Exit.breaks)
+            case ast.Continue():
+                return self.jump(node, Exit.continues)
+            case ast.Raise():
+                return self.sequence(self.values(node.exc, node.cause), self.always_raises)
+            case ast.Assert():  # python -O skips it.
+                test, failure = self.test(node.test), self.sequence(self.value(node.msg), self.always_raises)
+                return self.maybe(self.branch(test, self.nothing, failure))
+        raise NotImplementedError(type(node).__name__)
+
+    def bind(self, name):
+        return self.sequence(self.may_raise, self.access(Access.write, name))
+
+    def next_item(self, target):
+        return self.sequence(self.may_raise, self.may_be_false, self.value(target))
+
+    def jump(self, node, exit):
+        start, end = Position(node.lineno, node.col_offset), Position(node.end_lineno, node.end_col_offset)
+        value = ReturnValue.absent
+        if exit == Exit.returns and node.value:
+            value = ReturnValue.bare_tuple if self.layout.is_bare_tuple(node.value) else ReturnValue.single
+        return self.add(Step.jump(Jump(exit, start, end, value)))
+
+    def test(self, node):
+        """Lowers a condition, so that the body of `if a and (b := f())` is known to have b."""
+        match node:
+            case ast.Constant():
+                return self.nothing if node.value else self.is_false
+            case ast.UnaryOp(op=ast.Not()):
+                return self.branch(self.test(node.operand), self.is_false, self.nothing)
+            case ast.BoolOp(op=ast.And()):
+                return self.sequence(*[self.test(value) for value in node.values])
+            case ast.BoolOp():
+                *tests, step = [self.test(value) for value in node.values]
+                for test in reversed(tests):
+                    step = self.branch(test, self.nothing, step)
+                return step
+        return self.sequence(self.value(node), self.may_raise, self.may_be_false)
+
+    def values(self, *nodes):
+        return self.sequence(*[self.value(node) for node in nodes])
+
+    def value(self, node):
+        """Lowers an expression, or a target that's assigned or deleted."""
+        match node:
+            case None | ast.Constant() | ast.Dict(keys=[]):
+                return self.nothing
+            case ast.Name(ctx=ast.Store()):
+                return self.access(Access.write, node.id)
+            case ast.Name(ctx=ast.Del()):
+                return self.sequence(self.access(Access.read, node.id), self.may_raise, self.access(Access.unset, node.id))
+            case ast.Name():
+                return self.sequence(self.access(Access.read, node.id), self.may_raise)
+            case ast.Tuple(ctx=ast.Store()) | ast.List(ctx=ast.Store()):
+                targets = [item.value if isinstance(item, ast.Starred) else item for item in node.elts]
+                return self.sequence(self.may_raise, self.values(*targets))
+            case ast.Tuple() | ast.List():
+                return self.values(*node.elts)
+            case ast.NamedExpr():
+                step = self.values(node.value, node.target)
+            case ast.BoolOp():
+                step = self.branch(self.test(node), self.nothing, self.nothing)
+            case ast.IfExp():
+                step = self.branch(self.test(node.test), self.value(node.body), self.value(node.orelse))
+            case ast.Compare(comparators=[second, _, *_]):
+                first = self.values(node.left, second)
+                tests = [self.sequence(self.may_raise, self.may_be_false, self.value(each)) for each in node.comparators[1:]]
+                step = self.sequence(first, self.branch(self.sequence(*tests), self.nothing, self.nothing))
+            case ast.Dict():
+                step = self.values(*[part for pair in zip(node.keys, node.values) for part in pair])
+            case _:
+                step = self.values(*operands(node))
+        return self.sequence(step, self.may_raise)
+
+
+def operands(node):
+    return [child for child in ast.iter_child_nodes(node) if isinstance(child, (ast.expr, ast.keyword))]

@@ -1,0 +1,61 @@
+"""Pairs each function and class with its symbol table."""
+import ast
+import symtable
+
+from layout import DEFINITIONS, FUNCTIONS, bodies
+
+
+class Scope:
+    def __init__(self, node, table, parent=None):
+        self.node, self.table, self.parent = node, table, parent
+        self.names = set(table.get_identifiers())
+        self.tables = {(child.get_name(), child.get_lineno()): child for child in table.get_children()}
+        self.class_name = node.name if isinstance(node, ast.ClassDef) else parent and parent.class_name
+
+    @staticmethod
+    def of_module(tree, source):
+        return Scope(tree, symtable.symtable(source, "<source>", "exec"))
+
+    def child(self, definition):
+        return Scope(definition, self.tables[definition.name, definition.lineno], self)
+
+    def functions(self):
+        """Lists the scopes of all the functions below this one, in the order of the text."""
+        found = []
+        for definition in definitions(self.node.body):
+            child = self.child(definition)
+            found += [child] * isinstance(definition, FUNCTIONS) + child.functions()
+        return found
+
+    def mangle(self, name):
+        """Inside class C, Python reads __x as _C__x."""
+        prefix = (self.class_name or "").lstrip("_")
+        return f"_{prefix}{name}" if prefix and is_private(name) else name
+
+    def is_local(self, mangled):
+        return mangled in self.names and is_local(self.table.lookup(mangled))
+
+
+def is_local(symbol):
+    # symtable mistakes a function named "top" for the module, so is_local isn't enough.
+    return symbol.is_local() and not symbol.is_declared_global() and not symbol.is_free()
+
+
+def is_private(name):
+    return name.startswith("__") and not name.endswith("__")
+
+
+def definitions(statements):
+    found = []
+    for statement in statements:
+        if isinstance(statement, DEFINITIONS):
+            found.append(statement)
+        else:
+            for body in bodies(statement):
+                found += definitions(body)
+    return found
+
+
+def parameters(arguments):
+    listed = [*arguments.posonlyargs, *arguments.args, arguments.vararg, *arguments.kwonlyargs, arguments.kwarg]
+    return [parameter for parameter in listed if parameter]

@@ -1,0 +1,60 @@
+import ./source { Source }
+
+// Lists the variables that are marked at the start of the statement that ends in `# here`.
+fn marked_here(body: Str, marks: fn(Graph, Variable) -> List<Bool>) -> Text {
+  source = Source.parse("async def f(p):\n" + body.lines().map(line => " {line}\n").join(""))
+  line = (source.lines.find_where(text => text.contains("# here")) else panic("no marker")) + 1
+  function = source.outline.functions[0]
+  graph = Graph.of(function)
+  entries = graph.edges.filter(edge => {
+    graph.nodes[edge.to].line == line and graph.nodes[edge.from].line != line
+  })
+
+  var names = List<Text>()
+  for variable, name in function.variables {
+    marked = marks(graph, variable)
+    if entries.any(edge => marked[edge.to]) { names.push(name) }
+  }
+
+  names.sorted().join(" ")
+}
+
+fn needed_here(body: Str) -> Text {
+  marked_here(body, (graph, variable) => needed(graph, variable))
+}
+
+fn unset_here(body: Str) -> Text {
+  marked_here(body, (graph, variable) => maybe_unset(graph, variable))
+}
+
+test "a value is needed until it's overwritten" {
+  expect needed_here("a = b = 1\npass # here\na = 2\nprint(a, b)") == "b"
+  expect needed_here("a = b = c = 1\npass # here\na += 1\ndel b\nc.x = 1") == "a b c"
+  expect needed_here("a = 1\npass # here\nif p: a = 2\nprint(a)") == "a p"
+  expect needed_here("a = 1\npass # here\nreturn\nprint(a)") == ""
+}
+
+test "a value is needed by the loop's next turn" {
+  expect needed_here("for i in p:\n print(a, i)\n a = 1\n pass # here") == "a"
+  expect needed_here("while p:\n print(a)\n a = 1\n break # here\nelse: print(a)") == ""
+}
+
+test "operands are read in Python's order" {
+  expect needed_here("pass # here\nx = \{1: (a := 1), a: b, (b := 2): 0}") == "b"
+  expect needed_here("pass # here\nx[a] = (a := 1)\nb = x = 1") == "x"
+}
+
+test "branches and loops may leave a variable unset" {
+  expect unset_here("if p: a = b = 1\nelif q: a = 2\nelse: raise E\npass # here") == "b"
+  expect unset_here("for i in p: a = 1\nelse: b = 1\npass # here") == "a i"
+  expect unset_here("while True:\n a = 1\n if p: break\n b = 1\npass # here") == "b"
+  expect unset_here("import a.x, y as b\nc: int\ndel p\npass # here") == "c p"
+}
+
+test "a condition may skip an assignment" {
+  expect unset_here("if (a := p) and (b := p):\n pass # here") == ""
+  expect unset_here("if (a := p) or (b := p):\n pass # here") == "b"
+  expect unset_here("if not p or not (a := p): return\npass # here") == ""
+  expect unset_here("1 < (a := p) < (b := p)\n(c := 1) if p else 0\npass # here") == "b c"
+  expect unset_here("assert (a := p)\npass # here") == "a"
+}

@@ -1,0 +1,116 @@
+// A function's control-flow graph.
+import ./python { Access, Exit, Function, Jump, Step, StepId, Variable }
+import ./reach { Edge }
+
+pub type Action =
+  | nothing
+  | access(Access, Variable)
+  | jump(Jump, target_line: Size)  // the line of the loop that it acts on, or 0 for a return
+
+// `line` is where the innermost statement that the node is part of begins, or 0 if there's none.
+// A statement is entered at one node, and ends normally at another. Neither has an action.
+pub data Node { action: Action, line: Size }
+
+pub fn Node.access_to(self, variable: Variable) -> Access? {
+  if @action is :access(access, accessed) and accessed == variable { access } else { none }
+}
+
+// Code that can never run has nodes but no edges.
+pub data Graph { nodes: List<Node>, edges: List<Edge>, start: Size }
+
+pub fn Graph.of(function: Function) -> Graph {
+  var graph = Graph { nodes: [], edges: [], start: 0 }
+  end = graph.add_node(:nothing, 0)
+  context = Context { on_return: end, on_raise: end }
+  first = graph.add(function.steps, function.root, end, context)
+  graph.start = graph.add_before(first, :nothing, 0)
+
+  roles = List.filled_by(graph.nodes.size, node => {
+    if node == graph.start { reach.Role.source } else { reach.Role.open }
+  })
+
+  can_run = reach.spread(graph.edges, :forward, roles)
+  graph.edges.retain(edge => can_run[edge.from])
+  graph
+}
+
+data Loop { line: Size, on_break: Size, on_continue: Size }
+
+// Where control goes from a step, apart from on to the next one.
+data Context {
+  line: Size = 0,
+  on_false: Size? = none,
+  on_return: Size,
+  on_raise: Size,
+  innermost_loop: Loop? = none,
+}
+
+fn Context.false_target(self) -> Size { @on_false else panic("only a test can be false") }
+
+// Returns the node that a jump goes to, and its target line.
+fn Context.jump_target(self, exit: Exit) -> (Size, Size) {
+  if exit == :returns { return (@on_return, 0) }
+
+  target = @innermost_loop else panic("Python rejects `break` and `continue` outside a loop")
+  (if exit == :breaks { target.on_break } else { target.on_continue }, target.line)
+}
+
+fn Graph.add_node(edit self, action: Action, line: Size) -> Size {
+  @nodes.push(Node { action, line })
+  @nodes.size - 1
+}
+
+fn Graph.add_before(edit self, to: Size, action: Action, line: Size, exit: Exit = :next) -> Size {
+  from = @add_node(action, line)
+  @edges.push(Edge { from, to, exit })
+  from
+}
+
+// Adds a step that goes on to `next`, and returns its first node. The graph is built from the end,
+// which is also the order of edges that `reach.spread` is quickest with.
+fn Graph.add(edit self, steps: [Step], step: StepId, next: Size, context: Context) -> Size {
+  line = context.line
+  match steps[step] {
+    :access(access, variable) => @add_before(next, :access(access, variable), line)
+    :may_raise => {
+      from = @add_before(next, :nothing, line)
+      @edges.push(Edge { from, to: context.on_raise, exit: :raises })
+      from
+    }
+    :always_raises => @add_before(context.on_raise, :nothing, line, :raises)
+    :may_be_false => {
+      from = @add_before(next, :nothing, line)
+      @edges.push(Edge { from, to: context.false_target() })
+      from
+    }
+    :is_false => context.false_target()
+    :jump(jump) => {
+      (target, target_line) = context.jump_target(jump.exit)
+      @add_before(target, :jump(jump, target_line), line, jump.exit)
+    }
+    :sequence(parts) => {
+      var first = next
+      for part in reverse parts { first = @add(steps, part, first, context) }
+      first
+    }
+    :statement(own_line, body) => {
+      end = @add_before(next, :nothing, own_line)
+      first = @add(steps, body, end, Context { ..context, line: own_line })
+      @add_before(first, :nothing, own_line)
+    }
+    :branch(condition, then, otherwise) => {
+      on_false = @add(steps, otherwise, next, context)
+      on_true = @add(steps, then, next, context)
+      @add(steps, condition, on_true, Context { ..context, on_false })
+    }
+    :repeat(condition, body, otherwise) => {
+      head = @add_node(:nothing, line)
+      on_false = @add(steps, otherwise, next, context)
+      innermost_loop = Loop { line, on_break: next, on_continue: head }
+      on_true = @add(steps, body, head, Context { ..context, innermost_loop })
+      first = @add(steps, condition, on_true, Context { ..context, on_false })
+      @edges.push(Edge { from: head, to: first })
+      head
+    }
+  }
+}
