@@ -60,6 +60,8 @@ class Lowering:
                 return self.access(Access.declare, name)
             case ast.AnnAssign():  # A function doesn't evaluate its variables' annotations.
                 return self.values(node.value, node.target)
+            case ast.Expr(value=ast.Call(func=ast.Attribute(value=ast.Name(id="sys"), attr="exit"))):
+                return self.sequence(self.value(node.value), self.always_raises)
             case ast.Expr() | ast.Delete() | ast.Pass() | ast.Global() | ast.Nonlocal():
                 return self.values(*ast.iter_child_nodes(node))
             case ast.Import() | ast.ImportFrom():
@@ -86,7 +88,73 @@ class Lowering:
             case ast.Assert():  # python -O skips it.
                 test, failure = self.test(node.test), self.sequence(self.value(node.msg), self.always_raises)
                 return self.maybe(self.branch(test, self.nothing, failure))
+            case ast.Try() | ast.TryStar():
+                return self.try_statement(node)
+            case ast.With() | ast.AsyncWith():
+                return self.with_statement(node.items, node.body)
+            case ast.Match():
+                return self.match_statement(node)
         raise NotImplementedError(type(node).__name__)
+
+    def try_statement(self, node):
+        step = self.block(node.body)
+        if node.handlers:
+            handlers = [self.handler(handler) for handler in node.handlers]
+            if isinstance(node, ast.Try):
+                handling = self.first_match(handlers, self.always_raises)
+            else:  # Several `except*` clauses may run, even after one has raised.
+                tried = [self.attempt(self.branch(test, body, self.nothing), self.nothing) for test, body in handlers]
+                handling = self.sequence(*tried, self.may_raise)
+            step = self.add(Step.attempt(step, handling, self.block(node.orelse)))
+        return self.add(Step.protect(step, self.block(node.finalbody))) if node.finalbody else step
+
+    def handler(self, node):
+        test = self.sequence(self.value(node.type), self.may_be_false) if node.type else self.nothing
+        if not node.name:
+            return test, self.block(node.body)
+        bound = self.access(Access.write, node.name)
+        body = self.add(Step.protect(self.block(node.body), self.access(Access.unset, node.name)))
+        return test, self.sequence(bound, body)
+
+    def with_statement(self, items, statements):
+        if not items:
+            return self.block(statements)
+        manager, target = items[0].context_expr, items[0].optional_vars
+        start = self.sequence(self.value(manager), self.may_raise)
+        body = self.sequence(self.value(target), self.with_statement(items[1:], statements))
+        if not self.calls_builtin(manager, "open"):  # Any other manager may swallow an exception.
+            body = self.attempt(body, self.may_raise)
+        return self.sequence(start, self.add(Step.protect(body, self.may_raise)))
+
+    def match_statement(self, node):
+        subject, cases = self.value(node.subject), []
+        for case in node.cases:
+            tests = [self.pattern(case.pattern)] + ([self.test(case.guard)] if case.guard else [])
+            cases.append((self.sequence(*tests), self.block(case.body)))
+        return self.sequence(subject, self.first_match(cases, self.nothing))
+
+    def pattern(self, node):
+        """Python binds a pattern's names only once all of it has matched."""
+        parts = list(ast.walk(node))
+        steps = [self.value(part) for part in parts if isinstance(part, ast.Name)]
+        if not is_irrefutable(node):
+            steps += [self.may_raise, self.may_be_false]
+        names = [getattr(part, "name", None) or getattr(part, "rest", None) for part in parts]
+        return self.sequence(*steps, *[self.access(Access.write, name) for name in names if name])
+
+    def first_match(self, arms, otherwise):
+        for test, body in reversed(arms):
+            otherwise = self.branch(test, body, otherwise)
+        return otherwise
+
+    def attempt(self, body, handler):
+        return self.add(Step.attempt(body, handler, self.nothing))
+
+    def calls_builtin(self, node, *names):
+        match node:
+            case ast.Call(func=ast.Name(id=name)):
+                return name in names and self.scope.is_builtin(name)
+        return False
 
     def bind(self, name):
         return self.sequence(self.may_raise, self.access(Access.write, name))
@@ -151,6 +219,10 @@ class Lowering:
             case _:
                 step = self.values(*operands(node))
         return self.sequence(step, self.may_raise)
+
+
+def is_irrefutable(pattern):
+    return isinstance(pattern, ast.MatchAs) and pattern.pattern is None
 
 
 def operands(node):

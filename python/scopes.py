@@ -1,5 +1,6 @@
 """Pairs each function and class with its symbol table."""
 import ast
+import functools
 import symtable
 
 from layout import DEFINITIONS, FUNCTIONS, bodies
@@ -11,6 +12,7 @@ class Scope:
         self.names = set(table.get_identifiers())
         self.tables = {(child.get_name(), child.get_lineno()): child for child in table.get_children()}
         self.class_name = node.name if isinstance(node, ast.ClassDef) else parent and parent.class_name
+        self.module = parent.module if parent else self
 
     @staticmethod
     def of_module(tree, source):
@@ -34,6 +36,33 @@ class Scope:
 
     def is_local(self, mangled):
         return mangled in self.names and is_local(self.table.lookup(mangled))
+
+    def is_builtin(self, name):
+        """True if nothing in the file can hide the built-in with this name."""
+        if not self.parent:
+            return name not in self.bound_globals and not self.has_star_import
+        hides = isinstance(self.node, FUNCTIONS) and self.is_local(name)
+        return not hides and self.parent.is_builtin(name)
+
+    @functools.cached_property
+    def bound_globals(self):
+        symbols = self.table.get_symbols() + [each for each in all_symbols(self.table) if each.is_declared_global()]
+        return {symbol.get_name() for symbol in symbols if is_bound(symbol)}
+
+    @functools.cached_property
+    def has_star_import(self):
+        return any(isinstance(node, ast.alias) and node.name == "*" for node in ast.walk(self.node))
+
+
+def all_symbols(table):
+    symbols = table.get_symbols()
+    for child in table.get_children():
+        symbols += all_symbols(child)
+    return symbols
+
+
+def is_bound(symbol):
+    return symbol.is_assigned() or symbol.is_imported()
 
 
 def is_local(symbol):

@@ -58,3 +58,34 @@ test "a condition may skip an assignment" {
   expect unset_here("1 < (a := p) < (b := p)\n(c := 1) if p else 0\npass # here") == "b c"
   expect unset_here("assert (a := p)\npass # here") == "a"
 }
+
+test "a handler may see what the `try` didn't get to set" {
+  expect unset_here("try: a = 1; b = g()\nexcept E as e:\n pass # here") == "b"
+  expect unset_here("try: a = g()\nexcept E as e: a = 1\nelse: b = 1\npass # here") == "b e"
+  expect unset_here("try: a = g()\nexcept E: sys.exit(1)\npass # here") == ""
+  expect needed_here("a = 1\ntry:\n pass # here\n a = g()\nexcept E: print(a)") == "a"
+}
+
+test "`finally` runs on every way out, and doesn't mix them up" {
+  expect unset_here("try: a = g()\nfinally: b = 1\npass # here") == ""
+  expect unset_here("try: a = g()\nfinally:\n pass # here") == "a"
+  jump = each("return", "break", "continue", "raise")
+  expect needed_here("a = 1\nwhile g():\n try:\n  {jump} # here\n finally: print(a)") == "a"
+}
+
+test "one `except*` clause may follow another that raised" {
+  expect needed_here("try: g()\nexcept* A:\n a = 1\n raise # here\nexcept* B: print(a)") == "a"
+}
+
+test "a `with` may swallow an exception, unless it's the built-in `open`" {
+  expect unset_here("with p as a: b = g()\npass # here") == "b"
+  expect unset_here("with open(p) as a: b = g()\npass # here") == ""
+  expect unset_here("open = p\nwith open(p) as a: b = g()\npass # here") == "b"
+}
+
+test "a pattern binds its names when it matches, even if its guard is false" {
+  expect unset_here("match p:\n case [a, *b]: pass\n case \{**a}: pass\n case a: pass\npass # here")
+    == "b"
+  expect unset_here("match p:\n case a if a: b = 1\npass # here") == "b"
+  expect needed_here("a = b = 1\npass # here\nmatch p:\n case a.X | b(): pass") == "a b p"
+}

@@ -112,5 +112,36 @@ fn Graph.add(edit self, steps: [Step], step: StepId, next: Size, context: Contex
       @edges.push(Edge { from: head, to: first })
       head
     }
+    :attempt(body, handler, otherwise) => {
+      on_success = @add(steps, otherwise, next, context)
+      on_raise = @add(steps, handler, next, context)
+      @add(steps, body, on_success, Context { ..context, on_raise })
+    }
+    :protect(body, cleanup) => {
+      var inner = context
+      if edit inner.innermost_loop is some(target) {
+        target.on_break = @add_cleanup(steps, cleanup, :breaks, target.on_break, context)
+        target.on_continue = @add_cleanup(steps, cleanup, :continues, target.on_continue, context)
+      }
+
+      inner.on_return = @add_cleanup(steps, cleanup, :returns, context.on_return, context)
+      inner.on_raise = @add_cleanup(steps, cleanup, :raises, context.on_raise, context)
+      on_success = @add_cleanup(steps, cleanup, :next, next, context)
+      @add(steps, body, on_success, inner)
+    }
   }
+}
+
+// Each way out of a `try` gets its own copy of the `finally`. With one copy, a path could enter by
+// an exception and leave normally, and all that the `try` sets would seem to be maybe unset.
+fn Graph.add_cleanup(
+  edit self,
+  steps: [Step],
+  cleanup: StepId,
+  exit: Exit,
+  target: Size,
+  context: Context,
+) -> Size {
+  resume = @add_before(target, :nothing, context.line, exit)
+  @add(steps, cleanup, resume, context)
 }

@@ -51,6 +51,8 @@ pub type Step =
   | statement(line: LineNumber, body: StepId)
   | branch(condition: StepId, then: StepId, otherwise: StepId)
   | repeat(condition: StepId, body: StepId, otherwise: StepId)
+  | attempt(body: StepId, handler: StepId, otherwise: StepId)  // try, except and else
+  | protect(body: StepId, cleanup: StepId)                     // try and finally
 
 pub data Function {
   body: Span,
