@@ -1,0 +1,176 @@
+// Decides how one variable crosses the edges of a range: whether the helper takes it, and on which
+// of its exits it hands it back.
+import ./facts { changes, leads_to_read, leaves_unset }
+import ./python { Access, Exit, Variable }
+import ./reach { Edge, Role, is_path }
+import ./region { Region, covers, enters, leaves }
+
+pub data Passage { is_parameter: Bool, handed_back_on: List<Exit> }
+
+// Why a variable can't cross.
+pub table Hazard     | reason: Str {
+  unset_on_entry     | "might be unset when the helper is called"
+  unset_on_exit      | "is needed afterward, but might be unset when the helper returns"
+  lost_in_exception  | "might change before an exception, and be needed after it's caught or swallowed"
+  changed_in_finally | "is changed by a `finally` after the helper would have handed it back"
+  no_longer_local    | "is used outside the range, where it would no longer be a local variable"
+}
+
+pub fn passage(region: Region, variable: Variable) -> Passage {
+  // **Handed back.** If the range changes the variable, and it may be read after some exit, it's
+  // handed back on that exit.
+  claim if succeeds and range_changes(region, variable) {
+    every exit in region.graph.edges {
+      if exit.exit != :raises and is_needed_after(region, variable, exit) {
+        result.handed_back_on.has(exit.exit)
+      }
+    }
+  }
+
+  // **Never lost.** An exception hands nothing back, so no change before one is needed after it.
+  claim if succeeds {
+    every exit in region.graph.edges {
+      if exit.exit == :raises and is_needed_after(region, variable, exit) {
+        not is_changed_before(region, variable, exit.from)
+      }
+    }
+  }
+
+  // **Never unset.** No path into the range leaves a parameter unset.
+  claim if succeeds and result.is_parameter { not may_enter_unset(region, variable) }
+
+  is_changed = region.graph.nodes.any(node => {
+    region.span.has(node.line) and is_change(node.access_to(variable))
+  })
+
+  unset = facts.maybe_unset(region.graph, variable)
+  handed_back_on = if is_changed { exits_that_need(region, variable) } else { [] }
+  var is_parameter = is_wanted(region, variable, handed_back_on)
+  if is_parameter and region.entries.any(edge => unset[edge.from]) {
+    // If nothing can have set it yet, the helper's own variable starts out just as unset.
+    if not is_changed or may_enter_set(region, variable) { fail Hazard.unset_on_entry }
+    is_parameter = false
+  }
+
+  check_results(region, variable, handed_back_on, unset)
+  if handed_back_on.is_empty() and stops_being_local(region, variable) {
+    fail Hazard.no_longer_local
+  }
+
+  Passage { is_parameter, handed_back_on }
+}
+
+pub spec fn range_changes(region: Region, variable: Variable) -> Bool {
+  any node in region.graph.nodes {
+    region.span.first <= node.line <= region.span.last and changes(node, variable)
+  }
+}
+
+pub spec fn is_needed_after(region: Region, variable: Variable, exit: Edge) -> Bool {
+  leaves(region.graph, region.span, exit) and any path: [Size] {
+    leads_to_read(region.graph, variable, path) and path[0] == exit.to
+  }
+}
+
+// Some path within the range goes from a change of the variable to this node.
+spec fn is_changed_before(region: Region, variable: Variable, node: Size) -> Bool {
+  any path: [Size] {
+    follows_change(region, variable, path) and path[path.size - 1] == node
+  }
+}
+
+spec fn follows_change(region: Region, variable: Variable, path: [Size]) -> Bool {
+  is_path(region.graph.edges, region.graph.nodes.size, path)
+    and changes(region.graph.nodes[path[0]], variable)
+    and every node in path { covers(region.graph, region.span, node) }
+}
+
+pub spec fn may_enter_unset(region: Region, variable: Variable) -> Bool {
+  any entry in region.graph.edges {
+    enters(region.graph, region.span, entry) and any path: [Size] {
+      leaves_unset(region.graph, variable, path) and path[path.size - 1] == entry.from
+    }
+  }
+}
+
+fn is_change(access: Access?) -> Bool { access == :write or access == :unset }
+
+fn exits_that_need(region: Region, variable: Variable) -> List<Exit> {
+  needed = facts.needed(region.graph, variable)
+  changed = changed_in_range(region, variable)
+  needy_exits = region.exits.filter(edge => needed[edge.to])
+  if needy_exits.any(edge => edge.exit == :raises and changed[edge.from]) {
+    fail Hazard.lost_in_exception
+  }
+
+  Exit.all.filter(exit => exit != :raises and needy_exits.any(edge => edge.exit == exit))
+}
+
+// Marks the nodes by which this run of the range may have changed the variable.
+fn changed_in_range(region: Region, variable: Variable) -> List<Bool> {
+  claim result.size == region.graph.nodes.size
+  claim every path: [Size] {
+    if follows_change(region, variable, path) { result[path[path.size - 1]] }
+  }
+
+  roles = region.graph.nodes.map(node => {
+    if not region.span.has(node.line) { return Role.barrier }
+    if is_change(node.access_to(variable)) { Role.source } else { Role.open }
+  })
+
+  marks = reach.spread(region.graph.edges, :forward, roles)
+  prove every path: [Size] {
+    if follows_change(region, variable, path) { marks[path[path.size - 1]] }
+  } by {
+    reach.reaches_end(region.graph.edges, roles, marks, path)
+  }
+
+  marks
+}
+
+// True if the helper may read the value that the variable has on entry, if only to hand it back.
+fn is_wanted(region: Region, variable: Variable, handed_back_on: [Exit]) -> Bool {
+  roles = List.filled_by(region.graph.nodes.size, at => {
+    if not region.has(at) { return Role.barrier }
+    if region.departures[at] is some(exit) and handed_back_on.has(exit) { return Role.source }
+    facts.liveness_role(region.graph.nodes[at].access_to(variable))
+  })
+
+  wanted = reach.spread(region.graph.edges, :backward, roles)
+  region.entries.any(edge => wanted[edge.to])
+}
+
+fn may_enter_set(region: Region, variable: Variable) -> Bool {
+  roles = region.graph.nodes.map(node => {
+    access = node.access_to(variable)
+    if access == :write { Role.source } else if access == :unset { Role.barrier } else { Role.open }
+  })
+
+  set = reach.spread(region.graph.edges, :forward, roles)
+  region.entries.any(edge => set[edge.from])
+}
+
+// The helper reads its results at its `return` statements, so they have to be final by then.
+fn check_results(region: Region, variable: Variable, handed_back_on: [Exit], unset: [Bool]) {
+  for at, departure in region.departures {
+    if departure is some(exit) and handed_back_on.has(exit) and unset[at] {
+      fail Hazard.unset_on_exit
+    }
+  }
+
+  if handed_back_on.all(exit => exit == :next) { return }
+  for at, is_unwinding in region.unwinding() {
+    if is_unwinding and is_change(region.graph.nodes[at].access_to(variable)) {
+      fail Hazard.changed_in_finally
+    }
+  }
+}
+
+// With no binding left in the function, Python would look for the name outside it.
+fn stops_being_local(region: Region, variable: Variable) -> Bool {
+  outside = region.graph.nodes.filter_map(node => {
+    if region.span.has(node.line) { none } else { node.access_to(variable) }
+  })
+
+  not outside.is_empty() and not outside.any(access => access is :write | :unset | :declare)
+}

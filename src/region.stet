@@ -1,0 +1,80 @@
+// The part of a flow graph that a range of lines covers, and the ways into it and out of it.
+import ./graph { Graph, Node }
+import ./python { Exit, Jump, Span }
+import ./reach { Edge, Role }
+
+pub type Region {
+  pub readonly graph: read Graph,
+  pub readonly span: Span,
+
+  // There may be several of each, since a `finally` has several copies.
+  pub readonly entries: List<Edge>,
+  pub readonly exits: List<Edge>,
+
+  // For each node, the way that the helper would return there. It does so where the range has a
+  // jump that leaves it, and at its end.
+  pub readonly departures: List<Exit?>,
+}
+  claim every edge in @graph.edges {
+    if enters(@graph, @span, edge) { @entries.has(edge) }
+  }
+  claim every edge in @graph.edges {
+    if leaves(@graph, @span, edge) { @exits.has(edge) }
+  }
+
+pub spec fn covers(graph: Graph, span: Span, node: Int) -> Bool {
+  0 <= node < graph.nodes.size and span.first <= graph.nodes[node].line <= span.last
+}
+
+pub spec fn enters(graph: Graph, span: Span, edge: Edge) -> Bool {
+  edge.from < graph.nodes.size
+    and not covers(graph, span, edge.from)
+    and covers(graph, span, edge.to)
+}
+
+pub spec fn leaves(graph: Graph, span: Span, edge: Edge) -> Bool {
+  edge.to < graph.nodes.size and covers(graph, span, edge.from) and not covers(graph, span, edge.to)
+}
+
+pub fn Region.new(graph: Graph, span: Span) -> Region {
+  claim result.graph == graph and result.span == span
+
+  is_inside = graph.nodes.map(node => span.has(node.line))
+  entries = graph.edges.filter(edge => not is_inside[edge.from] and is_inside[edge.to])
+  exits = graph.edges.filter(edge => is_inside[edge.from] and not is_inside[edge.to])
+  var departures = graph.nodes.map(node => escaping_jump(node, span)?.exit)
+  for edge in exits {
+    if edge.exit == :next { departures[edge.from] = Exit.next }
+  }
+
+  Region { graph, span, entries, exits, departures }
+}
+
+fn escaping_jump(node: Node, span: Span) -> Jump? {
+  :jump(jump, target_line) = node.action else return none
+  if span.has(node.line) and not span.has(target_line) { jump } else { none }
+}
+
+pub fn Region.has(self, node: Size) -> Bool { @span.has(@graph.nodes[node].line) }
+
+// The statements that jump out of the range, in the order of the text.
+pub fn Region.jumps(self) -> List<Jump> {
+  var jumps = @graph.nodes.filter_map(node => escaping_jump(node, @span))
+  jumps.sort_by(jump => (jump.start.line, jump.start.column))
+  jumps.dedup()
+  jumps
+}
+
+// Marks the nodes in the range that may run between a jump and the range's end, in a `finally`.
+pub fn Region.unwinding(self) -> List<Bool> {
+  var roles = List.filled_by(@graph.nodes.size, at => {
+    if @has(at) and @departures[at] is none { Role.open } else { Role.barrier }
+  })
+
+  for edge in @exits {
+    is_jump = edge.exit is :returns | :breaks | :continues
+    if is_jump and roles[edge.from] == :open { roles[edge.from] = :source }
+  }
+
+  reach.spread(@graph.edges, :backward, roles)
+}

@@ -1,0 +1,21 @@
+// Short Python samples for tests. A sample's range is its lines that begin with `>`.
+import ./python { Span }
+import ./source { Source }
+
+// The first column of each line is a margin, which isn't part of the file.
+pub fn parse(sample: Str) -> (Source, Span) {
+  lines = sample.split_inclusive('\n')
+  first = lines.find_where(line => line.starts_with(">")) else panic("the sample has no range")
+  last = lines.find_last_where(line => line.starts_with(">")) else first
+  text = lines.map(line => if line == "\n" { line } else { line[1..] }).join("")
+  (Source.parse(text), Span { first: first + 1, last: last + 1 })
+}
+
+// Makes a sample from the body of `def f(p)`, whose lines are separated by `|`.
+pub fn function(body: Str) -> Text {
+  lines = body.split('|').map(line => {
+    if line.strip_prefix(">") is some(rest) { ">    {rest}\n" } else { "     {line}\n" }
+  })
+
+  " def f(p):\n" + lines.join("")
+}
