@@ -1,8 +1,11 @@
 """Restates a function as the steps that python.stet declares, in the order that Python runs them."""
 import ast
+import contextlib
 
-from scopes import parameters
+from scopes import outer_names, parameters
 from stet import Access, Exit, Jump, Position, ReturnValue, Step
+
+CONSUMERS = "all any dict frozenset list max min next set sorted sum tuple".split()
 
 
 class Lowering:
@@ -12,6 +15,8 @@ class Lowering:
         self.scope, self.layout = scope, layout
         self.steps = []
         self.variables = {}
+        self.hidden = frozenset()  # the names that belong to a lambda or a comprehension
+        self.is_deferred = False  # true in code that may run at any later time
         self.nothing = self.add(Step.sequence([]))
         self.may_raise, self.always_raises = self.add(Step.may_raise), self.add(Step.always_raises)
         self.may_be_false, self.is_false = self.add(Step.may_be_false), self.add(Step.is_false)
@@ -39,8 +44,10 @@ class Lowering:
 
     def access(self, access, name):
         name = self.scope.mangle(name)
-        if not self.scope.is_local(name):
+        if name in self.hidden or not self.scope.is_local(name):
             return self.nothing
+        if self.is_deferred:
+            access = Access.capture if access == Access.read else Access.capture_to_change
         return self.add(Step.access(access, self.variables.setdefault(name, len(self.variables))))
 
     def block(self, statements):
@@ -68,7 +75,7 @@ class Lowering:
                 names = [alias.asname or alias.name.partition(".")[0] for alias in node.names]
                 return self.sequence(*[self.bind(name) for name in names])
             case ast.FunctionDef() | ast.AsyncFunctionDef() | ast.ClassDef():
-                return self.bind(node.name)
+                return self.definition(node)
             case ast.If():
                 return self.branch(self.test(node.test), self.block(node.body), self.block(node.orelse))
             case ast.While():
@@ -95,6 +102,16 @@ class Lowering:
             case ast.Match():
                 return self.match_statement(node)
         raise NotImplementedError(type(node).__name__)
+
+    def definition(self, node):
+        if isinstance(node, ast.ClassDef):
+            header = [*node.bases, *node.keywords]
+        else:
+            header = [*defaults(node.args), *[each.annotation for each in parameters(node.args)], node.returns]
+        evaluated = self.values(*node.decorator_list, *header)
+        names = outer_names(self.scope.table_of(node))
+        captures = [self.access(Access.capture_to_change if changes else Access.capture, name) for name, changes in names]
+        return self.sequence(evaluated, *captures, self.bind(node.name))
 
     def try_statement(self, node):
         step = self.block(node.body)
@@ -153,7 +170,7 @@ class Lowering:
     def calls_builtin(self, node, *names):
         match node:
             case ast.Call(func=ast.Name(id=name)):
-                return name in names and self.scope.is_builtin(name)
+                return name in names and name not in self.hidden and self.scope.is_builtin(name)
         return False
 
     def bind(self, name):
@@ -216,9 +233,82 @@ class Lowering:
                 step = self.sequence(first, self.branch(self.sequence(*tests), self.nothing, self.nothing))
             case ast.Dict():
                 step = self.values(*[part for pair in zip(node.keys, node.values) for part in pair])
+            case ast.Lambda():
+                step = self.closure(node, is_deferred=True)
+            case ast.ListComp() | ast.SetComp() | ast.DictComp() | ast.GeneratorExp():
+                step = self.comprehension(node, is_deferred=isinstance(node, ast.GeneratorExp))
+            case ast.Call() if self.consumes_argument(node):
+                step = self.consuming_call(node)
             case _:
                 step = self.values(*operands(node))
         return self.sequence(step, self.may_raise)
+
+    def consumes_argument(self, node):
+        """True for a call that has finished with its generator and its key function when it returns."""
+        joins = isinstance(node.func, ast.Attribute) and isinstance(node.func.value, ast.Constant) and node.func.attr == "join"
+        return (
+            (joins or self.calls_builtin(node, *CONSUMERS))
+            and len(node.args) == 1
+            and not any(isinstance(part, ast.NamedExpr) for keyword in node.keywords for part in ast.walk(keyword))
+        )
+
+    def consuming_call(self, node):
+        [argument] = node.args
+        steps = [self.value(node.func)]
+        if isinstance(argument, ast.GeneratorExp):
+            steps.append(self.comprehension(argument, is_deferred=False))
+        else:
+            steps.append(self.value(argument))
+        for keyword in node.keywords:
+            is_key = keyword.arg == "key" and isinstance(keyword.value, ast.Lambda)
+            if is_key and self.calls_builtin(node, "sorted", "min", "max"):
+                steps.append(self.closure(keyword.value, is_deferred=False))
+            else:
+                steps.append(self.value(keyword))
+        return self.sequence(*steps)
+
+    def closure(self, node, is_deferred):
+        evaluated = self.values(*defaults(node.args))
+        with self.inner_scope([each.arg for each in parameters(node.args)] + assigned_names(node.body), is_deferred):
+            return self.sequence(evaluated, self.value(node.body))
+
+    def comprehension(self, node, is_deferred):
+        # Only the first iterable is evaluated outside the comprehension's own scope.
+        steps = [self.value(node.generators[0].iter)]
+        targets = [part for clause in node.generators for part in ast.walk(clause.target)]
+        names = [part.id for part in targets if isinstance(part, ast.Name) and isinstance(part.ctx, ast.Store)]
+        with self.inner_scope(names, is_deferred):
+            steps.append(self.clauses(node, node.generators))
+        return self.sequence(*steps)
+
+    def clauses(self, node, clauses):
+        if not clauses:
+            return self.values(*operands(node))
+        clause, *rest = clauses
+        start = self.value(clause.iter) if clause is not node.generators[0] else self.nothing
+        item, tests = self.next_item(clause.target), [self.test(test) for test in clause.ifs]
+        body = self.branch(self.sequence(*tests), self.clauses(node, rest), self.nothing)
+        return self.sequence(start, self.add(Step.repeat(item, body, self.nothing)))
+
+    @contextlib.contextmanager
+    def inner_scope(self, names, is_deferred):
+        outer = self.hidden, self.is_deferred
+        self.hidden |= {self.scope.mangle(name) for name in names}
+        self.is_deferred |= is_deferred
+        yield
+        self.hidden, self.is_deferred = outer
+
+
+def defaults(arguments):
+    return [*arguments.defaults, *arguments.kw_defaults]
+
+
+def assigned_names(node):
+    """Lists the names that `:=` binds in an expression's own scope."""
+    if isinstance(node, ast.Lambda):
+        return assigned_names(node.args)
+    own = [node.target.id] if isinstance(node, ast.NamedExpr) else []
+    return own + [name for child in ast.iter_child_nodes(node) for name in assigned_names(child)]
 
 
 def is_irrefutable(pattern):

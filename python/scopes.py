@@ -18,14 +18,14 @@ class Scope:
     def of_module(tree, source):
         return Scope(tree, symtable.symtable(source, "<source>", "exec"))
 
-    def child(self, definition):
-        return Scope(definition, self.tables[definition.name, definition.lineno], self)
+    def table_of(self, definition):
+        return self.tables[definition.name, definition.lineno]
 
     def functions(self):
         """Lists the scopes of all the functions below this one, in the order of the text."""
         found = []
         for definition in definitions(self.node.body):
-            child = self.child(definition)
+            child = Scope(definition, self.table_of(definition), self)
             found += [child] * isinstance(definition, FUNCTIONS) + child.functions()
         return found
 
@@ -52,6 +52,15 @@ class Scope:
     @functools.cached_property
     def has_star_import(self):
         return any(isinstance(node, ast.alias) and node.name == "*" for node in ast.walk(self.node))
+
+
+def outer_names(table):
+    """Lists the enclosing functions' variables that a scope uses, each with whether it changes it."""
+    found = [(symbol.get_name(), is_bound(symbol)) for symbol in table.get_symbols() if symbol.is_free()]
+    inner = [pair for child in table.get_children() for pair in outer_names(child)]
+    if table.get_type() == "class":  # Its own names don't hide anything from its methods.
+        return found + inner
+    return found + [(name, changes) for name, changes in inner if table.lookup(name).is_free()]
 
 
 def all_symbols(table):

@@ -4,7 +4,9 @@ import ./python { Access, Variable }
 import ./reach { Role, is_path }
 
 pub spec fn reads(node: Node, variable: Variable) -> Bool {
-  node.action == :access(:read, variable)
+  node.action is :access(access, accessed)
+    and accessed == variable
+    and access is :read | :capture | :capture_to_change
 }
 
 pub spec fn sets(node: Node, variable: Variable) -> Bool {
@@ -34,9 +36,9 @@ pub spec fn leaves_unset(graph: Graph, variable: Variable, path: [Size]) -> Bool
 }
 
 pub table liveness_role(access: Access?) -> Role {
-  some(:read)                  => :source
-  some(:write) or some(:unset) => :barrier
-  _                            => :open
+  some(:read) or some(:capture) or some(:capture_to_change) => :source
+  some(:write) or some(:unset)                              => :barrier
+  some(:declare) or none                                    => :open
 }
 
 // Marks the nodes from which the variable's present value may be read.

@@ -8,12 +8,13 @@ import ./region { Region, covers, enters, leaves }
 pub data Passage { is_parameter: Bool, handed_back_on: List<Exit> }
 
 // Why a variable can't cross.
-pub table Hazard     | reason: Str {
-  unset_on_entry     | "might be unset when the helper is called"
-  unset_on_exit      | "is needed afterward, but might be unset when the helper returns"
-  lost_in_exception  | "might change before an exception, and be needed after it's caught or swallowed"
-  changed_in_finally | "is changed by a `finally` after the helper would have handed it back"
-  no_longer_local    | "is used outside the range, where it would no longer be a local variable"
+pub table Hazard      | reason: Str {
+  unset_on_entry      | "might be unset when the helper is called"
+  unset_on_exit       | "is needed afterward, but might be unset when the helper returns"
+  lost_in_exception   | "might change before an exception, and be needed after it's caught or swallowed"
+  changed_in_finally  | "is changed by a `finally` after the helper would have handed it back"
+  shared_with_closure | "is shared with a closure, which would see a different copy of it"
+  no_longer_local     | "is used outside the range, where it would no longer be a local variable"
 }
 
 pub fn passage(region: Region, variable: Variable) -> Passage {
@@ -38,6 +39,8 @@ pub fn passage(region: Region, variable: Variable) -> Passage {
 
   // **Never unset.** No path into the range leaves a parameter unset.
   claim if succeeds and result.is_parameter { not may_enter_unset(region, variable) }
+
+  if splits_closure(region, variable) { fail Hazard.shared_with_closure }
 
   is_changed = region.graph.nodes.any(node => {
     region.span.has(node.line) and is_change(node.access_to(variable))
@@ -173,4 +176,22 @@ fn stops_being_local(region: Region, variable: Variable) -> Bool {
   })
 
   not outside.is_empty() and not outside.any(access => access is :write | :unset | :declare)
+}
+
+// The helper has its own copy of the variable. A closure keeps to the copy that it was made with,
+// so neither the closure nor the code on the other side may change it while the other can look.
+fn splits_closure(region: Region, variable: Variable) -> Bool {
+  var before = List<Access>(), inside = List<Access>(), after = List<Access>()
+  for at, node in region.graph.nodes {
+    access = node.access_to(variable) else continue
+    if region.has(at) { inside.push(access) } else if region.precedes[at] { before.push(access) }
+    if region.follows[at] { after.push(access) }
+  }
+
+  outlives_copy(before, inside) or outlives_copy(inside, after)
+}
+
+fn outlives_copy(earlier: [Access], later: [Access]) -> Bool {
+  if earlier.has(:capture_to_change) { return not later.is_empty() }
+  earlier.has(:capture) and later.any(access => access is :write | :unset | :capture_to_change)
 }

@@ -57,3 +57,39 @@ test "a `finally` can't change what a jump has handed back" {
 }
 
 test "a name can't turn into a global" { expect x_in("print(x)|>x = 1") fails :no_longer_local }
+
+test "a closure's variable flows in and out like any other, if neither side changes it later" {
+  expect x_in("x = 1|>g = lambda: x|print(x)") == "in"
+  expect x_in(">x = 1|def g(): return x") == "next"
+  expect x_in("x = 1|>class C:|> x = 2|> def m(self): return x") == "in"
+  expect x_in(">def x(): return x()|x()") == "next"
+}
+
+test "a closure from before the range mustn't miss a change, or make one" {
+  expect x_in("x = 1|g = lambda: x|>x = 2|>g()") fails :shared_with_closure
+  expect x_in(
+    "x = 1|def g():| def h():|  nonlocal x|  x = 2|>g()|>print(x)"
+  ) fails :shared_with_closure
+}
+
+test "nor must a closure from the range" {
+  expect x_in("x = 1|>g = (x for _ in p)|x = 2") fails :shared_with_closure
+  expect x_in("x = 1|>g = ((x := i) for i in p)|print(x)") fails :shared_with_closure
+  expect x_in("for x in p:|> g(lambda: x)") fails :shared_with_closure
+}
+
+test "comprehensions run at once, as do generators and keys that a built-in uses up" {
+  call =
+    each("[x for _ in p]", "sum(x for _ in p)", "''.join(x for _ in p)", "max(p, key=lambda i: x)")
+  expect x_in("for x in p:|> {call}") == "in"
+  expect x_in("sum = p|for x in p:|> sum(x for _ in p)") fails :shared_with_closure
+}
+
+test "an inner scope's own names are left alone" {
+  inner =
+    each("[x for x in p]", "lambda x: x", "lambda: (x := 1) + x", "def g(x): return lambda: x")
+  expect x_in("x = 1|>{inner}|print(x)") == ""
+  expect x_in("x = 1|>[x for x in x]") == "in"
+  expect x_in("x = 1|>lambda x=x: x|x = 2") == "in"
+  expect x_in("x = 1|>[x := i for i in p]|print(x)") == "in next"
+}

@@ -31,7 +31,9 @@ pub type Access =
   | read
   | write
   | unset
-  | declare  // `x: int` makes x local, and leaves its value alone.
+  | declare            // `x: int` makes x local, and leaves its value alone.
+  | capture            // A closure is made, which may read it at any later time.
+  | capture_to_change  // The same, but the closure may also set or unset it.
 
 pub type Variable = Size  // an index into the function's variables
 

@@ -1,7 +1,7 @@
 // The part of a flow graph that a range of lines covers, and the ways into it and out of it.
 import ./graph { Graph, Node }
 import ./python { Exit, Jump, Span }
-import ./reach { Edge, Role }
+import ./reach { Direction, Edge, Role }
 
 pub type Region {
   pub readonly graph: read Graph,
@@ -14,6 +14,10 @@ pub type Region {
   // For each node, the way that the helper would return there. It does so where the range has a
   // jump that leaves it, and at its end.
   pub readonly departures: List<Exit?>,
+
+  // For each node, whether it can run before the range, and after it. In a loop, both may be true.
+  pub readonly precedes: List<Bool>,
+  pub readonly follows: List<Bool>,
 }
   claim every edge in @graph.edges {
     if enters(@graph, @span, edge) { @entries.has(edge) }
@@ -47,7 +51,15 @@ pub fn Region.new(graph: Graph, span: Span) -> Region {
     if edge.exit == :next { departures[edge.from] = Exit.next }
   }
 
-  Region { graph, span, entries, exits, departures }
+  precedes = connected(graph, entries.map(edge => edge.from), :backward)
+  follows = connected(graph, exits.map(edge => edge.to), :forward)
+  Region { graph, span, entries, exits, departures, precedes, follows }
+}
+
+fn connected(graph: Graph, sources: [Size], direction: Direction) -> List<Bool> {
+  var roles = List.filled(graph.nodes.size, Role.open)
+  for node in sources { roles[node] = :source }
+  reach.spread(graph.edges, direction, roles)
 }
 
 fn escaping_jump(node: Node, span: Span) -> Jump? {
