@@ -3,7 +3,8 @@ import ast
 import contextlib
 
 from scopes import outer_names, parameters
-from stet import Access, Exit, Jump, Position, ReturnValue, Step
+from stet import Access, Exit, Jump, Obstacle, ObstacleKind, Position, ReturnValue, Step
+from surroundings import finds_own_class, inspects_frame
 
 CONSUMERS = "all any dict frozenset list max min next set sorted sum tuple".split()
 
@@ -15,6 +16,7 @@ class Lowering:
         self.scope, self.layout = scope, layout
         self.steps = []
         self.variables = {}
+        self.obstacles, self.await_lines = [], []
         self.hidden = frozenset()  # the names that belong to a lambda or a comprehension
         self.is_deferred = False  # true in code that may run at any later time
         self.nothing = self.add(Step.sequence([]))
@@ -54,7 +56,21 @@ class Lowering:
         steps = [self.add(Step.statement(self.layout.span(node).first, self.statement(node))) for node in statements]
         return self.sequence(*steps)
 
+    def note(self, node):
+        """Records what the node asks of the frame that it runs in."""
+        if inspects_frame(node):
+            self.obstacles.append(Obstacle(node.lineno, ObstacleKind.inspects_frame))
+        elif self.is_deferred:
+            return
+        elif isinstance(node, (ast.Yield, ast.YieldFrom)):
+            self.obstacles.append(Obstacle(node.lineno, ObstacleKind.yields))
+        elif isinstance(node, (ast.Await, ast.AsyncFor, ast.AsyncWith)):
+            self.await_lines.append(node.lineno)
+        elif isinstance(node, ast.comprehension) and node.is_async:
+            self.await_lines.append(node.target.lineno)
+
     def statement(self, node):
+        self.note(node)
         match node:
             case ast.Assign():
                 return self.values(node.value, *node.targets)
@@ -207,6 +223,7 @@ class Lowering:
 
     def value(self, node):
         """Lowers an expression, or a target that's assigned or deleted."""
+        self.note(node)
         match node:
             case None | ast.Constant() | ast.Dict(keys=[]):
                 return self.nothing
@@ -237,6 +254,8 @@ class Lowering:
                 step = self.closure(node, is_deferred=True)
             case ast.ListComp() | ast.SetComp() | ast.DictComp() | ast.GeneratorExp():
                 step = self.comprehension(node, is_deferred=isinstance(node, ast.GeneratorExp))
+            case ast.Call() if finds_own_class(node):  # super() reads the first parameter.
+                step = self.sequence(*[self.access(Access.read, each.arg) for each in parameters(self.scope.node.args)[:1]])
             case ast.Call() if self.consumes_argument(node):
                 step = self.consuming_call(node)
             case _:
@@ -285,6 +304,7 @@ class Lowering:
         if not clauses:
             return self.values(*operands(node))
         clause, *rest = clauses
+        self.note(clause)
         start = self.value(clause.iter) if clause is not node.generators[0] else self.nothing
         item, tests = self.next_item(clause.target), [self.test(test) for test in clause.ifs]
         body = self.branch(self.sequence(*tests), self.clauses(node, rest), self.nothing)

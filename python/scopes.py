@@ -29,6 +29,10 @@ class Scope:
             found += [child] * isinstance(definition, FUNCTIONS) + child.functions()
         return found
 
+    def outermost_class_or_self(self):
+        """A function that's defined beside this one sees all the same outer names as this function."""
+        return self.parent.outermost_class_or_self() if isinstance(self.parent.node, ast.ClassDef) else self
+
     def mangle(self, name):
         """Inside class C, Python reads __x as _C__x."""
         prefix = (self.class_name or "").lstrip("_")

@@ -17,28 +17,42 @@ pub table Hazard      | reason: Str {
   no_longer_local     | "is used outside the range, where it would no longer be a local variable"
 }
 
+pub spec fn is_safe(region: Region, variable: Variable, chosen: Passage) -> Bool {
+  hands_back_all_needed(region, variable, chosen.handed_back_on)
+    and loses_nothing_in_exceptions(region, variable)
+    and not (chosen.is_parameter and may_enter_unset(region, variable))
+}
+
+// If the range changes the variable, and it may be read after some exit, it's handed back there.
+pub spec fn hands_back_all_needed(
+  region: Region,
+  variable: Variable,
+  handed_back_on: [Exit],
+) -> Bool {
+  every exit in region.graph.edges {
+    if exit.exit != :raises
+        and range_changes(region, variable)
+        and is_needed_after(region, variable, exit) {
+      handed_back_on.has(exit.exit)
+    }
+  }
+}
+
+// An exception hands nothing back, so no change before one may be needed after it.
+pub spec fn loses_nothing_in_exceptions(region: Region, variable: Variable) -> Bool {
+  every exit in region.graph.edges {
+    if exit.exit == :raises and is_needed_after(region, variable, exit) {
+      not is_changed_before(region, variable, exit.from)
+    }
+  }
+}
+
 pub fn passage(region: Region, variable: Variable) -> Passage {
-  // **Handed back.** If the range changes the variable, and it may be read after some exit, it's
-  // handed back on that exit.
-  claim if succeeds and range_changes(region, variable) {
-    every exit in region.graph.edges {
-      if exit.exit != :raises and is_needed_after(region, variable, exit) {
-        result.handed_back_on.has(exit.exit)
-      }
-    }
-  }
+  claim if succeeds { is_safe(region, variable, result) }
 
-  // **Never lost.** An exception hands nothing back, so no change before one is needed after it.
-  claim if succeeds {
-    every exit in region.graph.edges {
-      if exit.exit == :raises and is_needed_after(region, variable, exit) {
-        not is_changed_before(region, variable, exit.from)
-      }
-    }
+  if not region.mentioned.has(variable) {
+    return Passage { is_parameter: false, handed_back_on: [] }
   }
-
-  // **Never unset.** No path into the range leaves a parameter unset.
-  claim if succeeds and result.is_parameter { not may_enter_unset(region, variable) }
 
   if splits_closure(region, variable) { fail Hazard.shared_with_closure }
 

@@ -3,6 +3,7 @@ import ast
 import sys
 import warnings
 
+import surroundings
 from layout import Layout
 from lowering import Lowering
 from scopes import Scope
@@ -47,4 +48,6 @@ def describe(scope, layout):
         variables=list(lowering.variables),
         steps=lowering.steps,
         root=root,
+        obstacles=lowering.obstacles + surroundings.obstacles(scope),
+        await_lines=lowering.await_lines,
     )

@@ -56,6 +56,17 @@ pub type Step =
   | attempt(body: StepId, handler: StepId, otherwise: StepId)  // try, except and else
   | protect(body: StepId, cleanup: StepId)                     // try and finally
 
+// Code that would mean something else in another function.
+pub table ObstacleKind | reason: Str {
+  yields               | "yields"
+  docstring            | "is the function's docstring"
+  uses_super           | "uses `super()` or `__class__`"
+  private_name         | "has a private name, which only its class can use"
+  inspects_frame       | "looks up the function's variables by name, so none of them can move"
+}
+
+pub data Obstacle { line: LineNumber, kind: ObstacleKind }
+
 pub data Function {
   body: Span,
 
@@ -66,6 +77,9 @@ pub data Function {
   variables: List<Text>,  // the local ones, in order of first use
   steps: List<Step>,
   root: StepId,
+
+  obstacles: List<Obstacle>,
+  await_lines: List<LineNumber>,
 }
 
 pub data Outline { line_kinds: List<LineKind>, functions: List<Function> }

@@ -1,6 +1,14 @@
 // The reasons why a range can't be extracted.
+import ./passage { Hazard }
+import ./python { Obstacle }
 
-pub type Refusal = no_statements | outside_function | splits_statement
+pub type Refusal =
+  | no_statements
+  | outside_function
+  | splits_statement
+  | never_runs
+  | obstacle(Obstacle)
+  | variable(name: Text, Hazard)
 
 // Completes the sentence "The range can't be extracted: ...".
 pub fn Refusal.reason(self) -> Text {
@@ -8,5 +16,8 @@ pub fn Refusal.reason(self) -> Text {
     :no_statements => "it has no statements"
     :outside_function => "it isn't inside the body of one function"
     :splits_statement => "it splits a statement"
+    :never_runs => "it can never run"
+    :obstacle(obstacle) => "line {obstacle.line} {obstacle.kind.reason}"
+    :variable(name, hazard) => "`{name}` {hazard.reason}"
   }
 }

@@ -1,11 +1,12 @@
 // The part of a flow graph that a range of lines covers, and the ways into it and out of it.
 import ./graph { Graph, Node }
-import ./python { Exit, Jump, Span }
+import ./python { Exit, Jump, Span, Variable }
 import ./reach { Direction, Edge, Role }
 
 pub type Region {
   pub readonly graph: read Graph,
   pub readonly span: Span,
+  pub readonly mentioned: Set<Variable>,
 
   // There may be several of each, since a `finally` has several copies.
   pub readonly entries: List<Edge>,
@@ -19,6 +20,9 @@ pub type Region {
   pub readonly precedes: List<Bool>,
   pub readonly follows: List<Bool>,
 }
+  claim every node in @graph.nodes {
+    if @span.has(node.line) and node.action is :access(_, variable) { @mentioned.has(variable) }
+  }
   claim every edge in @graph.edges {
     if enters(@graph, @span, edge) { @entries.has(edge) }
   }
@@ -43,6 +47,11 @@ pub spec fn leaves(graph: Graph, span: Span, edge: Edge) -> Bool {
 pub fn Region.new(graph: Graph, span: Span) -> Region {
   claim result.graph == graph and result.span == span
 
+  var mentioned = Set<Variable>()
+  for node in graph.nodes {
+    if span.has(node.line) and node.action is :access(_, variable) { mentioned.add(variable) }
+  }
+
   is_inside = graph.nodes.map(node => span.has(node.line))
   entries = graph.edges.filter(edge => not is_inside[edge.from] and is_inside[edge.to])
   exits = graph.edges.filter(edge => is_inside[edge.from] and not is_inside[edge.to])
@@ -53,7 +62,7 @@ pub fn Region.new(graph: Graph, span: Span) -> Region {
 
   precedes = connected(graph, entries.map(edge => edge.from), :backward)
   follows = connected(graph, exits.map(edge => edge.to), :forward)
-  Region { graph, span, entries, exits, departures, precedes, follows }
+  Region { graph, span, mentioned, entries, exits, departures, precedes, follows }
 }
 
 fn connected(graph: Graph, sources: [Size], direction: Direction) -> List<Bool> {

@@ -1,0 +1,52 @@
+// Works out a helper's parameters, results and exits, or why the range can't have one.
+import ./passage { Passage }
+import ./python { Exit, Function, Jump, Span }
+import ./refusal { Refusal }
+import ./region { Region }
+
+pub data Plan {
+  passages: List<Passage>,  // one for each of the function's variables
+  exits: List<Exit>,        // the ways that the helper may return
+  jumps: List<Jump>,        // the statements that become its `return` statements
+  is_async: Bool,
+}
+
+pub fn check_obstacles(function: Function, span: Span) {
+  // **Yields are refused,** like all else that would mean something different in another function.
+  claim if function.obstacles.any(obstacle => span.first <= obstacle.line <= span.last) { fails }
+
+  for obstacle in function.obstacles {
+    if span.has(obstacle.line) or obstacle.kind == :inspects_frame {
+      fail Refusal.obstacle(obstacle)
+    }
+  }
+}
+
+pub fn plan(function: Function, region: Region) -> Plan {
+  claim if function.obstacles.any(obstacle => region.span.has(obstacle.line)) { fails }
+  claim if succeeds { result.passages.size == function.variables.size }
+  claim if succeeds {
+    every variable in 0..result.passages.size {
+      passage.is_safe(region, variable, result.passages[variable])
+    }
+  }
+
+  check_obstacles(function, region.span)
+  if region.entries.is_empty() { fail Refusal.never_runs }
+
+  var passages = List<Passage>()
+  for variable, name in function.variables {
+    invariant passages.size == variable
+    invariant every done in 0..variable { passage.is_safe(region, done, passages[done]) }
+
+    found = passage.passage(region, variable) catch hazard { fail Refusal.variable(name, hazard) }
+    passages.push(found)
+  }
+
+  Plan {
+    passages,
+    exits: Exit.all.filter(exit => region.departures.has(exit)),
+    jumps: region.jumps(),
+    is_async: function.await_lines.any(line => region.span.has(line)),
+  }
+}

@@ -1,0 +1,71 @@
+import ./graph { Graph }
+import ./samples
+import ./selection
+
+fn plan_of(sample: Str) -> Plan {
+  (source, span) = samples.parse(sample)
+  function = source.outline.functions[selection.select(source, span).function]
+  graph = Graph.of(function)
+  plan(function, Region.new(graph, span))
+}
+
+fn verdict(sample: Str) -> Text {
+  _ = plan_of(sample) catch Refusal(refusal) { return refusal.reason() }
+  "ok"
+}
+
+fn exits(body: Str) -> Text {
+  plan_of(samples.function(body)).exits.map(exit => exit.name).join(" ")
+}
+
+test "a jump is an exit if its target is outside the range" {
+  expect exits(">for i in p:|> if i: break|> continue") == "next"
+  expect exits("while p:|> for i in p: break|> else: continue") == "next continues"
+  expect exits("while p:|> if p: return 1|> break") == "returns breaks"
+  expect exits(">raise E") == ""
+}
+
+test "a range that yields is refused, but not one that only defines a generator" {
+  line = each(
+    "yield",
+    "x = yield from p",
+    "[i for i in (yield)]",
+    "def g(a=(yield)): pass",
+    "if 0: yield",
+  )
+  expect verdict(samples.function(">{line}")) == "line 2 yields"
+  expect verdict(samples.function(">def g(): yield|>h = lambda: (yield)|yield")) == "ok"
+}
+
+test "the helper is async only if the range waits" {
+  waits = each(
+    "await p",
+    "async with p: pass",
+    "async for i in p: pass",
+    "[[j async for j in i] for i in p]",
+  )
+  expect plan_of(" async def f(p):\n> {waits}\n").is_async
+  expect not plan_of(" async def f(p):\n> g = (await i async for i in p)\n  await p\n").is_async
+}
+
+test "a range that needs its class is refused" {
+  method = " class C:\n  def m(self):\n>  "
+  expect verdict(method + each("super().m()", "print(__class__)"))
+    == "line 3 uses `super()` or `__class__`"
+  expect verdict(method + each("self.__x", "__x = 1", "import __x")).contains("private name")
+  expect verdict(method + "super(C, self).__init__()") == "ok"
+  expect verdict(" class C:\n  def m(self):\n   def g():\n>   self.__x") == "ok"
+}
+
+test "so is one in a function that looks up its variables by name" {
+  lookup = each("locals()", "vars()", "eval(p)", "exec(p, None)")
+  expect verdict(samples.function(">x = 1|print({lookup})")).starts_with("line 3 looks up")
+  expect verdict(samples.function(">x = vars(p), eval(p, \{})")) == "ok"
+}
+
+test "other refusals say what's wrong" {
+  expect verdict(samples.function(">'''Does it.'''|pass")) == "line 2 is the function's docstring"
+  expect verdict(samples.function("return|>print(p)")) == "it can never run"
+  expect verdict(samples.function("if p: x = 1|>print(x)"))
+    == "`x` might be unset when the helper is called"
+}
