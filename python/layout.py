@@ -27,6 +27,8 @@ class Layout:
             elif token.type == tokenize.NEWLINE:
                 if first is not None:
                     self.logical_lines.update(dict.fromkeys(range(first, line + 1), Span(first, line)))
+                    if self.kinds[line - 1] == LineKind.blank:  # after a backslash
+                        self.kinds[line - 1] = LineKind.continuation
                 first = None
             elif token.type not in (tokenize.NL, tokenize.INDENT, tokenize.DEDENT, tokenize.ENDMARKER):
                 if first is None:

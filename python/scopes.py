@@ -1,5 +1,6 @@
 """Pairs each function and class with its symbol table."""
 import ast
+import builtins
 import functools
 import symtable
 
@@ -47,6 +48,15 @@ class Scope:
             return name not in self.bound_globals and not self.has_star_import
         hides = isinstance(self.node, FUNCTIONS) and self.is_local(name)
         return not hides and self.parent.is_builtin(name)
+
+    def global_names(self):
+        used = [symbol.get_name() for symbol in all_symbols(self.table) if symbol.is_global()]
+        return sorted({*self.names, *used, *dir(builtins)})
+
+    @functools.cached_property
+    def nearby_names(self):
+        outer = self.outermost_class_or_self().parent
+        return outer.nearby_names if outer.parent else sorted({each.get_name() for each in all_symbols(self.table)})
 
     @functools.cached_property
     def bound_globals(self):

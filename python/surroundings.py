@@ -1,8 +1,9 @@
 """Finds what ties a function's statements to the place where they stand, apart from its variables."""
 import ast
 
+from layout import DEFINITIONS, bodies
 from scopes import is_private
-from stet import Obstacle, ObstacleKind
+from stet import Declaration, Obstacle, ObstacleKind
 
 
 def obstacles(scope):
@@ -16,6 +17,32 @@ def obstacles(scope):
             found.append(Obstacle(node.lineno, ObstacleKind.uses_super))
         if scope.outermost_class_or_self() is not scope and any(is_private(name) for name in identifiers(node)):
             found.append(Obstacle(node.lineno, ObstacleKind.private_name))
+    return found
+
+
+def declarations(scope):
+    declared = {}
+    for statement in declaring_statements(scope.node.body):
+        keyword = "global" if isinstance(statement, ast.Global) else "nonlocal"
+        for name in map(scope.mangle, statement.names):
+            declared.setdefault(name, Declaration(keyword, name, [], [])).lines.append(statement.lineno)
+    # A name that only looks the same counts as a use, since a spare declaration does no harm.
+    for node in walk(scope.node.body) if declared else []:
+        if not isinstance(node, (ast.Attribute, ast.keyword)):
+            for name in map(scope.mangle, identifiers(node)):
+                if name in declared:
+                    declared[name].uses.append(node.lineno)
+    return list(declared.values())
+
+
+def declaring_statements(statements):
+    found = []
+    for statement in statements:
+        if isinstance(statement, (ast.Global, ast.Nonlocal)):
+            found.append(statement)
+        elif not isinstance(statement, DEFINITIONS):
+            for body in bodies(statement):
+                found += declaring_statements(body)
     return found
 
 

@@ -35,14 +35,16 @@ def outline(source):
         tree = ast.parse(source, feature_version=(3, 11))
     except SyntaxError as error:
         raise InvalidSource(error.lineno, error.msg) from None
-    functions = [describe(scope, layout) for scope in Scope.of_module(tree, source).functions()]
-    return Outline(layout.kinds, functions)
+    module = Scope.of_module(tree, source)
+    return Outline(layout.kinds, [describe(scope, layout) for scope in module.functions()], module.global_names())
 
 
 def describe(scope, layout):
     node, lowering = scope.node, Lowering(scope, layout)
     root = lowering.function()
     return Function(
+        first_line=layout.span(node).first,
+        home=layout.span(scope.outermost_class_or_self().node).first,
         body=Span(layout.span(node.body[0]).first, layout.span(node).last),
         blocks=layout.blocks(node.body),
         variables=list(lowering.variables),
@@ -50,4 +52,6 @@ def describe(scope, layout):
         root=root,
         obstacles=lowering.obstacles + surroundings.obstacles(scope),
         await_lines=lowering.await_lines,
+        declarations=surroundings.declarations(scope),
+        nearby_names=scope.nearby_names,
     )

@@ -67,7 +67,12 @@ pub table ObstacleKind | reason: Str {
 
 pub data Obstacle { line: LineNumber, kind: ObstacleKind }
 
+// A name that a function declares `global` or `nonlocal`, on `lines`.
+pub data Declaration { keyword: Text, name: Text, lines: List<LineNumber>, uses: List<LineNumber> }
+
 pub data Function {
+  first_line: LineNumber,  // of its decorators, if it has any
+  home: LineNumber,        // the first line of the definition that its helpers stand beside
   body: Span,
 
   // Each indented block of the function's own, with the body first. A block lists the lines of its
@@ -80,12 +85,21 @@ pub data Function {
 
   obstacles: List<Obstacle>,
   await_lines: List<LineNumber>,
+  declarations: List<Declaration>,
+
+  // Every name in it, in the functions around it, and in the functions inside those.
+  nearby_names: List<Text>,
 }
 
-pub data Outline { line_kinds: List<LineKind>, functions: List<Function> }
+pub data Outline {
+  line_kinds: List<LineKind>,
+  functions: List<Function>,
+  global_names: List<Text>,  // the built-ins, and those that the file defines or uses
+}
 
 pub data InvalidSource { line: Int?, message: Text }
 
 pub port Python {
   outline(source: Str) readonly -> Outline fails InvalidSource
+  check_syntax(source: Str) readonly fails InvalidSource
 }

@@ -9,6 +9,8 @@ pub type Refusal =
   | never_runs
   | obstacle(Obstacle)
   | variable(name: Text, Hazard)
+  | mixed_indentation(line: Size)
+  | would_not_compile(message: Text)
 
 // Completes the sentence "The range can't be extracted: ...".
 pub fn Refusal.reason(self) -> Text {
@@ -19,5 +21,7 @@ pub fn Refusal.reason(self) -> Text {
     :never_runs => "it can never run"
     :obstacle(obstacle) => "line {obstacle.line} {obstacle.kind.reason}"
     :variable(name, hazard) => "`{name}` {hazard.reason}"
+    :mixed_indentation(line) => "line {line} mixes tabs and spaces differently from the first"
+    :would_not_compile(message) => "the result wouldn't compile: {message}"
   }
 }

@@ -1,5 +1,5 @@
 // A Python file, with its lines and its outline.
-import ./python { InvalidSource, LineKind, LineNumber, Outline, Python }
+import ./python { Function, InvalidSource, LineKind, LineNumber, Outline, Python }
 
 pub type Source {
   pub readonly lines: List<Text>,  // Each has its line ending, which only the last may lack.
@@ -18,3 +18,8 @@ pub fn Source.parse(text: Str) -> Source {
 pub fn Source.line(self, number: LineNumber) -> Str { @lines[number - 1] }
 
 pub fn Source.kind(self, number: LineNumber) -> LineKind { @outline.line_kinds[number - 1] }
+
+// True if a new name in or beside this function could hide another, or be hidden by it.
+pub fn Source.is_taken(self, function: Function, name: Str) -> Bool {
+  @outline.global_names.has(name) or function.nearby_names.has(name)
+}

@@ -1,0 +1,128 @@
+import ./samples
+import ./selection
+
+fn patched(sample: Str) -> Text {
+  (source, span) = samples.parse(sample)
+  chosen = selection.select(source, span)
+  extract(source, Graph.of(source.outline.functions[chosen.function]), chosen, "part")
+    .patched_text()
+}
+
+test "the helper goes above the function, its decorators and its comment" {
+  sample = """
+     #!/usr/bin/env python3
+     # Adds them up.
+     @cached
+     def total(items, rate):
+       sum = 0
+       for item in items:
+    >    # Tax is extra.
+    >    price = item.price * rate
+
+    >    sum += price  # so far
+       return sum
+    """
+
+  expect patched(sample) == """
+    #!/usr/bin/env python3
+    def part(rate, sum, item):
+      # Tax is extra.
+      price = item.price * rate
+
+      sum += price  # so far
+      return sum
+
+
+    # Adds them up.
+    @cached
+    def total(items, rate):
+      sum = 0
+      for item in items:
+        sum = part(rate, sum, item)
+      return sum
+    """
+}
+
+// The `continue` can never run, so it hands nothing back.
+test "jumps become returns, and strings keep their spaces" {
+  sample = """
+     class C:
+         async def m(self, n):
+             while n:
+    >            n = await self.get('''
+    >            é''', "é"); print(n)
+    >            if n == "é": break; continue
+    >            if n: return n, \\
+    >                1  # both
+             return n
+    """
+
+  expect patched(sample) == """
+    async def part(self):
+        n = await self.get('''
+                é''', "é"); print(n)
+        if n == "é": return "break", None, n; return "continue", None, None
+        if n: return "return", (n, \\
+            1), None  # both
+        return None, None, n
+
+
+    class C:
+        async def m(self, n):
+            while n:
+                outcome, value, n = await part(self)
+                if outcome == "return":
+                    return value
+                if outcome == "break":
+                    break
+                if outcome == "continue":
+                    continue
+            return n
+    """
+}
+
+test "a nested function's helper is its neighbor, and both sides keep their declarations" {
+  sample = """
+     def outer(a, b):
+         def inner():
+             nonlocal a
+    >        global g
+    >        a = g = b
+             g += 1
+    """
+
+  expect patched(sample) == """
+    def outer(a, b):
+        def part():
+            nonlocal a
+            global g
+            a = g = b
+
+        def inner():
+            nonlocal a
+            global g
+            part()
+            g += 1
+    """
+}
+
+test "tabs and CR LF are kept, and the last line needn't have an ending" {
+  expect patched(" def f(a):\r\n \tif a:\r\n>\t\tprint(a)")
+    == "def part(a):\r\n\tprint(a)\r\n\r\n\r\ndef f(a):\r\n\tif a:\r\n\t\tpart(a)\r\n"
+}
+
+test "a long list of parameters is wrapped" {
+  (a, b) = ("a".repeat(40), "b".repeat(40))
+  expect patched(" def f({a}, {b}):\n>  {a}[{b}]\n")
+    == "def part(\n  {a},\n  {b},\n):\n  {a}[{b}]\n\n\n"
+      + "def f({a}, {b}):\n  part(\n    {a},\n    {b},\n  )\n"
+}
+
+test "a temporary doesn't hide one of the user's names" {
+  expect patched(" def f(value):\n> if value: return outcome\n  g()\n")
+    .contains("outcome_2, value_2 = ")
+}
+
+test "indentation that can't be moved is refused" {
+  expect patched(" def f(a):\n>        \t\tif a:\n>\t\t         pass\n") fails :mixed_indentation(3)
+}
