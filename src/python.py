@@ -1,6 +1,8 @@
 """The Python side of python.stet."""
 import ast
+import keyword
 import sys
+import unicodedata
 import warnings
 
 import surroundings
@@ -25,6 +27,11 @@ def check_syntax(source):
         raise InvalidSource(None, str(error)) from None
     except (RecursionError, MemoryError):
         raise InvalidSource(None, "the code is nested too deeply for Python") from None
+
+
+def is_identifier(name):
+    # Python would read a name that isn't normalized as a different one.
+    return name.isidentifier() and not keyword.iskeyword(name) and unicodedata.is_normalized("NFKC", name)
 
 
 def outline(source):

@@ -8,6 +8,10 @@ pub data Span { first: LineNumber, last: LineNumber } where first <= last
 
 pub fn Span.has(self, line: Int) -> Bool { @first <= line <= @last }
 
+pub fn Span.words(self) -> Text {
+  if @first == @last { "line {@first}" } else { "lines {@first}-{@last}" }
+}
+
 // What a line starts with.
 pub type LineKind =
   | blank
@@ -102,4 +106,5 @@ pub data InvalidSource { line: Int?, message: Text }
 pub port Python {
   outline(source: Str) readonly -> Outline fails InvalidSource
   check_syntax(source: Str) readonly fails InvalidSource
+  is_identifier(name: Str) readonly -> Bool
 }
