@@ -11,6 +11,7 @@ import ./python { InvalidSource, LineNumber, Python, Span }
 import ./refusal { Refusal }
 import ./selection
 import ./source { Source }
+import ./suggest
 
 // Prints a patch that turns some lines of a Python function into a helper function.
 data Options {
@@ -21,7 +22,7 @@ data Options {
 
 Options is cli.Cli { file as "FILE", range as "FIRST-LAST", name as "NAME" }
 
-type Failure = refused(Text) | bad_input(Text) | lost_output(Text)
+type Failure = refused(reason: Text, advice: Text) | bad_input(Text) | lost_output(Text)
 
 fn parse_range(text: Str) -> Span? {
   (first_text, last_text) = text.cut('-')
@@ -62,7 +63,12 @@ fn run(options: Options) {
   }
 
   var changes = patch_for(source, range, options.name) catch Refusal(refusal) {
-    fail Failure.refused("can't extract {range.words()}: {refusal.reason()}")
+    advice: Text = match suggest.nearest(source, range, options.name) {
+      some(nearest) => "the nearest range that can be extracted is {nearest.first}-{nearest.last}"
+      none => "no range in this file can be extracted"
+    }
+
+    fail Failure.refused("can't extract {range.words()}: {refusal.reason()}", advice)
   }
 
   if text.starts_with(patch.byte_order_mark) { changes.keep_byte_order_mark() }
@@ -79,7 +85,10 @@ fn main() -> u8 {
   options = cli.read<Options>("extract-function") catch e { return cli.report(e) }
   run(options) catch failure {
     return match failure {
-      :refused(message) => report(1, message)
+      :refused(reason, advice) => {
+        _ = report(1, reason)
+        report(1, advice)
+      }
       :bad_input(message) => report(2, message)
       :lost_output(message) => report(3, message)
     }

@@ -6,6 +6,7 @@ fn files() -> FakeDisk {
   var disk = FakeDisk.new()
   disk.files["f.py"] = copy sample.bytes
   disk.files["marked.py"] = concat([patch.byte_order_mark, sample])
+  disk.files["flat.py"] = copy "x = 1\n".bytes
   disk.files["broken.py"] = copy "x = 1\ndef f(:\n".bytes
   disk.files["latin.py"] = concat(["# ", [0xe9], "\n"])
   disk
@@ -48,14 +49,22 @@ test "a byte-order mark is kept" {
   expect command("marked.py 2-2 g") == "0" and Stdout.out.contains("+\u{feff}def g(a):")
 }
 
-test "a refusal exits with 1, and prints no patch" {
-  (range, message) = each(
-    ("2-3", "1 can't extract lines 2-3: line 3 yields"),
-    ("4", "1 can't extract line 4: it splits a statement"),
-    ("6", "1 can't extract line 6: `c` might be unset when the helper is called"),
+test "a refusal exits with 1, and suggests a range in place of a patch" {
+  (range, message, nearest) = each(
+    ("2-3", "1 can't extract lines 2-3: line 3 yields", "2-2"),
+    ("4", "1 can't extract line 4: it splits a statement", "4-6"),
+    ("6", "1 can't extract line 6: `c` might be unset when the helper is called", "4-6"),
   )
 
-  expect command("f.py {range} g") == message and Stdout.out == ""
+  expect command("f.py {range} g")
+    == "{message}|the nearest range that can be extracted is {nearest}"
+  expect Stdout.out == ""
+}
+
+test "a refusal says if there's nothing to suggest" {
+  expect command("flat.py 1 g")
+    == "1 can't extract line 1: it isn't inside the body of one function"
+      + "|no range in this file can be extracted"
 }
 
 test "a bad range exits with 2" {

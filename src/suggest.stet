@@ -1,0 +1,91 @@
+// Finds the nearest range that can be extracted.
+import ./extract
+import ./graph { Graph }
+import ./passage
+import ./plan
+import ./python { LineNumber, Span, Variable }
+import ./refusal { Refusal }
+import ./region { Region }
+import ./selection { Selection }
+import ./source { Source }
+
+// The distance between two ranges is how far the first line moves, plus how far the last does. Of
+// two that are as near, the longer wins, and then the earlier.
+pub fn nearest(source: Source, range: Span, name: Str) -> Span? {
+  var search = Search.new(source, range)
+  for distance in 0..2 * source.lines.size {
+    for candidate in search.candidates(range, distance) {
+      if search.can_extract(source, candidate, name) { return candidate.code }
+    }
+  }
+
+  none
+}
+
+data BlockId { function: Size, index: Size }
+data Start { line: LineNumber, block: BlockId }
+
+type Search {
+  starts: List<Start>,            // of every statement, nearest to the range's first line first
+  ends: Map<Int, List<BlockId>>,  // the blocks that have a statement that ends on each line
+  graphs: Map<Size, Graph> = Map(),
+
+  // For each function, the variable that caused the last refusal. It usually causes the next too,
+  // so trying it first saves looking at all the others.
+  suspects: Map<Size, Variable> = Map(),
+}
+
+fn Search.new(source: Source, range: Span) -> Search {
+  var starts = List<Start>(), ends = Map<Int, List<BlockId>>()
+  for function, each in source.outline.functions {
+    for index, statements in each.blocks {
+      block = BlockId { function, index }
+      for statement in statements {
+        starts.push(Start { line: statement.first, block })
+        ends.get_or_insert(statement.last, []).push(block)
+      }
+    }
+  }
+
+  starts.sort_by(start => (start.line - range.first).abs())
+  Search { starts, ends }
+}
+
+// The runs of statements at exactly this distance, best first.
+fn Search.candidates(self, range: Span, distance: Int) -> List<Selection> {
+  var found = List<Selection>()
+  for start in @starts {
+    left = distance - (start.line - range.first).abs()
+    if left < 0 { break }
+    for last in [range.last - left, range.last + left] {
+      if last >= start.line and @ends.get(last) is some(blocks) and blocks.has(start.block) {
+        code = Span { first: start.line, last }
+        found.push(Selection { function: start.block.function, code, moved: code })
+      }
+    }
+  }
+
+  found.sort_by(each => (each.code.first - each.code.last, each.code.first))
+  found.dedup()
+  found
+}
+
+fn Search.can_extract(edit self, source: Source, candidate: Selection, name: Str) -> Bool {
+  function = source.outline.functions[candidate.function]
+  plan.check_obstacles(function, candidate.code) catch _ { return false }
+
+  graph = @graphs.get_or_insert_by(candidate.function, () => Graph.of(function))
+  if @suspects.get(candidate.function) is some(suspect) {
+    _ = passage.passage(Region.new(graph, candidate.code), suspect) catch _ { return false }
+  }
+
+  _ = extract.extract(source, graph, candidate, name) catch Refusal(refusal) {
+    if refusal is :variable(culprit, _) and function.variables.find(culprit) is some(variable) {
+      @suspects[candidate.function] = variable
+    }
+
+    return false
+  }
+
+  true
+}
