@@ -1,0 +1,168 @@
+#!/usr/bin/env python3
+"""Extracts ranges from random functions, and checks that each function still does the same.
+
+Both versions run many times, with the same random conditions and exceptions. They have to make the
+same calls with the same values, and end in the same way. To try more, pass FIRST_SEED and COUNT.
+"""
+import collections
+import os
+import random
+import re
+import subprocess
+import sys
+from concurrent.futures import ProcessPoolExecutor
+
+# {v} is a variable, {e} an expression, {t} a test, {b} a block and {l} a loop's block.
+EXPRESSIONS = ["{v}", "{v}", "1", "call()", "call({v})", "call({v}, {v})", "call({e}, {e})", "({v} := {e})",
+               "({e} if {t} else {e})", "call([{v} for {v} in items()])", "sum(call({v}) for _ in items())",
+               "call([({v} := i) for i in items()])", "({v} and {e})", "call({{{e}: {e}}} and 1)"]
+TESTS = ["flip()", "flip()", "flip()", "flip({e})", "not {t}", "({t} and {t})", "({t} or {t})", "({v} := flip())"]
+SIMPLE = ["{v} = {e}"] * 6 + ["call({v})"] * 2 + ["{v} += {e}", "{v}, {v} = {e}, {e}", "{v} = {e}; {v} = {e}"]
+RARE = ["del {v}", "return", "return {e}", "raise Oops", "assert {t}, {e}", "keep(lambda: {v})", "run_kept()",
+        "run_kept()", "def inner():\n nonlocal a\n a = call({v})\nkeep(inner)", "{v} = call(len('''\n'''),\n  {e})",
+        "class Inner:\n def get(): return {v}\nkeep(Inner.get)", "keep(({v} for _ in [1]).__next__)", "{v}: int"]
+JUMPS = ["if {t}: return {e}", "if {t}: return {e}, {e}", "if {t}: return"]
+LOOP_JUMPS = ["if {t}: break", "if {t}: continue", "break", "continue"]
+COMPOUND = ["if {t}:\n{b}", "if {t}:\n{b}\nelse:\n{b}", "if {t}:\n{b}\nelif {t}:\n{b}", "for {v} in items():\n{l}",
+            "for {v} in items():\n{l}\nelse:\n{b}", "while flip():\n{l}", "while True:\n if not flip(): break\n{l}",
+            "try:\n{b}\nexcept Oops:\n{b}", "try:\n{b}\nexcept Exception as error:\n{b}\nelse:\n{b}",
+            "try:\n{b}\nexcept Oops as {v}:\n{b}", "try:\n{b}\nfinally:\n{b}", "with Manager() as {v}:\n{b}",
+            "match call() % 3, call():\n case 0, {v} if {t}:\n {b}\n case 1, _:\n {b}"]
+Shape = collections.namedtuple("Shape", "header indent footer extra")
+SHAPES = [
+    Shape("def f(a, b):", 1, "", []),
+    Shape("def f(a, b):", 1, "", ["{v} = yield {e}"]),
+    Shape("async def f(a, b):", 1, "", ["{v} = await pause({e})"]),
+    Shape("class C:\n def m(self, a, b):", 2, "f = C().m", []),
+    Shape("d = 0\ndef f(a, b):\n global d", 1, "keep(lambda: d)", []),
+    Shape("def outer(c):\n keep(lambda: c)\n def f(a, b):\n  nonlocal c", 2, " return f\nf = outer(0)", []),
+]
+
+
+def generate(rng):
+    shape = rng.choice(SHAPES)
+
+    def expand(template, depth, in_loop):
+        def fill(match):
+            indent, hole = match.groups()
+            if hole in "bl":
+                return block(depth + 1, in_loop or hole == "l", indent + " ")
+            choices = {"v": "abcde", "e": EXPRESSIONS, "t": TESTS}[hole]
+            return indent + expand(rng.choice(choices), depth, in_loop)
+
+        return re.sub(r"( *)\{([vetbl])\}", fill, template)
+
+    def block(depth, in_loop, indent):
+        statements = []
+        for _ in range(rng.randint(1, 3) if depth else 6):
+            kinds = [SIMPLE, SIMPLE, SIMPLE, RARE, JUMPS + LOOP_JUMPS * in_loop + shape.extra * 3]
+            statements.append(expand(rng.choice(rng.choice(kinds + [COMPOUND] * (3 - depth))), depth, in_loop))
+        return "\n".join(indent + line for line in "\n".join(statements).split("\n"))
+
+    indent = " " * shape.indent
+    start = "".join(f"{indent}{name} = call()\n" for name in "cde" if rng.random() < 0.8)
+    text = f"{shape.header}\n{start}{block(0, False, indent)}\n{indent}call({rng.choice('abcde')})\n{shape.footer}\n"
+    text = text.replace("{{", "{").replace("}}", "}")
+    try:
+        compile(text, "generated", "exec")
+    except SyntaxError:  # such as `:=` on a comprehension's own variable
+        return generate(rng)
+    return text
+
+
+class Oops(Exception):
+    pass
+
+
+def trace(code, seed):
+    """Runs f, and returns all that can be seen from outside it."""
+    rng, log, kept = random.Random(seed), [], []
+
+    def call(*values):
+        log.append(repr(values))
+        if rng.random() < 0.06:
+            raise Oops
+        return len(log)
+
+    def flip(*values):
+        log.append(repr(values))
+        return len(log) < 200 and rng.random() < 0.5
+
+    def observe(action):
+        try:
+            log.append(repr(action()))
+        except NameError:  # Its kind and its message depend on whether a closure shares the variable.
+            log.append("unset")
+        except Exception as error:
+            log.append(repr(error))
+
+    def run_kept():
+        for closure in kept:
+            observe(closure)
+
+    class Manager:
+        def __enter__(self):
+            return call()
+
+        def __exit__(self, *_):
+            return call() and flip()
+
+    async def pause(value):
+        return call(value)
+
+    def run():
+        result = names["f"](1, 2)
+        while hasattr(result, "send"):
+            log.append(repr(result.send(None)))
+        return result
+
+    names = dict(call=call, flip=flip, items=lambda: range(rng.randrange(3)), keep=kept.append,
+                 run_kept=run_kept, Manager=Manager, Oops=Oops, pause=pause)
+    exec(code, names)
+    observe(run)
+    run_kept()
+    return log
+
+
+def extract(path, first, last):
+    return subprocess.run([os.environ["PROGRAM"], path, f"{first}-{last}", "helper"], capture_output=True, text=True)
+
+
+def check(seed):
+    rng = random.Random(seed)
+    before, path = generate(rng), f"case{seed}.py"
+    lines = before.splitlines(keepends=True)
+    with open(path, "w") as file:
+        file.write(before)
+
+    first = rng.randint(1, len(lines))
+    last = min(first + rng.choice([0, 1, 2, 4, 8, 16]), len(lines))
+    result = extract(path, first, last)
+    if result.returncode == 1:
+        first, last = map(int, re.search(r"extracted is (\d+)-(\d+)", result.stderr).groups())
+        result = extract(path, first, last)
+    context = f"seed {seed}, lines {first}-{last} of:\n{before}\n{result.stdout}{result.stderr}"
+    assert result.returncode == 0, context
+
+    subprocess.run(["patch", "-s", "--fuzz=0", path], input=result.stdout, text=True, check=True)
+    with open(path) as file:
+        after = file.read()
+    os.remove(path)
+
+    home = next(at for at, line in enumerate(after.splitlines()) if "def helper(" in line)
+    assert re.match(r" *(async|def|class) ", lines[home]), f"the helper is misplaced: {context}"
+    parts = ["".join(part) for part in (lines[:home], lines[home : first - 1], lines[last:])]
+    assert re.fullmatch(".+".join(map(re.escape, parts)), after, re.DOTALL), f"other text changed: {context}"
+
+    old, new = compile(before, "before", "exec"), compile(after, "after", "exec")
+    for run in range(150):
+        assert trace(old, run) == trace(new, run), f"run {run} differs: {context}"
+    return "outcome" in after
+
+
+if __name__ == "__main__":
+    first_seed, count = map(int, sys.argv[1:] or [0, 400])
+    with ProcessPoolExecutor(4) as pool:
+        with_outcome = sum(pool.map(check, range(first_seed, first_seed + count)))
+    assert with_outcome > count // 20, "too few of the helpers have several exits to test them"
+    print(f"{count} extractions behaved the same, {with_outcome} of them with several exits")
