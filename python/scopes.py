@@ -72,8 +72,8 @@ def outer_names(table):
     """Lists the enclosing functions' variables that a scope uses, each with whether it changes it."""
     found = [(symbol.get_name(), is_bound(symbol)) for symbol in table.get_symbols() if symbol.is_free()]
     inner = [pair for child in table.get_children() for pair in outer_names(child)]
-    if table.get_type() == "class":  # Its own names don't hide anything from its methods.
-        return found + inner
+    if table.get_type() == "class":  # Of its own names, its methods see only __class__.
+        return found + [(name, changes) for name, changes in inner if name != "__class__"]
     return found + [(name, changes) for name, changes in inner if table.lookup(name).is_free()]
 
 

@@ -93,3 +93,7 @@ test "an inner scope's own names are left alone" {
   expect x_in("x = 1|>lambda x=x: x|x = 2") == "in"
   expect x_in("x = 1|>[x := i for i in p]|print(x)") == "in next"
 }
+
+test "a class gives its methods `__class__`, so that isn't looked for outside it" {
+  expect x_in("x = 1|>def g():|> class C:|>  def m(self): return super().m(x)") == "in"
+}
