@@ -89,3 +89,12 @@ test "a pattern binds its names when it matches, even if its guard is false" {
   expect unset_here("match p:\n case a if a: b = 1\npass # here") == "b"
   expect needed_here("a = b = 1\npass # here\nmatch p:\n case a.X | b(): pass") == "a b p"
 }
+
+test "twelve `finally` clauses, each inside the last, don't exhaust memory" {
+  var body = "while p:\n"
+  for depth in 1..=12 {
+    body.add("{" ".repeat(depth)}try: g()\n{" ".repeat(depth)}finally:\n")
+  }
+
+  expect needed_here("{body}{" ".repeat(13)}pass # here") == "p"
+}

@@ -117,23 +117,45 @@ fn Graph.add(edit self, steps: [Step], step: StepId, next: Size, context: Contex
       on_raise = @add(steps, handler, next, context)
       @add(steps, body, on_success, Context { ..context, on_raise })
     }
-    :protect(body, cleanup) => {
-      var inner = context
-      if edit inner.innermost_loop is some(target) {
-        target.on_break = @add_cleanup(steps, cleanup, :breaks, target.on_break, context)
-        target.on_continue = @add_cleanup(steps, cleanup, :continues, target.on_continue, context)
-      }
-
-      inner.on_return = @add_cleanup(steps, cleanup, :returns, context.on_return, context)
-      inner.on_raise = @add_cleanup(steps, cleanup, :raises, context.on_raise, context)
-      on_success = @add_cleanup(steps, cleanup, :next, next, context)
-      @add(steps, body, on_success, inner)
-    }
+    :protect(body, cleanup) => @add_protected(steps, body, cleanup, next, context)
   }
 }
 
 // Each way out of a `try` gets its own copy of the `finally`. With one copy, a path could enter by
 // an exception and leave normally, and all that the `try` sets would seem to be maybe unset.
+fn Graph.add_protected(
+  edit self,
+  steps: [Step],
+  body: StepId,
+  cleanup: StepId,
+  next: Size,
+  context: Context,
+) -> Size {
+  var inner = context
+  inner.on_raise = @add_cleanup(steps, cleanup, :raises, context.on_raise, context)
+  inner.on_return = @add_node(:nothing, context.line)
+  if edit inner.innermost_loop is some(target) {
+    target.on_break = @add_node(:nothing, context.line)
+    target.on_continue = @add_node(:nothing, context.line)
+  }
+
+  on_success = @add_cleanup(steps, cleanup, :next, next, context)
+  body_edges = @edges.size
+  first = @add(steps, body, on_success, inner)
+
+  // Copies multiply when one `finally` is inside another, so a jump gets one only if it's used.
+  for exit in [Exit.returns, Exit.breaks, Exit.continues] {
+    if exit != :returns and context.innermost_loop is none { continue }
+    from = inner.jump_target(exit).0
+    if @edges[body_edges..].any(edge => edge.to == from) {
+      to = @add_cleanup(steps, cleanup, exit, context.jump_target(exit).0, context)
+      @edges.push(Edge { from, to })
+    }
+  }
+
+  first
+}
+
 fn Graph.add_cleanup(
   edit self,
   steps: [Step],
