@@ -1,7 +1,9 @@
 """The Python side of python.stet."""
 import ast
+import contextlib
 import keyword
 import sys
+import threading
 import unicodedata
 import warnings
 
@@ -11,16 +13,28 @@ from lowering import Lowering
 from scopes import Scope
 from stet import Function, InvalidSource, Outline, Span
 
-# Python accepts expressions some 3,000 levels deep, and each level takes several calls here.
-sys.setrecursionlimit(20_000)
+# The recursion limit is shared by all threads, and decides how deep a program the compiler accepts.
+recursion_limit_lock = threading.Lock()
 
 # The user's code may have invalid escapes and the like, which aren't ours to report.
 warnings.simplefilter("ignore")
 
 
+@contextlib.contextmanager
+def recursion_limit(limit):
+    with recursion_limit_lock:
+        usual = sys.getrecursionlimit()
+        sys.setrecursionlimit(limit)
+        try:
+            yield
+        finally:
+            sys.setrecursionlimit(usual)
+
+
 def check_syntax(source):
     try:
-        compile(source.encode(), "<source>", "exec", dont_inherit=True)
+        with recursion_limit(1_000):  # Python's default
+            compile(source.encode(), "<source>", "exec", dont_inherit=True)
     except SyntaxError as error:
         raise InvalidSource(error.lineno or None, error.msg) from None
     except ValueError as error:
@@ -36,6 +50,12 @@ def is_identifier(name):
 
 def outline(source):
     check_syntax(source)
+    # That accepts expressions some 3,000 levels deep, and each level takes several calls here.
+    with recursion_limit(30_000):
+        return describe_module(source)
+
+
+def describe_module(source):
     layout = Layout(source)
     # Later versions add kinds of scope that this code doesn't know.
     try:

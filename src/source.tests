@@ -11,3 +11,8 @@ test "text that Python or patch would misread is rejected" {
   expect Source.parse("x = 1\ndef f(:\n") fails InvalidSource { line: some(2), .. }
   expect Source.parse(each("break\n", "x = 1\0\n", "x = 1\ry = 2\n")) fails InvalidSource { .. }
 }
+
+test "an expression may be as deep as Python allows, and no deeper" {
+  expect Source.parse("def f(a):\n return a" + "+a".repeat(2_500)).lines.size == 2
+  expect Source.parse("def f(a):\n return a" + "+a".repeat(50_000)) fails InvalidSource { .. }
+}
