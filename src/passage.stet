@@ -14,6 +14,7 @@ pub table Hazard      | reason: Str {
   lost_in_exception   | "might change before an exception, and be needed after it's caught or swallowed"
   changed_in_finally  | "is changed by a `finally` after the helper would have handed it back"
   shared_with_closure | "is shared with a closure, which would see a different copy of it"
+  outlives_del        | "would be deleted only in the helper, so its value would stay alive"
   no_longer_local     | "is used outside the range, where it would no longer be a local variable"
 }
 
@@ -70,6 +71,7 @@ pub fn passage(region: Region, variable: Variable) -> Passage {
   }
 
   check_results(region, variable, handed_back_on, unset)
+  if is_parameter and is_unset_in_range(region, variable) { fail Hazard.outlives_del }
   if handed_back_on.is_empty() and stops_being_local(region, variable) {
     fail Hazard.no_longer_local
   }
@@ -181,6 +183,10 @@ fn check_results(region: Region, variable: Variable, handed_back_on: [Exit], uns
       fail Hazard.changed_in_finally
     }
   }
+}
+
+fn is_unset_in_range(region: Region, variable: Variable) -> Bool {
+  region.graph.nodes.any(node => region.span.has(node.line) and node.access_to(variable) == :unset)
 }
 
 // With no binding left in the function, Python would look for the name outside it.

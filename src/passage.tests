@@ -97,3 +97,8 @@ test "an inner scope's own names are left alone" {
 test "a class gives its methods `__class__`, so that isn't looked for outside it" {
   expect x_in("x = 1|>def g():|> class C:|>  def m(self): return super().m(x)") == "in"
 }
+
+test "`del` has to go on releasing the value" {
+  expect x_in("x = g()|>del x|g()") fails :outlives_del
+  expect x_in(">x = g()|>del x|g()") == ""
+}
