@@ -3,8 +3,8 @@ import ast
 import contextlib
 
 from scopes import outer_names, parameters
-from stet import Access, Exit, Jump, Obstacle, ObstacleKind, Position, ReturnValue, Step
-from surroundings import finds_own_class, inspects_frame
+from stet import Access, Exit, Jump, Obstacle, ObstacleKind, Position, ReturnValue, Span, Step
+from surroundings import catches_stop_iteration, finds_own_class, inspects_frame
 
 CONSUMERS = "all any dict frozenset list max min next set sorted sum tuple".split()
 
@@ -16,7 +16,7 @@ class Lowering:
         self.scope, self.layout = scope, layout
         self.steps = []
         self.variables = {}
-        self.obstacles, self.await_lines = [], []
+        self.obstacles, self.await_lines, self.stop_catchers = [], [], []
         self.hidden = frozenset()  # the names that belong to a lambda or a comprehension
         self.is_deferred = False  # true in code that may run at any later time
         self.nothing = self.add(Step.sequence([]))
@@ -130,6 +130,8 @@ class Lowering:
         return self.sequence(evaluated, *captures, self.bind(node.name))
 
     def try_statement(self, node):
+        if catches_stop_iteration(node):
+            self.stop_catchers.append(Span(self.layout.span(node.body[0]).first, node.body[-1].end_lineno))
         step = self.block(node.body)
         if node.handlers:
             handlers = [self.handler(handler) for handler in node.handlers]

@@ -62,6 +62,11 @@ def inspects_frame(call):
     return False
 
 
+def catches_stop_iteration(statement):
+    types = walk(handler.type for handler in statement.handlers if handler.type)
+    return any(isinstance(node, ast.Name) and node.id == "StopIteration" for node in types)
+
+
 def walk(statements):
     return [node for statement in statements for node in ast.walk(statement)]
 

@@ -34,6 +34,12 @@ pub fn plan(function: Function, region: Region) -> Plan {
   check_obstacles(function, region.span)
   if region.entries.is_empty() { fail Refusal.never_runs }
 
+  // Python turns a StopIteration that leaves a coroutine into a RuntimeError.
+  is_async = function.await_lines.any(line => region.span.has(line))
+  if is_async and function.stop_catchers.any(body => body.has(region.span.first)) {
+    fail Refusal.hides_stop_iteration
+  }
+
   var passages = List<Passage>()
   for variable, name in function.variables {
     invariant passages.size == variable
@@ -47,6 +53,6 @@ pub fn plan(function: Function, region: Region) -> Plan {
     passages,
     exits: Exit.all.filter(exit => region.departures.has(exit)),
     jumps: region.jumps(),
-    is_async: function.await_lines.any(line => region.span.has(line)),
+    is_async,
   }
 }

@@ -69,3 +69,9 @@ test "other refusals say what's wrong" {
   expect verdict(samples.function("if p: x = 1|>print(x)"))
     == "`x` might be unset when the helper is called"
 }
+
+test "an async helper can't raise StopIteration to its caller" {
+  (above, below) = (" async def f(p):\n  try:\n", "  except (E, StopIteration): pass\n")
+  expect verdict("{above}>  await next(p)\n{below}").contains("StopIteration")
+  expect verdict("{above}>  next(p)\n{below}") == "ok"
+}

@@ -79,6 +79,7 @@ def describe(scope, layout):
         root=root,
         obstacles=lowering.obstacles + surroundings.obstacles(scope),
         await_lines=lowering.await_lines,
+        stop_catchers=lowering.stop_catchers,
         declarations=surroundings.declarations(scope),
         nearby_names=scope.nearby_names,
     )

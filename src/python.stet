@@ -89,6 +89,7 @@ pub data Function {
 
   obstacles: List<Obstacle>,
   await_lines: List<LineNumber>,
+  stop_catchers: List<Span>,  // the body of each `try` that catches StopIteration by name
   declarations: List<Declaration>,
 
   // Every name in it, in the functions around it, and in the functions inside those.

@@ -7,6 +7,7 @@ pub type Refusal =
   | outside_function
   | splits_statement
   | never_runs
+  | hides_stop_iteration
   | obstacle(Obstacle)
   | variable(name: Text, Hazard)
   | mixed_indentation(line: Size)
@@ -19,6 +20,7 @@ pub fn Refusal.reason(self) -> Text {
     :outside_function => "it isn't inside the body of one function"
     :splits_statement => "it splits a statement"
     :never_runs => "it can never run"
+    :hides_stop_iteration => "an async helper couldn't pass StopIteration to the `try` around it"
     :obstacle(obstacle) => "line {obstacle.line} {obstacle.kind.reason}"
     :variable(name, hazard) => "`{name}` {hazard.reason}"
     :mixed_indentation(line) => "line {line} mixes tabs and spaces differently from the first"
