@@ -3,10 +3,11 @@ import ast
 import io
 import tokenize
 
-from stet import LineKind, Span
+from stet import InvalidSource, LineKind, Span
 
 FUNCTIONS = (ast.FunctionDef, ast.AsyncFunctionDef)
 DEFINITIONS = (*FUNCTIONS, ast.ClassDef)
+LONE_BACKSLASH = "a statement starts with a lone backslash, so its indentation is unclear"
 
 
 class Layout:
@@ -15,7 +16,13 @@ class Layout:
         self.kinds = [LineKind.continuation if line.strip() else LineKind.blank for line in self.lines]
         self.logical_lines = {}  # from each line of code to the Span of the logical line that it's in
         self.statement_starts = set()
-        self.read_tokens()
+        try:
+            self.read_tokens()
+        except IndentationError as error:  # tokenize and the compiler differ only over a lone backslash.
+            raise InvalidSource(error.lineno, LONE_BACKSLASH) from None
+        for number, kind in enumerate(self.kinds, 1):
+            if kind == LineKind.continuation and number not in self.logical_lines:
+                raise InvalidSource(number, LONE_BACKSLASH)
 
     def read_tokens(self):
         first = None

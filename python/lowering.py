@@ -71,6 +71,9 @@ class Lowering:
 
     def statement(self, node):
         self.note(node)
+        if isinstance(node, ast.AnnAssign):  # A `yield` there never runs, but still makes a generator.
+            for part in ast.walk(node.annotation):
+                self.note(part)
         match node:
             case ast.Assign():
                 return self.values(node.value, *node.targets)

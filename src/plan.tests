@@ -32,6 +32,7 @@ test "a range that yields is refused, but not one that only defines a generator"
     "[i for i in (yield)]",
     "def g(a=(yield)): pass",
     "if 0: yield",
+    "x: (yield) = 1",
   )
   expect verdict(samples.function(">{line}")) == "line 2 yields"
   expect verdict(samples.function(">def g(): yield|>h = lambda: (yield)|yield")) == "ok"

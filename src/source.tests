@@ -16,3 +16,8 @@ test "an expression may be as deep as Python allows, and no deeper" {
   expect Source.parse("def f(a):\n return a" + "+a".repeat(2_500)).lines.size == 2
   expect Source.parse("def f(a):\n return a" + "+a".repeat(50_000)) fails InvalidSource { .. }
 }
+
+test "a statement's indentation has to be on its own line" {
+  indent = each("    ", "  ", "")
+  expect Source.parse("if a:\n    b\n    \\\n{indent}c\n") fails InvalidSource { .. }
+}
