@@ -128,8 +128,10 @@ class Lowering:
         else:
             header = [*defaults(node.args), *[each.annotation for each in parameters(node.args)], node.returns]
         evaluated = self.values(*node.decorator_list, *header)
-        names = outer_names(self.scope.table_of(node))
-        captures = [self.access(Access.capture_to_change if changes else Access.capture, name) for name, changes in names]
+        captures = [
+            self.access(Access.capture_to_change if changes else Access.capture, name)
+            for name, changes in outer_names(self.scope.table_of(node))
+        ]
         return self.sequence(evaluated, *captures, self.bind(node.name))
 
     def try_statement(self, node):
@@ -235,7 +237,8 @@ class Lowering:
             case ast.Name(ctx=ast.Store()):
                 return self.access(Access.write, node.id)
             case ast.Name(ctx=ast.Del()):
-                return self.sequence(self.access(Access.read, node.id), self.may_raise, self.access(Access.unset, node.id))
+                read = self.access(Access.read, node.id)
+                return self.sequence(read, self.may_raise, self.access(Access.unset, node.id))
             case ast.Name():
                 return self.sequence(self.access(Access.read, node.id), self.may_raise)
             case ast.Tuple(ctx=ast.Store()) | ast.List(ctx=ast.Store()):
@@ -249,9 +252,9 @@ class Lowering:
                 step = self.branch(self.test(node), self.nothing, self.nothing)
             case ast.IfExp():
                 step = self.branch(self.test(node.test), self.value(node.body), self.value(node.orelse))
-            case ast.Compare(comparators=[second, _, *_]):
+            case ast.Compare(comparators=[second, *later]) if later:
                 first = self.values(node.left, second)
-                tests = [self.sequence(self.may_raise, self.may_be_false, self.value(each)) for each in node.comparators[1:]]
+                tests = [self.sequence(self.may_raise, self.may_be_false, self.value(each)) for each in later]
                 step = self.sequence(first, self.branch(self.sequence(*tests), self.nothing, self.nothing))
             case ast.Dict():
                 step = self.values(*[part for pair in zip(node.keys, node.values) for part in pair])
@@ -260,7 +263,8 @@ class Lowering:
             case ast.ListComp() | ast.SetComp() | ast.DictComp() | ast.GeneratorExp():
                 step = self.comprehension(node, is_deferred=isinstance(node, ast.GeneratorExp))
             case ast.Call() if finds_own_class(node):  # super() reads the first parameter.
-                step = self.sequence(*[self.access(Access.read, each.arg) for each in parameters(self.scope.node.args)[:1]])
+                first = parameters(self.scope.node.args)[:1]
+                step = self.sequence(*[self.access(Access.read, each.arg) for each in first])
             case ast.Call() if self.consumes_argument(node):
                 step = self.consuming_call(node)
             case _:
@@ -269,7 +273,8 @@ class Lowering:
 
     def consumes_argument(self, node):
         """True for a call that has finished with its generator and its key function when it returns."""
-        joins = isinstance(node.func, ast.Attribute) and isinstance(node.func.value, ast.Constant) and node.func.attr == "join"
+        callee = node.func
+        joins = isinstance(callee, ast.Attribute) and isinstance(callee.value, ast.Constant) and callee.attr == "join"
         return (
             (joins or self.calls_builtin(node, *CONSUMERS))
             and len(node.args) == 1
