@@ -1,0 +1,19 @@
+#!/bin/sh
+# Runs the built program on functions that are far longer than five screens.
+set -eu
+
+# Prints statements that each read the variable that the one before set.
+chain() {
+  awk -v from="$1" -v to="$2" 'BEGIN { for (i = from; i < to; i++) printf "    v%d = g(v%d)\n", i + 1, i }'
+}
+
+{ echo 'def f(v0):'; chain 0 3000; echo '    return v3000'; } > long.py
+"$PROGRAM" long.py 2-3001 part > out
+grep -qxF '+    v3000 = part(v0)' out
+
+# The slowest kind of search: every range near this one has to be analyzed to be ruled out.
+{ echo 'def f(v0):'; echo '    if v0 and (x := 1): yield'; chain 0 200; echo '    g(x)'; chain 200 400; } > unset.py
+code=0
+"$PROGRAM" unset.py 3-403 part 2> err || code=$?
+test "$code" = 1
+grep -q 'can be extracted is 3-202$' err
