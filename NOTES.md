@@ -17,3 +17,31 @@
 4. My text outside the range is unchanged, apart from the inserted helper.
 5. A range that splits a statement or yields is refused.
 6. A range that's suggested can be extracted, and none that can is nearer.
+
+## Other rules
+
+- The helper goes just above the function and its comment, in the same scope. For a method, it goes
+  above the class. It's `async` if the range awaits.
+- Comments at the ends of the range move with it, and blank lines there stay.
+- Parameters and results are in the order that the function first uses them.
+- A `global` or `nonlocal` statement is repeated on whichever side needs it.
+- The name can't be a built-in's, start with two underscores, or clash with a name that's in use.
+- The nearest range is the one whose first and last lines move least in total. A tie goes to the
+  longer range, and then the earlier. It may be in another function.
+- A variable that nothing can have set yet isn't passed, so the range may read it as it did before.
+- A statement that calls `sys.exit(...)` is taken never to finish. An `assert` may be skipped.
+- A lambda or a generator expression may run at any later time, unless it goes straight to a built-in
+  that uses it up, such as `sum` or `sorted`, or to a string literal's `join`.
+- A range is also refused if:
+  - it isn't inside a function, can never run, or has the function's docstring
+  - a value that it would hand back might be unset, be lost in an exception, or be changed by a
+    `finally` after a jump
+  - it shares a variable with a closure, and one of them might miss the other's change
+  - it deletes a variable that it would be passed, or has the only binding of one that stays in use
+    and isn't handed back
+  - it awaits, inside a `try` that catches `StopIteration` by name
+  - its function calls `locals()`, `vars()` or `dir()` with no argument, or `eval` or `exec` with no
+    namespace
+  - its lines mix tabs and spaces in ways that can't be indented together
+- A file is rejected if it has a lone carriage return, or a statement that starts with a lone
+  backslash.
