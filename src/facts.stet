@@ -50,6 +50,8 @@ pub fn needed(graph: Graph, variable: Variable) -> List<Bool> {
 
   roles = graph.nodes.map(node => liveness_role(node.access_to(variable)))
   marks = reach.spread(graph.edges, :backward, roles)
+
+  // The mark passes from node to node along any such path.
   prove every path: [Size] {
     if leads_to_read(graph, variable, path) { marks[path[0]] }
   } by {
@@ -73,6 +75,8 @@ pub fn maybe_unset(graph: Graph, variable: Variable) -> List<Bool> {
   })
 
   marks = reach.spread(graph.edges, :forward, roles)
+
+  // The mark passes from node to node along any such path.
   prove every path: [Size] {
     if leaves_unset(graph, variable, path) { marks[path[path.size - 1]] }
   } by {

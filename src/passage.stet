@@ -138,6 +138,8 @@ fn changed_in_range(region: Region, variable: Variable) -> List<Bool> {
   })
 
   marks = reach.spread(region.graph.edges, :forward, roles)
+
+  // The mark passes from node to node along any such path.
   prove every path: [Size] {
     if follows_change(region, variable, path) { marks[path[path.size - 1]] }
   } by {

@@ -54,6 +54,8 @@ fn Patch.add(edit self, kind: ChangeKind, lines: [Text]) {
   for at, text in lines {
     invariant before(self)
       == if kind == :added { before(old self) } else { before(old self) + lines[..at] }
+
+    // The same holds for the new side.
     invariant after(self)
       == if kind == :removed { after(old self) } else { after(old self) + lines[..at] }
 

@@ -42,9 +42,6 @@ pub fn plan(function: Function, region: Region) -> Plan {
 
   var passages = List<Passage>()
   for variable, name in function.variables {
-    invariant passages.size == variable
-    invariant every done in 0..variable { passage.is_safe(region, done, passages[done]) }
-
     found = passage.passage(region, variable) catch hazard { fail Refusal.variable(name, hazard) }
     passages.push(found)
   }

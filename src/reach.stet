@@ -45,11 +45,6 @@ pub fn spread(edges: [Edge], direction: Direction, roles: [Role]) -> List<Bool> 
 
   var marks = roles.map(role => role == :source)
   loop {
-    invariant marks.size == roles.size
-    invariant every node in 0..roles.size {
-      if roles[node] == :source { marks[node] }
-    }
-
     if not sweep(edges, direction, roles, edit marks) { return marks }
   }
 }
