@@ -15,8 +15,12 @@ pub fn Node.access_to(self, variable: Variable) -> Access? {
   if @action is :access(access, accessed) and accessed == variable { access } else { none }
 }
 
+// The copy of a `finally` that runs on the way to a jump's target. Its nodes are `resume..end`, and
+// the jump carries on from `resume`.
+pub data Detour { try_line: Size, target_line: Size, resume: Size, end: Size }
+
 // Code that can never run has nodes but no edges.
-pub data Graph { nodes: List<Node>, edges: List<Edge>, start: Size }
+pub data Graph { nodes: List<Node>, edges: List<Edge>, start: Size, detours: List<Detour> = [] }
 
 pub fn Graph.of(function: Function) -> Graph {
   var graph = Graph { nodes: [], edges: [], start: 0 }
@@ -148,14 +152,18 @@ fn Graph.add_protected(
     if exit != :returns and context.innermost_loop is none { continue }
     from = inner.jump_target(exit).0
     if @edges[body_edges..].any(edge => edge.to == from) {
-      to = @add_cleanup(steps, cleanup, exit, context.jump_target(exit).0, context)
+      (target, target_line) = context.jump_target(exit)
+      resume = @nodes.size
+      to = @add_cleanup(steps, cleanup, exit, target, context)
       @edges.push(Edge { from, to })
+      @detours.push(Detour { try_line: context.line, target_line, resume, end: @nodes.size })
     }
   }
 
   first
 }
 
+// The first node that it adds is the one where control resumes.
 fn Graph.add_cleanup(
   edit self,
   steps: [Step],

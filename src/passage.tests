@@ -56,6 +56,14 @@ test "a `finally` can't change what a jump has handed back" {
   expect x_in(">try:|> if p: return|>finally: x = 1|print(x)") == "next"
 }
 
+test "nor can one that starts a jump of its own, and cancels it" {
+  start = "x = 0|while p:|> try: break|> finally:|>  x = 1|"
+  expect x_in(
+    start + ">  while 1:|>   try: return|>   finally: break|print(x)"
+  ) fails :changed_in_finally
+  expect x_in(start + ">  break|print(x)") == "in breaks"
+}
+
 test "a name can't turn into a global" { expect x_in("print(x)|>x = 1") fails :no_longer_local }
 
 test "a closure's variable flows in and out like any other, if neither side changes it later" {

@@ -88,14 +88,13 @@ pub fn Region.jumps(self) -> List<Jump> {
 
 // Marks the nodes in the range that may run between a jump and the range's end, in a `finally`.
 pub fn Region.unwinding(self) -> List<Bool> {
-  var roles = List.filled_by(@graph.nodes.size, at => {
-    if @has(at) and @departures[at] is none { Role.open } else { Role.barrier }
-  })
-
-  for edge in @exits {
-    is_jump = edge.exit is :returns | :breaks | :continues
-    if is_jump and roles[edge.from] == :open { roles[edge.from] = :source }
+  var roles = List.filled(@graph.nodes.size, Role.barrier)
+  detours =
+    @graph.detours.filter(each => @span.has(each.try_line) and not @span.has(each.target_line))
+  for detour in detours {
+    for node in detour.resume..detour.end { roles[node] = :open }
   }
 
+  for detour in detours { roles[detour.resume] = :source }
   reach.spread(@graph.edges, :backward, roles)
 }
