@@ -40,6 +40,7 @@
   - it deletes a variable that it would be passed, or has the only binding of one that stays in use
     and isn't handed back
   - it awaits, inside a `try` that catches `StopIteration` by name
+  - it has a bare `raise` without the `except*` that it's in
   - its function calls `locals()`, `vars()` or `dir()` with no argument, or `eval` or `exec` with no
     namespace
   - its lines mix tabs and spaces in ways that can't be indented together

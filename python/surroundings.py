@@ -3,7 +3,7 @@ import ast
 
 from layout import DEFINITIONS, bodies
 from scopes import is_private
-from stet import Declaration, Obstacle, ObstacleKind
+from stet import Declaration, GroupReraise, Obstacle, ObstacleKind
 
 
 def obstacles(scope):
@@ -22,7 +22,7 @@ def obstacles(scope):
 
 def declarations(scope):
     declared = {}
-    for statement in declaring_statements(scope.node.body):
+    for statement in own_statements(scope.node.body, (ast.Global, ast.Nonlocal)):
         keyword = "global" if isinstance(statement, ast.Global) else "nonlocal"
         for name in map(scope.mangle, statement.names):
             declared.setdefault(name, Declaration(keyword, name, [], [])).lines.append(statement.lineno)
@@ -35,14 +35,25 @@ def declarations(scope):
     return list(declared.values())
 
 
-def declaring_statements(statements):
+def group_reraises(scope):
+    return [
+        GroupReraise(statement.lineno, clause.lineno)
+        for attempt in own_statements(scope.node.body, ast.TryStar)
+        for clause in attempt.handlers
+        for statement in own_statements(clause.body, ast.Raise)
+        if not statement.exc
+    ]
+
+
+def own_statements(statements, kinds):
+    """Lists the statements of these kinds at any depth, apart from those of nested functions and classes."""
     found = []
     for statement in statements:
-        if isinstance(statement, (ast.Global, ast.Nonlocal)):
+        if isinstance(statement, kinds):
             found.append(statement)
-        elif not isinstance(statement, DEFINITIONS):
+        if not isinstance(statement, DEFINITIONS):
             for body in bodies(statement):
-                found += declaring_statements(body)
+                found += own_statements(body, kinds)
     return found
 
 

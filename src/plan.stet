@@ -40,6 +40,13 @@ pub fn plan(function: Function, region: Region) -> Plan {
     fail Refusal.hides_stop_iteration
   }
 
+  // From another frame, it would count as a new exception, and be wrapped in a new group.
+  for reraise in function.group_reraises {
+    if region.span.has(reraise.line) and not region.span.has(reraise.clause_line) {
+      fail Refusal.regroups_exception(reraise.line)
+    }
+  }
+
   var passages = List<Passage>()
   for variable, name in function.variables {
     found = passage.passage(region, variable) catch hazard { fail Refusal.variable(name, hazard) }

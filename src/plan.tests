@@ -76,3 +76,11 @@ test "an async helper can't raise StopIteration to its caller" {
   expect verdict("{above}>  await next(p)\n{below}").contains("StopIteration")
   expect verdict("{above}>  next(p)\n{below}") == "ok"
 }
+
+test "a bare `raise` stays with its `except*`" {
+  expect verdict(samples.function("try: g()|except* E:|> if p: raise"))
+    == "the `raise` on line 4 has to stay with its `except*`"
+  expect verdict(samples.function(">try: g()|>except* E:|> if p: raise")) == "ok"
+  expect verdict(samples.function("try: g()|except* E:|> raise F")) == "ok"
+  expect verdict(samples.function("try: g()|except E:|> raise")) == "ok"
+}

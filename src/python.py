@@ -80,6 +80,7 @@ def describe(scope, layout):
         obstacles=lowering.obstacles + surroundings.obstacles(scope),
         await_lines=lowering.await_lines,
         stop_catchers=lowering.stop_catchers,
+        group_reraises=surroundings.group_reraises(scope),
         declarations=surroundings.declarations(scope),
         nearby_names=scope.nearby_names,
     )

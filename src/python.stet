@@ -71,6 +71,9 @@ pub table ObstacleKind | reason: Str {
 
 pub data Obstacle { line: LineNumber, kind: ObstacleKind }
 
+// A bare `raise` in an `except*` clause.
+pub data GroupReraise { line: LineNumber, clause_line: LineNumber }
+
 // A name that a function declares `global` or `nonlocal`, on `lines`.
 pub data Declaration { keyword: Text, name: Text, lines: List<LineNumber>, uses: List<LineNumber> }
 
@@ -90,6 +93,7 @@ pub data Function {
   obstacles: List<Obstacle>,
   await_lines: List<LineNumber>,
   stop_catchers: List<Span>,  // the body of each `try` that catches StopIteration by name
+  group_reraises: List<GroupReraise>,
   declarations: List<Declaration>,
 
   // Every name in it, in the functions around it, and in the functions inside those.

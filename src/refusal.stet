@@ -8,6 +8,7 @@ pub type Refusal =
   | splits_statement
   | never_runs
   | hides_stop_iteration
+  | regroups_exception(line: Size)
   | obstacle(Obstacle)
   | variable(name: Text, Hazard)
   | mixed_indentation(line: Size)
@@ -21,6 +22,7 @@ pub fn Refusal.reason(self) -> Text {
     :splits_statement => "it splits a statement"
     :never_runs => "it can never run"
     :hides_stop_iteration => "an async helper couldn't pass StopIteration to the `try` around it"
+    :regroups_exception(line) => "the `raise` on line {line} has to stay with its `except*`"
     :obstacle(obstacle) => "line {obstacle.line} {obstacle.kind.reason}"
     :variable(name, hazard) => "`{name}` {hazard.reason}"
     :mixed_indentation(line) => "line {line} mixes tabs and spaces differently from the first"
