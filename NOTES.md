@@ -39,7 +39,7 @@
   - it shares a variable with a closure, and one of them might miss the other's change
   - it deletes a variable that it would be passed, or has the only binding of one that stays in use
     and isn't handed back
-  - it awaits, inside a `try` that catches `StopIteration` by name
+  - it awaits, inside a `try` or a `with` that names `StopIteration`
   - it has a bare `raise` without the `except*` that it's in
   - its function calls `locals()`, `vars()` or `dir()` with no argument, or `eval` or `exec` with no
     namespace

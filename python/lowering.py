@@ -74,6 +74,8 @@ class Lowering:
         if isinstance(node, ast.AnnAssign):  # A `yield` there never runs, but still makes a generator.
             for part in ast.walk(node.annotation):
                 self.note(part)
+        if catches_stop_iteration(node) and self.layout.is_indented_block(node.body):
+            self.stop_catchers.append(Span(self.layout.span(node.body[0]).first, node.body[-1].end_lineno))
         match node:
             case ast.Assign():
                 return self.values(node.value, *node.targets)
@@ -135,8 +137,6 @@ class Lowering:
         return self.sequence(evaluated, *captures, self.bind(node.name))
 
     def try_statement(self, node):
-        if catches_stop_iteration(node):
-            self.stop_catchers.append(Span(self.layout.span(node.body[0]).first, node.body[-1].end_lineno))
         step = self.block(node.body)
         if node.handlers:
             handlers = [self.handler(handler) for handler in node.handlers]

@@ -74,8 +74,9 @@ def inspects_frame(call):
 
 
 def catches_stop_iteration(statement):
-    types = walk(handler.type for handler in statement.handlers if handler.type)
-    return any(isinstance(node, ast.Name) and node.id == "StopIteration" for node in types)
+    """True if it's named by one of a `try`'s handlers, or by a manager such as `suppress(StopIteration)`."""
+    types = [handler.type for handler in getattr(statement, "handlers", []) if handler.type]
+    return any("StopIteration" in identifiers(node) for node in walk(types + getattr(statement, "items", [])))
 
 
 def walk(statements):

@@ -75,6 +75,10 @@ test "an async helper can't raise StopIteration to its caller" {
   (above, below) = (" async def f(p):\n  try:\n", "  except (E, StopIteration): pass\n")
   expect verdict("{above}>  await next(p)\n{below}").contains("StopIteration")
   expect verdict("{above}>  next(p)\n{below}") == "ok"
+
+  manager = "with suppress(StopIteration):"
+  expect verdict(" async def f(p):\n  {manager}\n>  await next(p)\n").contains("StopIteration")
+  expect verdict(" async def f(p):\n> {manager} await next(p)\n") == "ok"
 }
 
 test "a bare `raise` stays with its `except*`" {

@@ -92,7 +92,7 @@ pub data Function {
 
   obstacles: List<Obstacle>,
   await_lines: List<LineNumber>,
-  stop_catchers: List<Span>,  // the body of each `try` that catches StopIteration by name
+  stop_catchers: List<Span>,  // the block of each `try` or `with` that names StopIteration
   group_reraises: List<GroupReraise>,
   declarations: List<Declaration>,
 

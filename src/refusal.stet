@@ -21,7 +21,8 @@ pub fn Refusal.reason(self) -> Text {
     :outside_function => "it isn't inside the body of one function"
     :splits_statement => "it splits a statement"
     :never_runs => "it can never run"
-    :hides_stop_iteration => "an async helper couldn't pass StopIteration to the `try` around it"
+    :hides_stop_iteration =>
+      "an async helper couldn't pass StopIteration to the code that catches it"
     :regroups_exception(line) => "the `raise` on line {line} has to stay with its `except*`"
     :obstacle(obstacle) => "line {obstacle.line} {obstacle.kind.reason}"
     :variable(name, hazard) => "`{name}` {hazard.reason}"
