@@ -41,8 +41,8 @@
     and isn't handed back
   - it awaits, inside a `try` or a `with` that names `StopIteration`
   - it has a bare `raise` without the `except*` that it's in
-  - its function calls `locals()`, `vars()` or `dir()` with no argument, or `eval` or `exec` with no
-    namespace
+  - its function, or the one that the helper would go in, calls `locals()`, `vars()` or `dir()` with
+    no argument, or `eval` or `exec` with no namespace
   - its lines mix tabs and spaces in ways that can't be indented together
 - A file is rejected if it has a lone carriage return, or a statement that starts with a lone
   backslash.

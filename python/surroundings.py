@@ -20,6 +20,11 @@ def obstacles(scope):
     return found
 
 
+def host_obstacles(host):
+    lookups = [each for each in host.obstacles if each.kind == ObstacleKind.inspects_frame] if host else []
+    return [Obstacle(lookup.line, ObstacleKind.would_see_helper) for lookup in lookups]
+
+
 def declarations(scope):
     declared = {}
     for statement in own_statements(scope.node.body, (ast.Global, ast.Nonlocal)):

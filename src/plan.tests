@@ -64,6 +64,12 @@ test "so is one in a function that looks up its variables by name" {
   expect verdict(samples.function(">x = vars(p), eval(p, \{})")) == "ok"
 }
 
+test "so is one whose helper would turn up in the enclosing function's `locals()`" {
+  expect verdict(samples.function("def g():|> print(p)|return locals()"))
+    .starts_with("line 4 looks up the enclosing")
+  expect verdict(samples.function("def g():| def h():|>  print(p)|return locals()")) == "ok"
+}
+
 test "other refusals say what's wrong" {
   expect verdict(samples.function(">'''Does it.'''|pass")) == "line 2 is the function's docstring"
   expect verdict(samples.function("return|>print(p)")) == "it can never run"

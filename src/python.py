@@ -63,10 +63,14 @@ def describe_module(source):
     except SyntaxError as error:
         raise InvalidSource(error.lineno, error.msg) from None
     module = Scope.of_module(tree, source)
-    return Outline(layout.kinds, [describe(scope, layout) for scope in module.functions()], module.global_names())
+    functions = {}
+    for scope in module.functions():
+        functions[scope] = describe(scope, layout, host=functions.get(scope.outermost_class_or_self().parent))
+    return Outline(layout.kinds, list(functions.values()), module.global_names())
 
 
-def describe(scope, layout):
+def describe(scope, layout, host):
+    """`host` describes the function that this one's helpers would be defined in, if there is one."""
     node, lowering = scope.node, Lowering(scope, layout)
     root = lowering.function()
     return Function(
@@ -77,7 +81,7 @@ def describe(scope, layout):
         variables=list(lowering.variables),
         steps=lowering.steps,
         root=root,
-        obstacles=lowering.obstacles + surroundings.obstacles(scope),
+        obstacles=lowering.obstacles + surroundings.obstacles(scope) + surroundings.host_obstacles(host),
         await_lines=lowering.await_lines,
         stop_catchers=lowering.stop_catchers,
         group_reraises=surroundings.group_reraises(scope),

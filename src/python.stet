@@ -67,6 +67,7 @@ pub table ObstacleKind | reason: Str {
   uses_super           | "uses `super()` or `__class__`"
   private_name         | "has a private name, which only its class can use"
   inspects_frame       | "looks up the function's variables by name, so none of them can move"
+  would_see_helper     | "looks up the enclosing function's variables, which would include the helper"
 }
 
 pub data Obstacle { line: LineNumber, kind: ObstacleKind }
