@@ -2,7 +2,8 @@
 """Extracts ranges from random functions, and checks that each function still does the same.
 
 Both versions run many times, with the same random conditions and exceptions. They have to make the
-same calls with the same values, and end in the same way. To try more, pass FIRST_SEED and COUNT.
+same calls with the same values, and end in the same way. placement.py says which ranges split a
+statement, and what the patched text has to be. To try more, pass FIRST_SEED and COUNT.
 """
 import collections
 import os
@@ -11,6 +12,9 @@ import re
 import subprocess
 import sys
 from concurrent.futures import ProcessPoolExecutor
+from pathlib import Path
+
+import placement
 
 # {v} is a variable, {e} an expression, {t} a test, {b} a block and {l} a loop's block.
 EXPRESSIONS = ["{v}", "{v}", "1", "call()", "call({v})", "call({v}, {v})", "call({e}, {e})", "({v} := {e})",
@@ -125,44 +129,65 @@ def trace(code, seed):
 
 
 def extract(path, first, last):
-    return subprocess.run([os.environ["PROGRAM"], path, f"{first}-{last}", "helper"], capture_output=True, text=True)
+    result = subprocess.run([os.environ["PROGRAM"], path, f"{first}-{last}", "helper"], capture_output=True)
+    return result.returncode, result.stdout, result.stderr.decode()
+
+
+def choose_range(rng, file):
+    """Half are any lines at all. The rest are whole statements, perhaps with a line more at an end."""
+    if rng.random() < 0.5:
+        first = rng.randint(1, len(file.lines))
+        return first, min(first + rng.choice([0, 1, 2, 4, 8, 16]), len(file.lines))
+    first, last = rng.choice(sorted(file.runs))
+    above, below = (line not in file.code_lines and rng.random() < 0.7 for line in (first - 1, last + 1))
+    return first - above, min(last + below, len(file.lines))
 
 
 def check(seed):
+    """Returns the features that the case turned out to have."""
     rng = random.Random(seed)
-    before, path = generate(rng), f"case{seed}.py"
-    lines = before.splitlines(keepends=True)
-    with open(path, "w") as file:
-        file.write(before)
+    before, path = generate(rng), Path(f"case{seed}.py")
+    path.write_bytes(before.encode())
+    file = placement.File(before)
 
-    first = rng.randint(1, len(lines))
-    last = min(first + rng.choice([0, 1, 2, 4, 8, 16]), len(lines))
-    result = extract(path, first, last)
-    if result.returncode == 1:
-        first, last = map(int, re.search(r"extracted is (\d+)-(\d+)", result.stderr).groups())
-        result = extract(path, first, last)
-    context = f"seed {seed}, lines {first}-{last} of:\n{before}\n{result.stdout}{result.stderr}"
-    assert result.returncode == 0, context
+    first, last = choose_range(rng, file)
+    code, patch, messages = extract(path, first, last)
+    is_whole, is_accepted = file.scopes_around(first, last) is not None, code == 0
+    is_called_whole = not re.search("splits a statement|has no statements|isn't inside the body", messages)
+    assert is_whole == is_called_whole, f"seed {seed}, lines {first}-{last} of:\n{before}\n{messages}"
+    if code == 1:
+        assert not patch, f"seed {seed} is refused, but has a patch"
+        first, last = map(int, re.search(r"extracted is (\d+)-(\d+)", messages).groups())
+        code, patch, messages = extract(path, first, last)
+    context = f"seed {seed}, lines {first}-{last} of:\n{before}\n{patch.decode()}{messages}"
+    assert code == 0 and file.scopes_around(first, last), context
 
-    subprocess.run(["patch", "-s", "--fuzz=0", path], input=result.stdout, text=True, check=True)
-    with open(path) as file:
-        after = file.read()
-    os.remove(path)
+    # `patch` would put up with wrong line numbers, but it says when it has to.
+    applied = subprocess.run(["patch", "--binary", "--fuzz=0", path], input=patch, capture_output=True, check=True)
+    assert b"Hunk" not in applied.stdout, f"a hunk is misplaced: {context}"
+    after = path.read_bytes().decode()
+    path.unlink()
+    assert re.fullmatch(file.patched_pattern(first, last), after), f"the text is wrong: {context}"
 
-    home = next(at for at, line in enumerate(after.splitlines()) if "def helper(" in line)
-    assert re.match(r" *(async|def|class) ", lines[home]), f"the helper is misplaced: {context}"
-    parts = ["".join(part) for part in (lines[:home], lines[home : first - 1], lines[last:])]
-    assert re.fullmatch(".+".join(map(re.escape, parts)), after, re.DOTALL), f"other text changed: {context}"
-
-    old, new = compile(before, "before", "exec"), compile(after, "after", "exec")
+    old, new = compile(before.encode(), "before", "exec"), compile(after.encode(), "after", "exec")
     for run in range(150):
         assert trace(old, run) == trace(new, run), f"run {run} differs: {context}"
-    return "outcome" in after
+    features = {
+        "accepted as given": is_accepted,
+        "refused as not whole": not is_whole,
+        "with several exits": "outcome" in after,
+    }
+    return [name for name, is_present in features.items() if is_present]
 
+
+# The least share of the cases that has to have each feature, or the test would pass without trying it.
+MINIMUM_SHARES = {"accepted as given": 0.25, "refused as not whole": 0.2, "with several exits": 0.05}
 
 if __name__ == "__main__":
     first_seed, count = map(int, sys.argv[1:] or [0, 400])
     with ProcessPoolExecutor(4) as pool:
-        with_outcome = sum(pool.map(check, range(first_seed, first_seed + count)))
-    assert with_outcome > count // 20, "too few of the helpers have several exits to test them"
-    print(f"{count} extractions behaved the same, {with_outcome} of them with several exits")
+        cases = pool.map(check, range(first_seed, first_seed + count))
+        tally = collections.Counter(feature for features in cases for feature in features)
+    print(f"{count} extractions behaved the same: {dict(tally)}")
+    for feature, share in MINIMUM_SHARES.items():
+        assert tally[feature] > count * share, f"too few cases are {feature}"

@@ -1,0 +1,105 @@
+"""Says, from SPEC.md and NOTES.md alone, which ranges are whole and what a patched file looks like.
+
+It shares no code with the command. It's for behavior.py's programs, whose helper is named `helper`.
+"""
+import ast
+import io
+import re
+import tokenize
+
+FUNCTIONS = (ast.FunctionDef, ast.AsyncFunctionDef)
+JUMPS = (ast.Return, ast.Break, ast.Continue)
+MARK = "\ufeff"
+LAYOUT_TOKENS = (tokenize.NL, tokenize.NEWLINE, tokenize.INDENT, tokenize.DEDENT, tokenize.ENDMARKER)
+
+
+class File:
+    def __init__(self, text):
+        self.mark = MARK if text.startswith(MARK) else ""
+        text = text.removeprefix(MARK)
+        self.lines = io.StringIO(text, newline="\n").readlines()
+        self.code_lines, self.comments = set(), {}
+        for token in tokenize.generate_tokens(iter(self.lines).__next__):
+            if token.type == tokenize.COMMENT:
+                self.comments[token.start[0]] = token.string
+            elif token.type not in LAYOUT_TOKENS:
+                self.code_lines.update(range(token.start[0], token.end[0] + 1))
+        self.tree = ast.parse(text)
+
+        # From the first and last line of each run of whole statements, to the definitions around it.
+        self.runs = {}
+        self.add_runs(self.tree, [])
+
+    def add_runs(self, node, scopes):
+        for _, value in ast.iter_fields(node):
+            children = [each for each in (value if isinstance(value, list) else [value]) if isinstance(each, ast.AST)]
+            if scopes and isinstance(scopes[-1], FUNCTIONS) and children and self.starts_line(children[0]):
+                starts = [first_line(each) for each in children if self.starts_line(each)]
+                unfinished = {line for each in children for line in range(each.lineno, each.end_lineno)}
+                ends = {each.end_lineno for each in children} - unfinished
+                self.runs.update({(first, last): scopes for first in starts for last in ends if first <= last})
+            for child in children:
+                self.add_runs(child, scopes + [child] * isinstance(child, (*FUNCTIONS, ast.ClassDef)))
+
+    def starts_line(self, node):
+        if not isinstance(node, ast.stmt):
+            return False
+        line = self.lines[node.lineno - 1].encode()
+        return not line[: node.col_offset].strip() and not line.lstrip().startswith(b"elif")
+
+    def scopes_around(self, first, last):
+        """Returns None unless the range's code is whole statements of one block of a function."""
+        code = [line for line in range(first, last + 1) if line in self.code_lines]
+        return self.runs.get((code[0], code[-1])) if code else None
+
+    def indent(self, line):
+        return re.match(r"\f?([ \t]*)", self.lines[line - 1])[1]
+
+    def helper_place(self, scopes):
+        """Returns the line that the helper goes above, and its indentation."""
+        *outer, definition = scopes
+        while outer and isinstance(outer[-1], ast.ClassDef):
+            definition = outer.pop()
+        top = first_line(definition)
+        indent = self.indent(top)
+        while top - 1 in self.comments and top - 1 not in self.code_lines and self.indent(top - 1) == indent:
+            if top - 1 <= 2 and re.match(r"#!|#.*coding[:=]", self.comments[top - 1]):
+                break
+            top -= 1
+        return top, indent
+
+    def patched_pattern(self, first, last):
+        """Matches the whole of the patched file. Only names and rewritten jumps are left open."""
+        filled = [line for line in range(first, last + 1) if self.lines[line - 1].strip()]
+        first, last = filled[0], filled[-1]
+        top, indent = self.helper_place(self.scopes_around(first, last))
+        call_indent = self.indent(min(line for line in filled if line in self.code_lines))
+        end = "\r\n" if self.lines[top - 1].endswith("\r\n") else "\n"
+        deeper, names, declaration = r"[ \t]+", r"(\w+(, \w+)*)?", r"(global|nonlocal) \w+"
+
+        jumps = [node for node in ast.walk(self.tree) if isinstance(node, JUMPS)]
+        moved = ""
+        for line in range(first, last + 1):
+            if any(jump.lineno <= line <= jump.end_lineno for jump in jumps):
+                moved += r"[^\r\n]*" + re.escape(self.comments.get(line, "")) + end
+            else:
+                moved += r"[ \t\f]*" + re.escape(self.lines[line - 1].lstrip(" \t\f").rstrip("\r\n")) + end
+
+        helper = (
+            rf"{indent}(async )?def helper\((?P<parameters>{names})\):{end}"
+            rf"({indent}{deeper}{declaration}{end})*{moved}({indent}{deeper}return {names}{end})?"
+            + end * (1 if indent else 2)
+        )
+        jump = rf"(return( value)?|break|continue){end}"
+        call = (
+            rf"({call_indent}{declaration}{end})*"
+            rf"{call_indent}(return |{names} = )?(await )?helper\((?P=parameters)\){end}"
+            rf'({call_indent}if outcome == "\w+":{end}{call_indent}{deeper}{jump})*({call_indent}{jump})?'
+        )
+        parts = self.lines[: top - 1], self.lines[top - 1 : first - 1], self.lines[last:]
+        above, between, below = (re.escape("".join(part)) for part in parts)
+        return self.mark + above + helper + between + call + below
+
+
+def first_line(statement):
+    return min(each.lineno for each in [statement, *getattr(statement, "decorator_list", [])])
