@@ -43,6 +43,14 @@ test "the helper goes above the function, its decorators and its comment" {
     """
 }
 
+test "a coding line stays at the top, but a comment that only has the word stays with its function" {
+  (function, helper) = (" def f(a):\n> a()\n", "def part(a):\n a()\n\n\n")
+  expect patched(" # A title.\n # coding=utf-8\n{function}")
+    == "# A title.\n# coding=utf-8\n{helper}def f(a):\n part(a)\n"
+  expect patched(" # Does the decoding.\n{function}")
+    == "{helper}# Does the decoding.\ndef f(a):\n part(a)\n"
+}
+
 // The `continue` can never run, so it hands nothing back.
 test "jumps become returns, and strings keep their spaces" {
   sample = """

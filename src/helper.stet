@@ -127,16 +127,24 @@ fn declarations(function: Function, range: Span) -> (List<Text>, List<Text>) {
   (for_helper, for_caller)
 }
 
-// A definition keeps the comment above it. A `#!` or coding line has to stay at the top of the
-// file.
+// A definition keeps the comment above it.
 fn above_comments(source: Source, definition: LineNumber) -> LineNumber {
   var top = definition
   while top > 1 and source.kind(top - 1) == :comment {
     comment = source.line(top - 1)
-    is_for_file = top <= 3 and (comment.starts_with("#!") or comment.contains("coding"))
-    if is_for_file or indentation(comment) != indentation(source.line(definition)) { break }
+    if is_for_file(top - 1, comment)
+        or indentation(comment) != indentation(source.line(definition)) {
+      break
+    }
+
     top -= 1
   }
 
   top
+}
+
+// A `#!` or coding line has to stay at the top of the file.
+fn is_for_file(number: LineNumber, comment: Str) -> Bool {
+  is_coding = comment.contains("coding:") or comment.contains("coding=")
+  (number == 1 and comment.starts_with("#!")) or (number <= 2 and is_coding)
 }
