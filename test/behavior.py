@@ -14,6 +14,7 @@ import sys
 from concurrent.futures import ProcessPoolExecutor
 from pathlib import Path
 
+import dressing
 import placement
 
 # {v} is a variable, {e} an expression, {t} a test, {b} a block and {l} a loop's block.
@@ -40,6 +41,10 @@ SHAPES = [
     Shape("class C:\n def m(self, a, b):", 2, "f = C().m", []),
     Shape("d = 0\ndef f(a, b):\n global d", 1, "keep(lambda: d)", []),
     Shape("def outer(c):\n keep(lambda: c)\n def f(a, b):\n  nonlocal c", 2, " return f\nf = outer(0)", []),
+    Shape("if True:\n def f(\n  a,\n  b,\n ):", 2, "else:\n f = None", []),
+    Shape("class C:\n size = 1\n class D:\n  def n(self): pass\n  def m(self, a, b):", 3, "f = C.D().m", []),
+    Shape("def outer():\n class C:\n  def m(self, a, b):", 3, " return C().m\nf = outer()", []),
+    Shape("class C:\n def m(self):\n  def f(a, b):", 3, "  return f\nf = C().m()", []),
 ]
 
 
@@ -66,9 +71,9 @@ def generate(rng):
     indent = " " * shape.indent
     start = "".join(f"{indent}{name} = call()\n" for name in "cde" if rng.random() < 0.8)
     text = f"{shape.header}\n{start}{block(0, False, indent)}\n{indent}call({rng.choice('abcde')})\n{shape.footer}\n"
-    text = text.replace("{{", "{").replace("}}", "}")
+    text = dressing.dress(rng, text.replace("{{", "{").replace("}}", "}"))
     try:
-        compile(text, "generated", "exec")
+        compile(text.encode(), "generated", "exec")
     except SyntaxError:  # such as `:=` on a comprehension's own variable
         return generate(rng)
     return text
@@ -121,7 +126,7 @@ def trace(code, seed):
         return result
 
     names = dict(call=call, flip=flip, items=lambda: range(rng.randrange(3)), keep=kept.append,
-                 run_kept=run_kept, Manager=Manager, Oops=Oops, pause=pause)
+                 run_kept=run_kept, Manager=Manager, Oops=Oops, pause=pause, decorate=lambda each: each)
     exec(code, names)
     observe(run)
     run_kept()
@@ -176,15 +181,19 @@ def check(seed):
         "accepted as given": is_accepted,
         "refused as not whole": not is_whole,
         "with several exits": "outcome" in after,
+        "moving a comment": re.search(rb"\n-.*# note", patch),
+        "placed above a comment": file.helper_place(file.scopes_around(first, last))[0] in file.comments,
+        "placed before a byte-order mark": placement.MARK + "def helper" in after,
     }
     return [name for name, is_present in features.items() if is_present]
 
 
 # The least share of the cases that has to have each feature, or the test would pass without trying it.
-MINIMUM_SHARES = {"accepted as given": 0.25, "refused as not whole": 0.2, "with several exits": 0.05}
+MINIMUM_SHARES = {"accepted as given": 0.25, "refused as not whole": 0.2, "with several exits": 0.05,
+                  "moving a comment": 0.1, "placed above a comment": 0.1, "placed before a byte-order mark": 0.005}
 
 if __name__ == "__main__":
-    first_seed, count = map(int, sys.argv[1:] or [0, 400])
+    first_seed, count = map(int, sys.argv[1:] or [0, 600])
     with ProcessPoolExecutor(4) as pool:
         cases = pool.map(check, range(first_seed, first_seed + count))
         tally = collections.Counter(feature for features in cases for feature in features)

@@ -63,7 +63,7 @@ class File:
         top = first_line(definition)
         indent = self.indent(top)
         while top - 1 in self.comments and top - 1 not in self.code_lines and self.indent(top - 1) == indent:
-            if top - 1 <= 2 and re.match(r"#!|#.*coding[:=]", self.comments[top - 1]):
+            if re.match({1: "#!|.*coding[:=]", 2: ".*coding[:=]"}.get(top - 1, "$"), self.comments[top - 1]):
                 break
             top -= 1
         return top, indent
