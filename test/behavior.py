@@ -20,24 +20,37 @@ import placement
 # {v} is a variable, {e} an expression, {t} a test, {b} a block and {l} a loop's block.
 EXPRESSIONS = ["{v}", "{v}", "1", "call()", "call({v})", "call({v}, {v})", "call({e}, {e})", "({v} := {e})",
                "({e} if {t} else {e})", "call([{v} for {v} in items()])", "sum(call({v}) for _ in items())",
-               "call([({v} := i) for i in items()])", "({v} and {e})", "call({{{e}: {e}}} and 1)"]
+               "call([({v} := i) for i in items()])", "({v} and {e})", "call({{{e}: {e}}} and 1)",
+               "{v}", "{v}", "1", "call()", "call({v})", "(0 < call() % 3 < ({v} := call()))", "call(*[{e}])",
+               "call(f'{{{v}!r}}')", "max([1, 2], key=lambda i: call({v}))", "(lambda k={v}: k)()",
+               "call({{i: {v} for i in items() if {t}}})", "call([j for i in items() for j in [{v}]])"]
 TESTS = ["flip()", "flip()", "flip()", "flip({e})", "not {t}", "({t} and {t})", "({t} or {t})", "({v} := flip())"]
 SIMPLE = ["{v} = {e}"] * 6 + ["call({v})"] * 2 + ["{v} += {e}", "{v}, {v} = {e}, {e}", "{v} = {e}; {v} = {e}"]
 RARE = ["del {v}", "return", "return {e}", "raise Oops", "assert {t}, {e}", "keep(lambda: {v})", "run_kept()",
         "run_kept()", "def inner():\n nonlocal a\n a = call({v})\nkeep(inner)", "{v} = call(len('''\n'''),\n  {e})",
-        "class Inner:\n def get(): return {v}\nkeep(Inner.get)", "keep(({v} for _ in [1]).__next__)", "{v}: int"]
-JUMPS = ["if {t}: return {e}", "if {t}: return {e}, {e}", "if {t}: return"]
+        "class Inner:\n def get(): return {v}\nkeep(Inner.get)", "keep(({v} for _ in [1]).__next__)", "{v}: int",
+        "{v}: int = {e}", "{v}, *_ = {e}, 1", "import math as {v}", "[0][{e} and 0] += {e}", "if {t}: {v} = {e}",
+        "{v} = 1; {v} = call(\n {e})", "{v} = \\\n {e}", "if {t}: sys.exit({e})", "if {t}: raise",
+        "class Inner:\n size = call({v})", "def inner(k={e}): return k\nkeep(inner)"]
+JUMPS = ["if {t}: return {e}", "if {t}: return {e}, {e}", "if {t}: return", "if {t}: call('é'); return ({e}), ({e})",
+         "if {t}:\n return (\n  {e},\n )", "if {t}:\n return \\\n  *[{e}], 1"]
 LOOP_JUMPS = ["if {t}: break", "if {t}: continue", "break", "continue"]
 COMPOUND = ["if {t}:\n{b}", "if {t}:\n{b}\nelse:\n{b}", "if {t}:\n{b}\nelif {t}:\n{b}", "for {v} in items():\n{l}",
             "for {v} in items():\n{l}\nelse:\n{b}", "while flip():\n{l}", "while True:\n if not flip(): break\n{l}",
             "try:\n{b}\nexcept Oops:\n{b}", "try:\n{b}\nexcept Exception as error:\n{b}\nelse:\n{b}",
             "try:\n{b}\nexcept Oops as {v}:\n{b}", "try:\n{b}\nfinally:\n{b}", "with Manager() as {v}:\n{b}",
-            "match call() % 3, call():\n case 0, {v} if {t}:\n {b}\n case 1, _:\n {b}"]
+            "match call() % 3, call():\n case 0, {v} if {t}:\n {b}\n case 1, _:\n {b}",
+            "while flip() and {t}:\n{l}\nelse:\n{b}", "try:\n{b}\nexcept:\n{b}\nfinally:\n{b}",
+            "with Manager(), Manager() as {v}:\n{b}", "with open(os.devnull):\n{b}",
+            "match [call(), call() % 2]:\n case [{v}, 0]:\n {b}\n case [_, *{v}]:\n {b}",
+            "try:\n if flip(): raise ExceptionGroup('g', [Oops(), KeyError()])\n"
+            "except* Oops:\n {v} = {e}\n if {t}: raise\nexcept* KeyError:\n call({v})\n if {t}: raise"]
 Shape = collections.namedtuple("Shape", "header indent footer extra")
 SHAPES = [
     Shape("def f(a, b):", 1, "", []),
     Shape("def f(a, b):", 1, "", ["{v} = yield {e}"]),
     Shape("async def f(a, b):", 1, "", ["{v} = await pause({e})"]),
+    Shape("async def f(a, b):", 1, "", ["async with Manager() as {v}: {v} = {e}", "async for {v} in stream(): {e}"]),
     Shape("class C:\n def m(self, a, b):", 2, "f = C().m", []),
     Shape("d = 0\ndef f(a, b):\n global d", 1, "keep(lambda: d)", []),
     Shape("def outer(c):\n keep(lambda: c)\n def f(a, b):\n  nonlocal c", 2, " return f\nf = outer(0)", []),
@@ -102,7 +115,7 @@ def trace(code, seed):
             log.append(repr(action()))
         except NameError:  # Its kind and its message depend on whether a closure shares the variable.
             log.append("unset")
-        except Exception as error:
+        except BaseException as error:
             log.append(repr(error))
 
     def run_kept():
@@ -116,6 +129,16 @@ def trace(code, seed):
         def __exit__(self, *_):
             return call() and flip()
 
+        async def __aenter__(self):
+            return call()
+
+        async def __aexit__(self, *_):
+            return call() and flip()
+
+    async def stream():
+        for item in range(rng.randrange(3)):
+            yield call(item)
+
     async def pause(value):
         return call(value)
 
@@ -126,7 +149,8 @@ def trace(code, seed):
         return result
 
     names = dict(call=call, flip=flip, items=lambda: range(rng.randrange(3)), keep=kept.append,
-                 run_kept=run_kept, Manager=Manager, Oops=Oops, pause=pause, decorate=lambda each: each)
+                 run_kept=run_kept, Manager=Manager, Oops=Oops, pause=pause, stream=stream,
+                 decorate=lambda each: each, os=os, sys=sys)
     exec(code, names)
     observe(run)
     run_kept()
