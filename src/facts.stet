@@ -35,6 +35,13 @@ pub spec fn leaves_unset(graph: Graph, variable: Variable, path: [Size]) -> Bool
     and every i in 1..path.size { not sets(graph.nodes[path[i]], variable) }
 }
 
+// The path begins by setting the variable, and never unsets it.
+pub spec fn leaves_set(graph: Graph, variable: Variable, path: [Size]) -> Bool {
+  is_path(graph.edges, graph.nodes.size, path)
+    and sets(graph.nodes[path[0]], variable)
+    and every i in 1..path.size { not unsets(graph.nodes[path[i]], variable) }
+}
+
 pub table liveness_role(access: Access?) -> Role {
   some(:read) or some(:capture) or some(:capture_to_change) => :source
   some(:write) or some(:unset)                              => :barrier
@@ -79,6 +86,30 @@ pub fn maybe_unset(graph: Graph, variable: Variable) -> List<Bool> {
   // The mark passes from node to node along any such path.
   prove every path: [Size] {
     if leaves_unset(graph, variable, path) { marks[path[path.size - 1]] }
+  } by {
+    reach.reaches_end(graph.edges, roles, marks, path)
+  }
+
+  marks
+}
+
+// Marks the nodes after which the variable may have a value.
+pub fn maybe_set(graph: Graph, variable: Variable) -> List<Bool> {
+  claim result.size == graph.nodes.size
+  claim every path: [Size] {
+    if leaves_set(graph, variable, path) { result[path[path.size - 1]] }
+  }
+
+  roles = graph.nodes.map(node => {
+    access = node.access_to(variable)
+    if access == :write { Role.source } else if access == :unset { Role.barrier } else { Role.open }
+  })
+
+  marks = reach.spread(graph.edges, :forward, roles)
+
+  // The mark passes from node to node along any such path.
+  prove every path: [Size] {
+    if leaves_set(graph, variable, path) { marks[path[path.size - 1]] }
   } by {
     reach.reaches_end(graph.edges, roles, marks, path)
   }

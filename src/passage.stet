@@ -1,9 +1,9 @@
 // Decides how one variable crosses the edges of a range: whether the helper takes it, and on which
 // of its exits it hands it back.
-import ./facts { changes, leads_to_read, leaves_unset }
+import ./facts { changes, leads_to_read, leaves_set, leaves_unset, reads }
 import ./python { Access, Exit, Variable }
 import ./reach { Edge, Role, is_path }
-import ./region { Region, covers, enters, leaves }
+import ./region { Region, covers, departure, enters, leaves }
 
 pub data Passage { is_parameter: Bool, handed_back_on: List<Exit> }
 
@@ -22,6 +22,29 @@ pub spec fn is_safe(region: Region, variable: Variable, chosen: Passage) -> Bool
   hands_back_all_needed(region, variable, chosen.handed_back_on)
     and loses_nothing_in_exceptions(region, variable)
     and not (chosen.is_parameter and may_enter_unset(region, variable))
+    and gets_value_it_reads(region, variable, chosen)
+    and results_are_set(region, variable, chosen.handed_back_on)
+    // The call overwrites a result on every exit, so one that's left alone mustn't be among them.
+    and (chosen.handed_back_on.size == 0 or range_changes(region, variable))
+}
+
+// If the helper may use the value that the variable had on entry, it's a parameter. The exception
+// is a variable that can't have a value yet, and that's local to the helper too.
+pub spec fn gets_value_it_reads(region: Region, variable: Variable, chosen: Passage) -> Bool {
+  if uses_entry_value(region, variable, chosen.handed_back_on) {
+    chosen.is_parameter or (range_changes(region, variable) and not may_enter_set(region, variable))
+  } else {
+    true
+  }
+}
+
+// The variable has a value wherever the helper hands it back.
+pub spec fn results_are_set(region: Region, variable: Variable, handed_back_on: [Exit]) -> Bool {
+  every path: [Size] {
+    if leaves_unset(region.graph, variable, path) {
+      not hands_back_at(region, handed_back_on, path[path.size - 1])
+    }
+  }
 }
 
 // If the range changes the variable, and it may be read after some exit, it's handed back there.
@@ -66,7 +89,7 @@ pub fn passage(region: Region, variable: Variable) -> Passage {
   var is_parameter = is_wanted(region, variable, handed_back_on)
   if is_parameter and region.entries.any(edge => unset[edge.from]) {
     // If nothing can have set it yet, the helper's own variable starts out just as unset.
-    if not is_changed or may_enter_set(region, variable) { fail Hazard.unset_on_entry }
+    if not is_changed or is_set_on_some_entry(region, variable) { fail Hazard.unset_on_entry }
     is_parameter = false
   }
 
@@ -112,6 +135,40 @@ pub spec fn may_enter_unset(region: Region, variable: Variable) -> Bool {
   }
 }
 
+pub spec fn may_enter_set(region: Region, variable: Variable) -> Bool {
+  any entry in region.graph.edges {
+    enters(region.graph, region.span, entry) and any path: [Size] {
+      leaves_set(region.graph, variable, path) and path[path.size - 1] == entry.from
+    }
+  }
+}
+
+pub spec fn uses_entry_value(region: Region, variable: Variable, handed_back_on: [Exit]) -> Bool {
+  any entry in region.graph.edges {
+    enters(region.graph, region.span, entry) and any path: [Size] {
+      leads_to_use(region, variable, handed_back_on, path) and path[0] == entry.to
+    }
+  }
+}
+
+// The path stays in the range, and ends by reading or handing back the value that it began with.
+spec fn leads_to_use(
+  region: Region,
+  variable: Variable,
+  handed_back_on: [Exit],
+  path: [Size],
+) -> Bool {
+  is_path(region.graph.edges, region.graph.nodes.size, path)
+    and every node in path { covers(region.graph, region.span, node) }
+    and every i in 0..path.size - 1 { not changes(region.graph.nodes[path[i]], variable) }
+    and (reads(region.graph.nodes[path[path.size - 1]], variable)
+      or hands_back_at(region, handed_back_on, path[path.size - 1]))
+}
+
+spec fn hands_back_at(region: Region, handed_back_on: [Exit], node: Size) -> Bool {
+  departure(region.graph, region.span, node) is some(exit) and handed_back_on.has(exit)
+}
+
 fn is_change(access: Access?) -> Bool { access == :write or access == :unset }
 
 fn exits_that_need(region: Region, variable: Variable) -> List<Exit> {
@@ -151,6 +208,8 @@ fn changed_in_range(region: Region, variable: Variable) -> List<Bool> {
 
 // True if the helper may read the value that the variable has on entry, if only to hand it back.
 fn is_wanted(region: Region, variable: Variable, handed_back_on: [Exit]) -> Bool {
+  claim if uses_entry_value(region, variable, handed_back_on) { result }
+
   roles = List.filled_by(region.graph.nodes.size, at => {
     if not region.has(at) { return Role.barrier }
     if region.departures[at] is some(exit) and handed_back_on.has(exit) { return Role.source }
@@ -158,23 +217,32 @@ fn is_wanted(region: Region, variable: Variable, handed_back_on: [Exit]) -> Bool
   })
 
   wanted = reach.spread(region.graph.edges, :backward, roles)
+
+  // The mark passes from node to node along any such path.
+  prove every path: [Size] {
+    if leads_to_use(region, variable, handed_back_on, path) { wanted[path[0]] }
+  } by {
+    reach.reaches_start(region.graph.edges, roles, wanted, path)
+  }
+
   region.entries.any(edge => wanted[edge.to])
 }
 
-fn may_enter_set(region: Region, variable: Variable) -> Bool {
-  roles = region.graph.nodes.map(node => {
-    access = node.access_to(variable)
-    if access == :write { Role.source } else if access == :unset { Role.barrier } else { Role.open }
-  })
-
-  set = reach.spread(region.graph.edges, :forward, roles)
+fn is_set_on_some_entry(region: Region, variable: Variable) -> Bool {
+  set = facts.maybe_set(region.graph, variable)
   region.entries.any(edge => set[edge.from])
 }
 
 // The helper reads its results at its `return` statements, so they have to be final by then.
 fn check_results(region: Region, variable: Variable, handed_back_on: [Exit], unset: [Bool]) {
-  for at, departure in region.departures {
-    if departure is some(exit) and handed_back_on.has(exit) and unset[at] {
+  claim if succeeds {
+    every node in 0..region.graph.nodes.size {
+      if hands_back_at(region, handed_back_on, node) { unset.get(node) == false }
+    }
+  }
+
+  for at, way_out in region.departures {
+    if way_out is some(exit) and handed_back_on.has(exit) and unset[at] {
       fail Hazard.unset_on_exit
     }
   }

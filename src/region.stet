@@ -29,6 +29,8 @@ pub type Region {
   claim every edge in @graph.edges {
     if leaves(@graph, @span, edge) { @exits.has(edge) }
   }
+  claim @departures.size == @graph.nodes.size
+  claim every node in 0..@graph.nodes.size { @departures[node] == departure(@graph, @span, node) }
 
 pub spec fn covers(graph: Graph, span: Span, node: Int) -> Bool {
   0 <= node < graph.nodes.size and span.first <= graph.nodes[node].line <= span.last
@@ -44,6 +46,23 @@ pub spec fn leaves(graph: Graph, span: Span, edge: Edge) -> Bool {
   edge.to < graph.nodes.size and covers(graph, span, edge.from) and not covers(graph, span, edge.to)
 }
 
+// The helper returns where the range ends, and where it has a jump whose target is outside it.
+pub spec fn departure(graph: Graph, span: Span, node: Int) -> Exit? {
+  if any edge in graph.edges {
+    leaves(graph, span, edge) and edge.from == node and edge.exit == :next
+  } {
+    return Exit.next
+  }
+
+  jump_out(graph, span, node)?.exit
+}
+
+pub spec fn jump_out(graph: Graph, span: Span, node: Int) -> Jump? {
+  if not covers(graph, span, node) { return none }
+  :jump(jump, target_line) = graph.nodes[node].action else return none
+  if span.first <= target_line <= span.last { none } else { jump }
+}
+
 pub fn Region.new(graph: Graph, span: Span) -> Region {
   claim result.graph == graph and result.span == span
 
@@ -56,7 +75,13 @@ pub fn Region.new(graph: Graph, span: Span) -> Region {
   entries = graph.edges.filter(edge => not is_inside[edge.from] and is_inside[edge.to])
   exits = graph.edges.filter(edge => is_inside[edge.from] and not is_inside[edge.to])
   var departures = graph.nodes.map(node => escaping_jump(node, span)?.exit)
-  for edge in exits {
+  for at, edge in exits {
+    invariant departures.size == graph.nodes.size
+    invariant every node in 0..graph.nodes.size {
+      is_end = any done in exits[..at] { done.from == node and done.exit == :next }
+      departures[node] == if is_end { some(Exit.next) } else { jump_out(graph, span, node)?.exit }
+    }
+
     if edge.exit == :next { departures[edge.from] = Exit.next }
   }
 
