@@ -12,6 +12,18 @@ pub fn Span.words(self) -> Text {
   if @first == @last { "line {@first}" } else { "lines {@first}-{@last}" }
 }
 
+pub spec fn is_within(inner: Span, outer: Span) -> Bool {
+  outer.first <= inner.first and inner.last <= outer.last
+}
+
+pub spec fn is_in_body(inner: Span, statement: Span) -> Bool {
+  statement.first < inner.first and inner.last <= statement.last
+}
+
+pub spec fn are_apart(one: Span, other: Span) -> Bool {
+  one.last < other.first or other.last < one.first
+}
+
 // What a line starts with.
 pub type LineKind =
   | blank
@@ -105,6 +117,32 @@ pub data Outline {
   line_kinds: List<LineKind>,
   functions: List<Function>,
   global_names: List<Text>,  // the built-ins, and those that the file defines or uses
+}
+
+// Statements nest as a tree does. Those of one block don't overlap, and any other statement is
+// inside one of them, around them all, above them all or below them all.
+pub spec fn is_tree(outline: Outline) -> Bool {
+  every function in outline.functions {
+    every block in function.blocks { is_branch(outline, block) }
+  }
+}
+
+spec fn is_branch(outline: Outline, block: [Span]) -> Bool {
+  every one in block {
+    every other in block { one == other or are_apart(one, other) }
+  }
+    and every function in outline.functions {
+      every other_block in function.blocks {
+        every statement in other_block { nests_with(statement, block) }
+      }
+    }
+}
+
+spec fn nests_with(statement: Span, block: [Span]) -> Bool {
+  any member in block { is_within(statement, member) }
+    or every member in block { is_in_body(member, statement) }
+    or every member in block { statement.last < member.first }
+    or every member in block { member.last < statement.first }
 }
 
 pub data InvalidSource { line: Int?, message: Text }

@@ -52,3 +52,11 @@ test "code outside a function's body is refused" {
   expect select_lines(1, each(1, 6)) fails :outside_function
   expect select_lines(2, 16) fails :outside_function
 }
+
+test "statements nest as the proof assumes" {
+  clauses =
+    "def f(p):\n try: a\n except E:\n  b; c(\n  ); d\n finally:\n  match p:\n   case 1:\n    e\n"
+  inner = " class C:\n  def m(self):\n   while p: pass\n   else:\n    g\ndef h(): pass\n"
+  outline = Source.parse(each(sample, clauses + inner)).outline
+  claim is_tree(outline)
+}
