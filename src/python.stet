@@ -90,6 +90,8 @@ pub data GroupReraise { line: LineNumber, clause_line: LineNumber }
 // A name that a function declares `global` or `nonlocal`, on `lines`.
 pub data Declaration { keyword: Text, name: Text, lines: List<LineNumber>, uses: List<LineNumber> }
 
+pub type DistinctNames = List<Text> where every at, name in it { not it[..at].has(name) }
+
 pub data Function {
   first_line: LineNumber,  // of its decorators, if it has any
   home: LineNumber,        // the first line of the definition that its helpers stand beside
@@ -99,7 +101,7 @@ pub data Function {
   // statements, and statements that share a line count as one.
   blocks: List<List<Span>>,
 
-  variables: List<Text>,  // the local ones, in order of first use
+  variables: DistinctNames,  // the local ones, in order of first use
   steps: List<Step>,
   root: StepId,
 
