@@ -2,7 +2,7 @@
 import ./passage { Passage }
 import ./python { Exit, Function, Jump, Span }
 import ./refusal { Refusal }
-import ./region { Region }
+import ./region { Region, departure, jump_out }
 
 pub data Plan {
   passages: List<Passage>,  // one for each of the function's variables
@@ -28,6 +28,19 @@ pub fn plan(function: Function, region: Region) -> Plan {
   claim if succeeds {
     every variable in 0..result.passages.size {
       passage.is_safe(region, variable, result.passages[variable])
+    }
+  }
+
+  // No way out of the range is overlooked.
+  claim if succeeds {
+    every node in 0..region.graph.nodes.size {
+      if departure(region.graph, region.span, node) is some(exit) { result.exits.has(exit) }
+    }
+  }
+
+  claim if succeeds {
+    every node in 0..region.graph.nodes.size {
+      if jump_out(region.graph, region.span, node) is some(jump) { result.jumps.has(jump) }
     }
   }
 

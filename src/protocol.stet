@@ -37,6 +37,64 @@ spec fn assigns(targets: [Text], items: [Text], name: [u8], item: [u8]) -> Bool 
     }
 }
 
+// The outcome and the value that the caller goes by are the ones that the helper returned.
+spec fn carries_jump(
+  protocol: Protocol,
+  targets: [Text],
+  items: [Text],
+  exit: Exit,
+  value: [u8],
+) -> Bool {
+  if protocol.outcome_name is some(name) and not assigns(targets, items, name, outcome_of(exit)) {
+    return false
+  }
+
+  if protocol.value_name is some(name) { assigns(targets, items, name, value) } else { true }
+}
+
+// The outcome that stands for an exit, as Python text.
+spec fn outcome_of(exit: Exit) -> [u8] {
+  match exit {
+    :returns => `"return"`
+    :breaks => `"break"`
+    :continues => `"continue"`
+    :next | :raises => "None"
+  }
+}
+
+// The statement that leaves the caller by this exit.
+spec fn jump_for(exit: Exit, value_name: Text?) -> [u8]? {
+  match exit {
+    :returns => if value_name is some(name) { "return " + name } else { "return".bytes }
+    :breaks => "break".bytes
+    :continues => "continue".bytes
+    :next | :raises => none
+  }
+}
+
+// The first statement that Python would run in these lines, when the helper has taken this exit.
+spec fn first_to_run(lines: [Text], step: [u8], outcome_name: Text?, exit: Exit) -> [u8]? {
+  if lines.size == 0 { return none }
+  if lines.size == 1 or not lines[0].starts_with("if ") { return lines[0].bytes }
+  if outcome_name is some(name) and lines[0] == "if " + name + " == " + outcome_of(exit) + ":" {
+    return lines[1].bytes.strip_prefix(step)
+  }
+
+  first_to_run(lines[2..], step, outcome_name, exit)
+}
+
+// After this exit, these lines make the same jump, or none if the range just ended.
+spec fn repeats(protocol: Protocol, lines: [Text], step: [u8], exit: Exit) -> Bool {
+  exit == :raises
+    or first_to_run(lines, step, protocol.outcome_name, exit) == jump_for(exit, protocol.value_name)
+}
+
+// The call is `return helper()` if there's a value, or else just `helper()`.
+spec fn only_passes_value_on(protocol: Protocol) -> Bool {
+  protocol.results.size == 0
+    and protocol.exits == if protocol.value_name is none { [] } else { [Exit.returns] }
+}
+
 // `is_tail` says that nothing follows the range in its function. `is_taken` tests a name.
 pub fn Protocol.new(
   plan: Plan,
@@ -62,15 +120,31 @@ pub fn Protocol.new(
     if result.targets().has(name) { plan.passages[variable].handed_back_on.size > 0 }
   }
 
+  // **The call repeats each exit.** At the end of a function, it only has to pass the value on.
+  claim every exit in plan.exits {
+    every step: Text {
+      (is_tail and exit is :next | :returns and only_passes_value_on(result))
+        or if result.returns_directly() {
+          exit == :returns
+        } else {
+          repeats(result, result.after_call(step), step, exit)
+        }
+    }
+  }
+
+  // A value that's returned has a place of its own.
+  claim (result.value_name is not none) == plan.jumps.any(jump => jump.value != :absent)
+
   has_value = plan.jumps.any(jump => jump.value != :absent)
+
+  results = results_of(plan, variables)
 
   // There, running off the end is the same as returning None.
   var exits = plan.exits
-  if is_tail {
+  if is_tail and results.is_empty() and exits.all(exit => exit is :next | :returns) {
     exits = if has_value { [Exit.returns] } else { [] }
   }
 
-  results = results_of(plan, variables)
   Protocol {
     outcome_name: if exits.size > 1 { fresh_name("outcome", variables, is_taken) } else { none },
     value_name: if has_value { fresh_name("value", variables, is_taken) } else { none },
@@ -143,6 +217,8 @@ fn Protocol.returned(self, exit: Exit, value: Str) -> List<Text> {
     if each.exits.has(exit) { assigns(@targets(), result, each.name, each.name) }
   }
 
+  claim carries_jump(self, @targets(), result, exit, value)
+
   var items = List<Text>()
   if @outcome_name is not none {
     items.push(if keyword(exit) is some(word) { "\"{word}\"" } else { "None" })
@@ -214,18 +290,27 @@ pub fn Protocol.call_prefix(self) -> Text {
 
 // The lines after the call, which repeat the jump that the helper stopped at.
 pub fn Protocol.after_call(self, indent_step: Str) -> List<Text> {
+  claim if @returns_directly() or @exits.size == 0 {
+    result.size == 0
+  } else {
+    every exit in @exits { repeats(self, result, indent_step, exit) }
+  }
+
   var lines = List<Text>()
   if @returns_directly() { return lines }
 
-  for exit in @exits {
+  for at, exit in reverse @exits {
+    invariant every done in @exits[at..] { repeats(self, lines, indent_step, done) }
+    invariant if @exits.has(:next) { repeats(self, lines, indent_step, :next) }
+    invariant if at == @exits.size { lines.size == 0 }
+
     word = keyword(exit) else continue
     jump: Text = if exit == :returns and @value_name is some(name) { "return {name}" } else { word }
-    is_last_choice = not @exits.has(:next) and @exits.last() == exit
+    is_last_choice = lines.is_empty() and not @exits.has(:next)
     if not is_last_choice and @outcome_name is some(name) {
-      lines.push("if {name} == \"{word}\":")
-      lines.push("{indent_step}{jump}")
+      lines = ["if {name} == \"{word}\":", "{indent_step}{jump}"] + lines
     } else {
-      lines.push(jump)
+      lines = [jump]
     }
   }
 

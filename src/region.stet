@@ -105,6 +105,10 @@ pub fn Region.has(self, node: Size) -> Bool { @span.has(@graph.nodes[node].line)
 
 // The statements that jump out of the range, in the order of the text.
 pub fn Region.jumps(self) -> List<Jump> {
+  claim every node in 0..@graph.nodes.size {
+    if jump_out(@graph, @span, node) is some(jump) { result.has(jump) }
+  }
+
   var jumps = @graph.nodes.filter_map(node => escaping_jump(node, @span))
   jumps.sort_by(jump => (jump.start.line, jump.start.column))
   jumps.dedup()
