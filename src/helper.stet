@@ -2,7 +2,7 @@
 import ./patch { Rewrite }
 import ./plan { Plan }
 import ./protocol { Protocol }
-import ./python { Function, Jump, LineNumber, Span }
+import ./python { DistinctNames, Function, Jump, LineNumber, Position, Span }
 import ./refusal { Refusal }
 import ./selection { Selection }
 import ./source { Source }
@@ -13,18 +13,43 @@ const white_space = ascii_set(" \t\x0c")
 pub fn write(source: Source, selection: Selection, plan: Plan, name: Str) -> Rewrite {
   claim if succeeds { result.range == selection.moved }
 
-  function = source.outline.functions[selection.function]
-  is_tail = selection.code.last == function.body.last
-    and function.blocks[0].any(statement => statement.first == selection.code.first)
-  protocol = Protocol.new(plan, function.variables, is_tail, each => {
-    each == name or source.is_taken(function, each)
-  })
-
-  var parameters = List<Text>()
-  for variable, passage in plan.passages {
-    if passage.is_parameter { parameters.push(function.variables[variable]) }
+  // The helper takes the parameters, and the call passes the same ones in the same order. It
+  // unpacks what the helper returns, and goes straight on to the lines that repeat a jump.
+  claim if succeeds {
+    function = source.outline.functions[selection.function]
+    style = Style.of(source, function)
+    protocol = protocol_for(source, selection, plan, name)
+    parameters = parameter_names(plan, function.variables)
+    def_indent = indentation(source.line(function.home))
+    call_indent = indentation(source.line(selection.code.first))
+    (async_word, await_word) = if plan.is_async { ("async ", "await ") } else { ("", "") }
+    header = style.bracketed(def_indent, "{async_word}def {name}", parameters, ":")
+    call =
+      style.bracketed(call_indent, "{protocol.call_prefix()}{await_word}{name}", parameters, "")
+    header.is_prefix_of(result.helper)
+      and ends_with_lines(
+        result.call,
+        call + style.lines(call_indent, protocol.after_call(style.step)),
+      )
   }
 
+  // The helper has the range's lines with their jumps rewritten, and the statement that ends it.
+  claim if succeeds {
+    protocol = protocol_for(source, selection, plan, name)
+    body = rewritten_range(source, selection.moved, plan.jumps, protocol).join("")
+    every line in body.split_inclusive('\n') {
+      any moved in result.helper { has_code_of(moved, line) }
+    }
+  }
+
+  claim if succeeds and protocol_for(source, selection, plan, name).last_statement() is some(last) {
+    style = Style.of(source, source.outline.functions[selection.function])
+    any line in result.helper { line.ends_with(last + style.newline) }
+  }
+
+  function = source.outline.functions[selection.function]
+  protocol = protocol_for(source, selection, plan, name)
+  parameters = parameter_names(plan, function.variables)
   style = Style.of(source, function)
   call_indent = indentation(source.line(selection.code.first))
   def_indent = indentation(source.line(function.home))
@@ -34,11 +59,17 @@ pub fn write(source: Source, selection: Selection, plan: Plan, name: Str) -> Rew
 
   var helper = style.bracketed(def_indent, "{async_word}def {name}", parameters, ":")
   helper.append(style.lines(body_indent, for_helper))
-  for at, line in rewritten_range(source, selection.moved, plan.jumps, protocol) {
-    moved = reindent(source, selection.moved.first + at, line, call_indent, body_indent)
-    helper.push(if moved.ends_with("\n") { moved } else { moved + style.newline })
-  }
-
+  body = rewritten_range(source, selection.moved, plan.jumps, protocol).join("")
+  helper.append(
+    moved_lines(
+      source,
+      selection.moved.first,
+      body.split_inclusive('\n'),
+      call_indent,
+      body_indent,
+      style,
+    )
+  )
   if protocol.last_statement() is some(last) { helper.append(style.lines(body_indent, [last])) }
   helper.grow_by(if def_indent.is_empty() { 2 } else { 1 }, style.newline)
 
@@ -54,7 +85,43 @@ pub fn write(source: Source, selection: Selection, plan: Plan, name: Str) -> Rew
   }
 }
 
-data Style { step: Text, newline: Text }
+spec fn ends_with_lines(lines: [Text], last: [Text]) -> Bool {
+  last.size <= lines.size and lines[lines.size - last.size..] == last
+}
+
+// `moved` ends as `line` does after its indentation, apart from a line ending that was missing.
+spec fn has_code_of(moved: [u8], line: Str) -> Bool {
+  code = line.bytes[line.skip(0, white_space)..]
+  moved.ends_with(code) or moved.ends_with(code + "\n") or moved.ends_with(code + "\r\n")
+}
+
+fn protocol_for(source: Source, selection: Selection, plan: Plan, name: Str) -> Protocol {
+  function = source.outline.functions[selection.function]
+  is_tail = selection.code.last == function.body.last
+    and function.blocks[0].any(statement => statement.first == selection.code.first)
+  Protocol.new(
+    plan,
+    function.variables,
+    is_tail,
+    each => each == name or source.is_taken(function, each),
+  )
+}
+
+fn parameter_names(plan: Plan, variables: DistinctNames) -> List<Text> {
+  require plan.passages.size == variables.size
+  claim every variable, name in variables {
+    result.has(name) == plan.passages[variable].is_parameter
+  }
+
+  var names = List<Text>()
+  for variable, passage in plan.passages {
+    if passage.is_parameter { names.push(variables[variable]) }
+  }
+
+  names
+}
+
+data Style { step: Text, newline: Text } where newline == "\n" or newline == "\r\n"
 
 fn Style.of(source: Source, function: Function) -> Style {
   header = source.line(function.first_line)
@@ -68,6 +135,10 @@ fn Style.lines(self, indent: Str, texts: [Text]) -> List<Text> {
 
 // Writes `head(a, b)tail`, on several lines if it's too long for one.
 fn Style.bracketed(self, indent: Str, head: Str, names: [Text], tail: Str) -> List<Text> {
+  claim result == @lines(indent, ["{head}({names.join(", ")}){tail}"])
+    or (result.size == names.size + 2
+      and every at, name in names { result[at + 1] == indent + @step + name + "," + @newline })
+
   whole = "{head}({names.join(", ")}){tail}"
   if names.is_empty() or indent.size + whole.size <= line_width { return @lines(indent, [whole]) }
 
@@ -78,6 +149,29 @@ fn Style.bracketed(self, indent: Str, head: Str, names: [Text], tail: Str) -> Li
 fn indentation(line: Str) -> Str {
   leading = line[..line.skip(0, white_space)]
   leading.cut_last('\x0c').1 else leading
+}
+
+fn moved_lines(
+  source: Source,
+  first: LineNumber,
+  lines: [Str],
+  from: Str,
+  to: Str,
+  style: Style,
+) -> List<Text> {
+  claim if succeeds {
+    result.size == lines.size and every at, line in lines { has_code_of(result[at], line) }
+  }
+
+  var moved = List<Text>()
+  for at, line in lines {
+    invariant moved.size == at and every done in 0..at { has_code_of(moved[done], lines[done]) }
+
+    text = reindent(source, first + at, line, from, to)
+    moved.push(if text.ends_with("\n") { text } else { text + style.newline })
+  }
+
+  moved
 }
 
 fn reindent(source: Source, number: LineNumber, line: Str, from: Str, to: Str) -> Text {
@@ -92,21 +186,28 @@ fn reindent(source: Source, number: LineNumber, line: Str, from: Str, to: Str) -
   line
 }
 
-// The range's lines, with each jump out of it turned into a `return`.
+// The range's text in pieces, with each jump out of it turned into a `return` of as many lines.
 fn rewritten_range(source: Source, range: Span, jumps: [Jump], protocol: Protocol) -> List<Text> {
-  var lines = copy source.lines[range.first - 1..range.last]
-
-  // Going backward keeps the columns of the earlier jumps on a line right.
-  for jump in reverse jumps {
-    (first, last) = (jump.start.line - range.first, jump.end.line - range.first)
-    text = lines[first..last + 1].join("")
-    end = text.size - lines[last].size + jump.end.column
-    statement = protocol.rewrite_jump(jump.exit, jump.value, text[jump.start.column..end])
-    rewritten = "{text[..jump.start.column]}{statement}{text[end..]}"
-    for at, line in rewritten.split_inclusive('\n') { lines[first + at] = line }
+  claim result.size == 2 * jumps.size + 1
+  claim every at, jump in jumps {
+    statement = source.between(jump.start, jump.end)
+    result[2 * at + 1] == protocol.rewrite_jump(jump.exit, jump.value, statement)
   }
 
-  lines
+  returns = jumps.map(
+    jump => protocol.rewrite_jump(jump.exit, jump.value, source.between(jump.start, jump.end))
+  )
+  var pieces = List<Text>(), done = Position { line: range.first, column: 0 }
+  for at, jump in jumps {
+    invariant pieces.size == 2 * at and every i in 0..at { pieces[2 * i + 1] == returns[i] }
+
+    pieces.push(source.between(done, jump.start))
+    pieces.push(returns[at])
+    done = jump.end
+  }
+
+  end = Position { line: range.last, column: source.line(range.last).size }
+  pieces + [source.between(done, end)]
 }
 
 // A `global` or `nonlocal` statement covers a whole function. So each side needs a copy of those
