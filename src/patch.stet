@@ -1,5 +1,7 @@
 // Writes an extraction as a unified diff. A general diff would often show the range as staying put
 // and the rest of the function as moving, so the rows are laid out here instead.
+part proofs/patch
+
 import diff { ChangeKind }
 import ./python { LineNumber, Span }
 
@@ -8,7 +10,7 @@ const context_lines = 3
 
 // `helper` goes in above `helper_line`, and `call` takes the place of `range`.
 pub data Rewrite { helper_line: LineNumber, helper: List<Text>, range: Span, call: List<Text> }
-  where helper_line <= range.first
+  where helper_line < range.first
 
 data Row { kind: ChangeKind, text: Text }
 
@@ -22,6 +24,15 @@ pub spec fn after(patch: Patch) -> [Text] {
   patch.rows.filter(row => row.kind != :removed).map(row => row.text)
 }
 
+pub spec fn text_of(lines: [Text]) -> [u8] { lines.flat_map(line => line.bytes) }
+
+// The file's first line is kept, with nothing but added lines above it.
+pub spec fn keeps_first_line(patch: Patch) -> Bool {
+  any top, row in patch.rows {
+    row.kind == :same and every above in patch.rows[..top] { above.kind == :added }
+  }
+}
+
 pub fn Patch.new(lines: [Text], rewrite: Rewrite) -> Patch {
   require rewrite.range.last <= lines.size
 
@@ -33,6 +44,8 @@ pub fn Patch.new(lines: [Text], rewrite: Rewrite) -> Patch {
       + lines[rewrite.helper_line - 1..rewrite.range.first - 1]
       + rewrite.call
       + lines[rewrite.range.last..]
+
+  claim keeps_first_line(result)
 
   helper_at = rewrite.helper_line - 1
   start = rewrite.range.first - 1
@@ -48,6 +61,7 @@ pub fn Patch.new(lines: [Text], rewrite: Rewrite) -> Patch {
 }
 
 fn Patch.add(edit self, kind: ChangeKind, lines: [Text]) {
+  claim @rows == (old @rows) + lines.map(text => Row { kind, text })
   claim before(self) == if kind == :added { before(old self) } else { before(old self) + lines }
   claim after(self) == if kind == :removed { after(old self) } else { after(old self) + lines }
 
@@ -69,14 +83,28 @@ pub fn Patch.patched_text(self) -> Text {
 
 // Makes the patch fit a file that begins with a byte-order mark, which has to stay at the start.
 pub fn Patch.keep_byte_order_mark(edit self) {
+  proved require keeps_first_line(self)
+  claim text_of(before(self)) == byte_order_mark + text_of(before(old self))
+  claim text_of(after(self)) == byte_order_mark + text_of(after(old self))
+
+  spec rows = @rows
   if @rows[0].kind == :added {
+    // The old file's first line loses the mark to the helper, so it's removed and added again.
     top = @rows.find_where(row => row.kind == :same) else panic("a function's header is kept")
+    removed = Row { kind: :removed, text: byte_order_mark + @rows[top].text }
     @rows[top].kind = :added
-    @rows.insert(0, Row { kind: :removed, text: @rows[top].text })
-    @rows[1].text.insert(0, byte_order_mark)
+    spec unmarked = @rows
+    @rows[0].text = byte_order_mark + @rows[0].text
+    proof mark_moves_up(rows, top, unmarked, removed, @rows)
+    @rows = [removed] + @rows
+  } else {
+    @rows[0].text = byte_order_mark + @rows[0].text
+    proof first_row_marked(rows, @rows, :added)
+    proof first_row_marked(rows, @rows, :removed)
   }
 
-  @rows[0].text.insert(0, byte_order_mark)
+  proof sides_are_texts(old self)
+  proof sides_are_texts(self)
 }
 
 pub fn Patch.unified(self, path: Str) -> List<u8> {
