@@ -4,37 +4,49 @@ part proofs/patch
 
 import diff { ChangeKind }
 import ./python { LineNumber, Span }
+import ./source { are_lines, is_line, text_of }
 
 pub const byte_order_mark = "\u{feff}"
 const context_lines = 3
 
 // `helper` goes in above `helper_line`, and `call` takes the place of `range`.
 pub data Rewrite { helper_line: LineNumber, helper: List<Text>, range: Span, call: List<Text> }
-  where helper_line < range.first
+  where helper_line < range.first and helper.all(is_whole_line) and call.all(is_whole_line)
+
+fn is_whole_line(text: Text) -> Bool { text.find('\n') == text.size - 1 }
 
 data Row { kind: ChangeKind, text: Text }
 
 pub type Patch { rows: List<Row> }
+  claim are_rows(@rows)
 
-pub spec fn before(patch: Patch) -> [Text] {
-  patch.rows.filter(row => row.kind != :added).map(row => row.text)
+// Each row is one line. Only the old file's last line may lack its ending.
+spec fn are_rows(rows: [Row]) -> Bool {
+  every row in rows { row.kind != :collapsed and is_line(row.text) } and every i, row in rows {
+    row.text.ends_with("\n")
+      or (row.kind != :added and every j in i + 1..rows.size { rows[j].kind == :added })
+  }
 }
 
-pub spec fn after(patch: Patch) -> [Text] {
-  patch.rows.filter(row => row.kind != :removed).map(row => row.text)
+pub spec fn before(patch: Patch) -> [Text] { without(patch.rows, :added) }
+pub spec fn after(patch: Patch) -> [Text] { without(patch.rows, :removed) }
+
+spec fn without(rows: [Row], kind: ChangeKind) -> [Text] {
+  rows.filter(row => row.kind != kind).map(row => row.text)
 }
 
-pub spec fn text_of(lines: [Text]) -> [u8] { lines.flat_map(line => line.bytes) }
-
-// The file's first line is kept, with nothing but added lines above it.
+// The file's first line is whole and is kept, with nothing but added lines above it.
 pub spec fn keeps_first_line(patch: Patch) -> Bool {
   any top, row in patch.rows {
-    row.kind == :same and every above in patch.rows[..top] { above.kind == :added }
+    row.kind == :same
+      and row.text.ends_with("\n")
+      and every above in patch.rows[..top] { above.kind == :added }
   }
 }
 
 pub fn Patch.new(lines: [Text], rewrite: Rewrite) -> Patch {
   require rewrite.range.last <= lines.size
+  proved require are_lines(lines)
 
   // **Nothing else changes.** The patch fits the file, and keeps every line outside the range.
   claim before(result) == lines
@@ -50,30 +62,31 @@ pub fn Patch.new(lines: [Text], rewrite: Rewrite) -> Patch {
   helper_at = rewrite.helper_line - 1
   start = rewrite.range.first - 1
   end = rewrite.range.last
-  var patch = Patch { rows: [] }
-  patch.add(:same, lines[..helper_at])
-  patch.add(:added, rewrite.helper)
-  patch.add(:same, lines[helper_at..start])
-  patch.add(:removed, lines[start..end])
-  patch.add(:added, rewrite.call)
-  patch.add(:same, lines[end..])
-  patch
+  var rows = List<Row>()
+  add(edit rows, :same, lines[..helper_at])
+  add(edit rows, :added, rewrite.helper)
+  add(edit rows, :same, lines[helper_at..start])
+  add(edit rows, :removed, lines[start..end])
+  add(edit rows, :added, rewrite.call)
+  add(edit rows, :same, lines[end..])
+  Patch { rows }
 }
 
-fn Patch.add(edit self, kind: ChangeKind, lines: [Text]) {
-  claim @rows == (old @rows) + lines.map(text => Row { kind, text })
-  claim before(self) == if kind == :added { before(old self) } else { before(old self) + lines }
-  claim after(self) == if kind == :removed { after(old self) } else { after(old self) + lines }
+fn add(edit rows: List<Row>, kind: ChangeKind, lines: [Text]) {
+  claim rows == (old rows) + lines.map(text => Row { kind, text })
+  claim without(rows, :added) == without(old rows, :added) + if kind == :added { [] } else { lines }
+  claim without(rows, :removed)
+    == without(old rows, :removed) + if kind == :removed { [] } else { lines }
 
   for at, text in lines {
-    invariant before(self)
-      == if kind == :added { before(old self) } else { before(old self) + lines[..at] }
+    invariant without(rows, :added)
+      == without(old rows, :added) + if kind == :added { [] } else { lines[..at] }
 
     // The same holds for the new side.
-    invariant after(self)
-      == if kind == :removed { after(old self) } else { after(old self) + lines[..at] }
+    invariant without(rows, :removed)
+      == without(old rows, :removed) + if kind == :removed { [] } else { lines[..at] }
 
-    @rows.push(Row { kind, text })
+    rows.push(Row { kind, text })
   }
 }
 

@@ -2,8 +2,8 @@
 part of patch
 
 // The text of the rows, apart from those of one kind.
-spec fn side(rows: [Row], without: ChangeKind) -> [u8] {
-  rows.flat_map(row => if row.kind == without { "".bytes } else { row.text.bytes })
+spec fn side(rows: [Row], left_out: ChangeKind) -> [u8] {
+  rows.flat_map(row => if row.kind == left_out { "".bytes } else { row.text.bytes })
 }
 
 proof fn sides_are_texts(patch: Patch) {
@@ -14,41 +14,41 @@ proof fn sides_are_texts(patch: Patch) {
   side_is_text(patch.rows, :removed)
 }
 
-proof fn side_is_text(rows: [Row], without: ChangeKind) {
-  claim text_of(rows.filter(row => row.kind != without).map(row => row.text)) == side(rows, without)
+proof fn side_is_text(rows: [Row], left_out: ChangeKind) {
+  claim text_of(without(rows, left_out)) == side(rows, left_out)
 
   if rows.size > 0 {
-    side_is_text(rows[..rows.size - 1], without)
+    side_is_text(rows[..rows.size - 1], left_out)
     prove rows == rows[..rows.size - 1] + [rows[rows.size - 1]]
   }
 }
 
-proof fn side_splits(rows: [Row], at: Int, without: ChangeKind) {
+proof fn side_splits(rows: [Row], at: Int, left_out: ChangeKind) {
   require 0 <= at < rows.size
-  claim side(rows, without)
-    == side(rows[..at], without) + side([rows[at]], without) + side(rows[at + 1..], without)
+  claim side(rows, left_out)
+    == side(rows[..at], left_out) + side([rows[at]], left_out) + side(rows[at + 1..], left_out)
 
   prove rows == rows[..at] + [rows[at]] + rows[at + 1..]
 }
 
-proof fn side_is_empty(rows: [Row], without: ChangeKind) {
-  require every row in rows { row.kind == without }
-  claim side(rows, without).size == 0
+proof fn side_is_empty(rows: [Row], left_out: ChangeKind) {
+  require every row in rows { row.kind == left_out }
+  claim side(rows, left_out).size == 0
 }
 
 // The mark goes at the start of the first row's text, on each side that has that row.
-proof fn first_row_marked(rows: [Row], marked: [Row], without: ChangeKind) {
+proof fn first_row_marked(rows: [Row], marked: [Row], left_out: ChangeKind) {
   require rows.size == marked.size > 0, rows[0].kind == marked[0].kind, rows[1..] == marked[1..]
   require marked[0].text == byte_order_mark + rows[0].text
-  claim side(marked, without)
-    == if rows[0].kind == without {
-      side(rows, without)
+  claim side(marked, left_out)
+    == if rows[0].kind == left_out {
+      side(rows, left_out)
     } else {
-      byte_order_mark + side(rows, without)
+      byte_order_mark + side(rows, left_out)
     }
 
-  side_splits(rows, 0, without)
-  side_splits(marked, 0, without)
+  side_splits(rows, 0, left_out)
+  side_splits(marked, 0, left_out)
 }
 
 // The first kept row becomes an added one, the top row gets the mark, and `removed` goes above it.
