@@ -72,7 +72,7 @@ fn run(options: Options) {
   }
 
   if text.starts_with(patch.byte_order_mark) { changes.keep_byte_order_mark() }
-  io.write_stdout(changes.unified(options.file.text())) catch e {
+  io.write_stdout(patch.header(options.file.text()) + changes.hunks()) catch e {
     fail Failure.lost_output("the patch is incomplete: {e}")
   }
 }

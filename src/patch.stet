@@ -120,31 +120,88 @@ pub fn Patch.keep_byte_order_mark(edit self) {
   proof sides_are_texts(self)
 }
 
-pub fn Patch.unified(self, path: Str) -> List<u8> {
-  var is_shown = List.filled(@rows.size, false)
-  for at, row in @rows {
-    if row.kind == :same { continue }
-    for near in max(at - context_lines, 0)..min(at + context_lines + 1, @rows.size) {
-      is_shown[near] = true
-    }
+// The two lines that name the file, above the hunks.
+pub fn header(path: Str) -> Text {
+  "--- {header_name("a", path)}\n+++ {header_name("b", path)}\n"
+}
+
+pub fn Patch.hunks(self) -> Text {
+  // Applying them strictly to the old text gives the new one.
+  claim diff.apply_exactly(text_of(before(self)), result) == some(text_of(after(self)))
+
+  proof sides_are_texts(self)
+  prove @rows[..0].size == 0 and @rows[0..] == @rows
+  hunks_after(@rows, 0)
+}
+
+// Writes the hunks for the changes that are left. An extraction has at most two.
+fn hunks_after(rows: [Row], done: Size) -> Text {
+  require done <= rows.size
+  proved require are_rows(rows)
+  claim finishes(rows, done, result)
+
+  unchanged = rows[done..].find_where(row => row.kind != :same) else {
+    proof nothing_is_left(rows, done)
+    return ""
   }
 
-  var output = concat(["--- {header_name("a", path)}\n+++ {header_name("b", path)}\n"])
-  var hunk = List<diff.Row>(), old_line = 1, new_line = 1
-  for at, row in @rows {
-    if is_shown[at] {
-      hunk.push(diff.Row { kind: row.kind, text: row.text.bytes, old_line, new_line })
-      if is_shown.get(at + 1) != true {
-        diff.write_hunk_with_heading(edit output, hunk, "")
-        hunk.clear()
-      }
-    }
+  from = done + max(unchanged - context_lines, 0)
+  to = hunk_end(rows, done + unchanged)
+  (above, shown) = (rows[..from], rows[from..to])
+  heading = hunk_heading(above, shown)
+  rest = hunks_after(rows, to)
+  proof hunk_applies(rows, done, from, to, heading, rest)
+  "{heading}\n{rows_text(shown)}{rest}"
+}
 
-    if row.kind != :added { old_line += 1 }
-    if row.kind != :removed { new_line += 1 }
+// A hunk runs on for as long as the contexts of its changes touch.
+fn hunk_end(rows: [Row], first_change: Size) -> Size {
+  require first_change < rows.size
+  claim first_change < result <= rows.size
+
+  var last_change = first_change
+  for at in first_change..rows.size {
+    if at > last_change + 2 * context_lines + 1 { break }
+    if rows[at].kind != :same { last_change = at }
   }
 
-  output
+  min(last_change + context_lines + 1, rows.size)
+}
+
+fn hunk_heading(above: [Row], shown: [Row]) -> Text {
+  claim is_heading(result, above, shown)
+
+  old_range =
+    line_range(above.count(row => row.kind != :added), shown.count(row => row.kind != :added))
+  new_range =
+    line_range(above.count(row => row.kind != :removed), shown.count(row => row.kind != :removed))
+  proof heading_words("-" + old_range, "+" + new_range)
+  "@@ -{old_range} +{new_range} @@"
+}
+
+// A count of 1 is left out, and an empty range has the number of the line above it.
+fn line_range(above: Size, count: Size) -> Text {
+  claim diff.strict_range("-" + result, '-') == some((above, count))
+  claim diff.strict_range("+" + result, '+') == some((above, count))
+  claim not result.has(' ') and not result.has('\n')
+
+  first = if count == 0 { above } else { above + 1 }
+  if count == 1 { "{first}" } else { "{first},{count}" }
+}
+
+fn rows_text(rows: [Row]) -> Text {
+  claim result == written(rows)
+
+  var text = ""
+  for at, row in rows {
+    invariant text == written(rows[..at])
+
+    text.add(row.kind.mark())
+    text.add(row.text)
+    if not row.text.ends_with("\n") { text.add("\n\\ No newline at end of file\n") }
+  }
+
+  text
 }
 
 // Writes a file's name as git does, so that both `git apply` and `patch -p1` can read it.

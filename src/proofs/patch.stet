@@ -73,3 +73,198 @@ proof fn mark_moves_up(rows: [Row], top: Int, unmarked: [Row], removed: Row, mar
   first_row_marked(unmarked, marked, :added)
   first_row_marked(unmarked, marked, :removed)
 }
+
+// The rest of this file shows that `diff.apply_exactly` turns one side of the rows into the other.
+
+spec fn line_count(rows: [Row], left_out: ChangeKind) -> Int {
+  rows.count(row => row.kind != left_out)
+}
+
+// Where a row starts in the old text.
+spec fn offset(rows: [Row], at: Int) -> Int {
+  require 0 <= at <= rows.size
+  claim 0 <= result <= side(rows, :added).size by { prove rows == rows[..at] + rows[at..] }
+
+  side(rows[..at], :added).size
+}
+
+spec fn gain(rows: [Row]) -> Int { line_count(rows, :removed) - line_count(rows, :added) }
+
+spec fn sign(kind: ChangeKind) -> u8 {
+  if kind == :added { '+' } else if kind == :removed { '-' } else { ' ' }
+}
+
+spec fn written_row(row: Row) -> [u8] {
+  [sign(row.kind)]
+    + row.text
+    + if row.text.ends_with("\n") { "".bytes } else { "\n" + diff.no_newline() }
+}
+
+spec fn written(rows: [Row]) -> [u8] { rows.flat_map(row => written_row(row)) }
+
+// This text can't be taken for the marker of a missing line ending.
+spec fn is_unmarked(text: [u8]) -> Bool { text.size == 0 or text[0] != '\\' }
+
+spec fn is_heading(heading: [u8], above: [Row], shown: [Row]) -> Bool {
+  heading.size > 0
+    and heading[0] == '@'
+    and not heading.has('\n')
+    and diff.strict_header(heading) == some(
+      (
+        line_count(above, :added),
+        line_count(shown, :added),
+        line_count(above, :removed),
+        line_count(shown, :removed),
+      )
+    )
+}
+
+// Once the first `done` rows have been applied, these hunks give the rest of the new text.
+spec fn finishes(rows: [Row], done: Int, hunks: [u8]) -> Bool {
+  0 <= done <= rows.size
+    and is_unmarked(hunks)
+    and diff.hunks_applied(side(rows, :added), offset(rows, done), hunks, gain(rows[..done]))
+      == some(side(rows[done..], :removed))
+}
+
+proof fn heading_words(old_range: [u8], new_range: [u8]) {
+  require not old_range.has(' '), not new_range.has(' ')
+  claim ("@@ " + old_range + " " + new_range + " @@").parts(' ')
+    == ["@@".bytes, old_range, new_range, "@@".bytes]
+
+  parts_join(new_range, ' ', "@@")
+  parts_join(old_range, ' ', new_range + [' '] + "@@")
+  parts_join("@@", ' ', old_range + [' '] + (new_range + [' '] + "@@"))
+  prove "@@ " + old_range + " " + new_range + " @@"
+    == "@@" + [' '] + (old_range + [' '] + (new_range + [' '] + "@@"))
+}
+
+proof fn kept_rows_agree(rows: [Row]) {
+  require every row in rows { row.kind == :same }
+  claim side(rows, :added) == side(rows, :removed) and gain(rows) == 0
+}
+
+proof fn old_text_between(rows: [Row], from: Int, to: Int) {
+  require 0 <= from <= to <= rows.size
+  claim offset(rows, to) == offset(rows, from) + side(rows[from..to], :added).size
+  claim side(rows, :added)[offset(rows, from)..offset(rows, to)] == side(rows[from..to], :added)
+
+  prove rows[..to] == rows[..from] + rows[from..to]
+  prove rows == rows[..from] + rows[from..to] + rows[to..]
+  prove side(rows, :added)
+    == side(rows[..from], :added) + side(rows[from..to], :added) + side(rows[to..], :added)
+}
+
+proof fn nothing_is_left(rows: [Row], done: Int) {
+  require 0 <= done <= rows.size, every row in rows[done..] { row.kind == :same }
+  claim finishes(rows, done, "")
+
+  kept_rows_agree(rows[done..])
+  old_text_between(rows, done, rows.size)
+  prove rows[..rows.size] == rows
+}
+
+// A row of the old side is just one line of the old text.
+proof fn row_is_line(rows: [Row], at: Int) {
+  require are_rows(rows), 0 <= at < rows.size
+  claim if rows[at].kind == :added {
+    offset(rows, at + 1) == offset(rows, at)
+  } else {
+    offset(rows, at) < offset(rows, at + 1)
+      and diff.line_end(side(rows, :added), offset(rows, at)) == offset(rows, at + 1)
+      and side(rows, :added)[offset(rows, at)..offset(rows, at + 1)] == rows[at].text
+  }
+
+  old_text_between(rows, at, at + 1)
+  prove rows[at..at + 1] == [rows[at]]
+  side_splits(rows, at, :added)
+  if rows[at].kind != :added {
+    if not rows[at].text.ends_with("\n") { side_is_empty(rows[at + 1..], :added) }
+    line_ends(side(rows[..at], :added), rows[at].text, side(rows[at + 1..], :added))
+  }
+}
+
+proof fn line_ends(above: [u8], line: [u8], below: [u8]) {
+  require is_line(line), line.ends_with("\n") or below.size == 0
+  claim diff.line_end(above + line + below, above.size) == above.size + line.size
+
+  prove (above + line + below)[above.size..] == line + below
+}
+
+proof fn row_is_found(rows: [Row], at: Int) {
+  require are_rows(rows), 0 <= at <= rows.size
+  claim diff.end_of_lines(side(rows, :added), line_count(rows[..at], :added))
+    == some(offset(rows, at))
+
+  if at > 0 {
+    row_is_found(rows, at - 1)
+    row_is_line(rows, at - 1)
+    prove rows[..at] == rows[..at - 1] + [rows[at - 1]]
+  }
+}
+
+proof fn row_reads_back(row: Row, rest: [u8]) {
+  require is_line(row.text), is_unmarked(rest)
+  claim diff.strict_row(written_row(row) + rest) is some((mark, line, more))
+    and mark == sign(row.kind)
+    and line == row.text
+    and more == rest
+
+  patch = written_row(row) + rest
+  if row.text.ends_with("\n") {
+    prove patch.find('\n') == some(row.text.size)
+    prove patch[row.text.size + 1..] == rest
+  } else {
+    prove patch.find('\n') == some(row.text.size + 1)
+    prove patch[row.text.size + 2..] == diff.no_newline() + rest
+  }
+}
+
+proof fn rows_apply(rows: [Row], from: Int, to: Int, rest: [u8]) {
+  require are_rows(rows), 0 <= from <= to <= rows.size, finishes(rows, to, rest)
+  decreases to - from
+  claim is_unmarked(written(rows[from..to]) + rest)
+  claim diff.rows_applied(
+    side(rows, :added),
+    offset(rows, from),
+    written(rows[from..to]) + rest,
+    line_count(rows[from..to], :added),
+    line_count(rows[from..to], :removed),
+    gain(rows[..to]),
+  ) == some(side(rows[from..], :removed))
+
+  if from < to {
+    rows_apply(rows, from + 1, to, rest)
+    row_is_line(rows, from)
+    more = written(rows[from + 1..to]) + rest
+    row_reads_back(rows[from], more)
+    prove rows[from..to] == [rows[from]] + rows[from + 1..to]
+    prove rows[from..] == [rows[from]] + rows[from + 1..]
+    prove written(rows[from..to]) + rest == written_row(rows[from]) + more
+  } else {
+    prove written(rows[from..to]) + rest == rest
+  }
+}
+
+proof fn hunk_applies(rows: [Row], done: Int, from: Int, to: Int, heading: [u8], rest: [u8]) {
+  require are_rows(rows), 0 <= done <= from <= to <= rows.size
+  require every row in rows[done..from] { row.kind == :same }
+  require is_heading(heading, rows[..from], rows[from..to]), finishes(rows, to, rest)
+  claim finishes(rows, done, heading + "\n" + written(rows[from..to]) + rest)
+
+  hunks = heading + "\n" + written(rows[from..to]) + rest
+  prove hunks.find('\n') == some(heading.size)
+  prove hunks[..heading.size] == heading
+  prove hunks[heading.size + 1..] == written(rows[from..to]) + rest
+  row_is_found(rows, from)
+  rows_apply(rows, from, to, rest)
+  old_text_between(rows, done, from)
+  kept_rows_agree(rows[done..from])
+  prove rows[..from] == rows[..done] + rows[done..from]
+  prove gain(rows[..from]) == gain(rows[..done])
+  prove rows[..to] == rows[..from] + rows[from..to]
+  prove gain(rows[..to]) == gain(rows[..from]) + gain(rows[from..to])
+  prove rows[done..] == rows[done..from] + rows[from..]
+  prove side(rows[done..], :removed)
+    == side(rows[done..from], :added) + side(rows[from..], :removed)
+}
