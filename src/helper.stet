@@ -10,8 +10,21 @@ import ./source { Source }
 const line_width = 88
 const white_space = ascii_set(" \t\x0c")
 
+// Only comments come between the helper and the definition that it stands beside, and a `#!` line
+// stays first.
+pub spec fn is_placed(source: Source, home: LineNumber, helper_line: LineNumber) -> Bool {
+  helper_line <= home and every line in helper_line..home {
+    source.outline.line_kinds.get(line - 1) == :comment
+      and source.lines.get(line - 1) is some(text)
+      and not (line == 1 and text.starts_with("#!"))
+  }
+}
+
 pub fn write(source: Source, selection: Selection, plan: Plan, name: Str) -> Rewrite {
   claim if succeeds { result.range == selection.moved }
+  claim if succeeds {
+    is_placed(source, source.outline.functions[selection.function].home, result.helper_line)
+  }
 
   // The helper takes the parameters, and the call passes the same ones in the same order. It
   // unpacks what the helper returns, and goes straight on to the lines that repeat a jump.
@@ -230,6 +243,8 @@ fn declarations(function: Function, range: Span) -> (List<Text>, List<Text>) {
 
 // A definition keeps the comment above it.
 fn above_comments(source: Source, definition: LineNumber) -> LineNumber {
+  claim is_placed(source, definition, result)
+
   var top = definition
   while top > 1 and source.kind(top - 1) == :comment {
     comment = source.line(top - 1)

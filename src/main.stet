@@ -2,6 +2,7 @@
 //
 // Prints a patch that moves those lines of a Python function into a helper. It never writes a file.
 import cli
+import diff
 import io
 import system
 import ./extract
@@ -9,8 +10,8 @@ import ./graph { Graph }
 import ./patch { Patch }
 import ./python { InvalidSource, LineNumber, Python, Span }
 import ./refusal { Refusal }
-import ./selection
-import ./source { Source }
+import ./selection { Selection }
+import ./source { Source, text_of }
 import ./suggest
 
 // Prints a patch that turns some lines of a Python function into a helper function.
@@ -31,7 +32,25 @@ fn parse_range(text: Str) -> Span? {
   if first <= last { Span { first, last } } else { none }
 }
 
+// The range is whole statements of a function, with no yield, and the text around it is kept.
+spec fn is_extraction(source: Source, range: Span, new_lines: [Text]) -> Bool {
+  any chosen: Selection {
+    source.outline.functions.get(chosen.function) is some(function)
+      and selection.is_trimmed(source, range, [:blank], chosen.moved)
+      and selection.is_trimmed(source, range, [:blank, :comment], chosen.code)
+      and selection.is_whole(function, chosen.code)
+      and not extract.has_obstacle(function, chosen.code)
+      and extract.changes_only(source, function, chosen.moved, new_lines)
+  }
+}
+
 fn patch_for(source: Source, range: Span, name: Str) -> Patch {
+  claim if succeeds {
+    patch.before(result) == source.lines and patch.keeps_first_line(result)
+  }
+
+  claim if succeeds { is_extraction(source, range, patch.after(result)) }
+
   chosen = selection.select(source, range)
   function = source.outline.functions[chosen.function]
   if source.is_taken(function, name) {
@@ -42,6 +61,23 @@ fn patch_for(source: Source, range: Span, name: Str) -> Patch {
 }
 
 fn run(options: Options) {
+  // **What's printed fits the file that was read, and changes only the range that was asked for.**
+  claim before io.write_stdout(output) {
+    any io.read_text(_, _) returned text {
+      any patch_for(source, range, _) returned changes {
+        mark = if text.starts_with(patch.byte_order_mark) { patch.byte_order_mark } else { "" }
+        parse_range(options.range) == range
+          and text == mark + text_of(source.lines)
+          and is_extraction(source, range, patch.after(changes))
+          and output.strip_prefix(patch.header(options.file.text())) is some(hunks)
+          and diff.apply_exactly(text, hunks) == some(mark + text_of(patch.after(changes)))
+      }
+    }
+  }
+
+  claim io.write_stdout.calls.size <= 1
+  claim succeeds == io.write_stdout returned _
+
   range = parse_range(options.range)
     else fail Failure.bad_input("`{options.range}` isn't a range of lines, such as 120-134")
 

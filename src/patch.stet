@@ -35,6 +35,16 @@ spec fn without(rows: [Row], kind: ChangeKind) -> [Text] {
   rows.filter(row => row.kind != kind).map(row => row.text)
 }
 
+pub spec fn rewritten(lines: [Text], rewrite: Rewrite) -> [Text] {
+  require rewrite.range.last <= lines.size
+
+  lines[..rewrite.helper_line - 1]
+    + rewrite.helper
+    + lines[rewrite.helper_line - 1..rewrite.range.first - 1]
+    + rewrite.call
+    + lines[rewrite.range.last..]
+}
+
 // The file's first line is whole and is kept, with nothing but added lines above it.
 pub spec fn keeps_first_line(patch: Patch) -> Bool {
   any top, row in patch.rows {
@@ -50,13 +60,7 @@ pub fn Patch.new(lines: [Text], rewrite: Rewrite) -> Patch {
 
   // **Nothing else changes.** The patch fits the file, and keeps every line outside the range.
   claim before(result) == lines
-  claim after(result)
-    == lines[..rewrite.helper_line - 1]
-      + rewrite.helper
-      + lines[rewrite.helper_line - 1..rewrite.range.first - 1]
-      + rewrite.call
-      + lines[rewrite.range.last..]
-
+  claim after(result) == rewritten(lines, rewrite)
   claim keeps_first_line(result)
 
   helper_at = rewrite.helper_line - 1
