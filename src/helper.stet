@@ -143,6 +143,9 @@ fn Style.of(source: Source, function: Function) -> Style {
 }
 
 fn Style.lines(self, indent: Str, texts: [Text]) -> List<Text> {
+  claim result.size == texts.size
+    and every at, text in texts { result[at] == indent + text + @newline }
+
   texts.map(text => "{indent}{text}{@newline}")
 }
 
@@ -150,6 +153,8 @@ fn Style.lines(self, indent: Str, texts: [Text]) -> List<Text> {
 fn Style.bracketed(self, indent: Str, head: Str, names: [Text], tail: Str) -> List<Text> {
   claim result == @lines(indent, ["{head}({names.join(", ")}){tail}"])
     or (result.size == names.size + 2
+      and result[0] == indent + head + "(" + @newline
+      and result[names.size + 1] == indent + ")" + tail + @newline
       and every at, name in names { result[at + 1] == indent + @step + name + "," + @newline })
 
   whole = "{head}({names.join(", ")}){tail}"
