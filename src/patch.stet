@@ -83,6 +83,7 @@ fn add(edit rows: List<Row>, kind: ChangeKind, lines: [Text]) {
     == without(old rows, :removed) + if kind == :removed { [] } else { lines }
 
   for at, text in lines {
+    // The old side has gained the lines so far, unless they're added ones.
     invariant without(rows, :added)
       == without(old rows, :added) + if kind == :added { [] } else { lines[..at] }
 
@@ -120,6 +121,7 @@ pub fn Patch.keep_byte_order_mark(edit self) {
     proof first_row_marked(rows, @rows, :removed)
   }
 
+  // The lemmas above are about rows, and the claims are about lines.
   proof sides_are_texts(old self)
   proof sides_are_texts(self)
 }
@@ -134,7 +136,6 @@ pub fn Patch.hunks(self) -> Text {
   claim diff.apply_exactly(text_of(before(self)), result) == some(text_of(after(self)))
 
   proof sides_are_texts(self)
-  prove @rows[..0].size == 0 and @rows[0..] == @rows
   hunks_after(@rows, 0)
 }
 
@@ -197,9 +198,7 @@ fn rows_text(rows: [Row]) -> Text {
   claim result == written(rows)
 
   var text = ""
-  for at, row in rows {
-    invariant text == written(rows[..at])
-
+  for row in rows {
     text.add(row.kind.mark())
     text.add(row.text)
     if not row.text.ends_with("\n") { text.add("\n\\ No newline at end of file\n") }

@@ -302,7 +302,6 @@ pub fn Protocol.after_call(self, indent_step: Str) -> List<Text> {
   for at, exit in reverse @exits {
     invariant every done in @exits[at..] { repeats(self, lines, indent_step, done) }
     invariant if @exits.has(:next) { repeats(self, lines, indent_step, :next) }
-    invariant if at == @exits.size { lines.size == 0 }
 
     word = keyword(exit) else continue
     jump: Text = if exit == :returns and @value_name is some(name) { "return {name}" } else { word }

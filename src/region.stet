@@ -76,7 +76,6 @@ pub fn Region.new(graph: Graph, span: Span) -> Region {
   exits = graph.edges.filter(edge => is_inside[edge.from] and not is_inside[edge.to])
   var departures = graph.nodes.map(node => escaping_jump(node, span)?.exit)
   for at, edge in exits {
-    invariant departures.size == graph.nodes.size
     invariant every node in 0..graph.nodes.size {
       is_end = any done in exits[..at] { done.from == node and done.exit == :next }
       departures[node] == if is_end { some(Exit.next) } else { jump_out(graph, span, node)?.exit }

@@ -31,6 +31,7 @@ fn split_lines(text: Str) -> List<Text> {
 
   var lines = List<Text>(), rest = text
   while rest.find('\n') is some(end) {
+    // No text is lost.
     invariant text_of(lines) + rest == text
     invariant every line in lines { is_line(line) and line.ends_with("\n") }
 

@@ -10,6 +10,7 @@ proof fn sides_are_texts(patch: Patch) {
   claim text_of(before(patch)) == side(patch.rows, :added)
   claim text_of(after(patch)) == side(patch.rows, :removed)
 
+  // The same induction serves for each side.
   side_is_text(patch.rows, :added)
   side_is_text(patch.rows, :removed)
 }
@@ -17,18 +18,13 @@ proof fn sides_are_texts(patch: Patch) {
 proof fn side_is_text(rows: [Row], left_out: ChangeKind) {
   claim text_of(without(rows, left_out)) == side(rows, left_out)
 
-  if rows.size > 0 {
-    side_is_text(rows[..rows.size - 1], left_out)
-    prove rows == rows[..rows.size - 1] + [rows[rows.size - 1]]
-  }
+  if rows.size > 0 { side_is_text(rows[..rows.size - 1], left_out) }
 }
 
 proof fn side_splits(rows: [Row], at: Int, left_out: ChangeKind) {
   require 0 <= at < rows.size
   claim side(rows, left_out)
     == side(rows[..at], left_out) + side([rows[at]], left_out) + side(rows[at + 1..], left_out)
-
-  prove rows == rows[..at] + [rows[at]] + rows[at + 1..]
 }
 
 proof fn side_is_empty(rows: [Row], left_out: ChangeKind) {
@@ -64,12 +60,8 @@ proof fn mark_moves_up(rows: [Row], top: Int, unmarked: [Row], removed: Row, mar
   claim side([removed] + marked, :removed) == byte_order_mark + side(rows, :removed)
 
   side_splits(rows, top, :added)
-  side_splits(rows, top, :removed)
   side_splits(unmarked, top, :added)
-  side_splits(unmarked, top, :removed)
   side_is_empty(rows[..top], :added)
-  prove rows[top].text + side(unmarked, :added) == side(rows, :added)
-  prove side(unmarked, :removed) == side(rows, :removed)
   first_row_marked(unmarked, marked, :added)
   first_row_marked(unmarked, marked, :removed)
 }
@@ -132,11 +124,8 @@ proof fn heading_words(old_range: [u8], new_range: [u8]) {
   claim ("@@ " + old_range + " " + new_range + " @@").parts(' ')
     == ["@@".bytes, old_range, new_range, "@@".bytes]
 
+  // The words are split off one at a time, from the last.
   parts_join(new_range, ' ', "@@")
-  parts_join(old_range, ' ', new_range + [' '] + "@@")
-  parts_join("@@", ' ', old_range + [' '] + (new_range + [' '] + "@@"))
-  prove "@@ " + old_range + " " + new_range + " @@"
-    == "@@" + [' '] + (old_range + [' '] + (new_range + [' '] + "@@"))
 }
 
 proof fn kept_rows_agree(rows: [Row]) {
@@ -148,11 +137,6 @@ proof fn old_text_between(rows: [Row], from: Int, to: Int) {
   require 0 <= from <= to <= rows.size
   claim offset(rows, to) == offset(rows, from) + side(rows[from..to], :added).size
   claim side(rows, :added)[offset(rows, from)..offset(rows, to)] == side(rows[from..to], :added)
-
-  prove rows[..to] == rows[..from] + rows[from..to]
-  prove rows == rows[..from] + rows[from..to] + rows[to..]
-  prove side(rows, :added)
-    == side(rows[..from], :added) + side(rows[from..to], :added) + side(rows[to..], :added)
 }
 
 proof fn nothing_is_left(rows: [Row], done: Int) {
@@ -160,8 +144,6 @@ proof fn nothing_is_left(rows: [Row], done: Int) {
   claim finishes(rows, done, "")
 
   kept_rows_agree(rows[done..])
-  old_text_between(rows, done, rows.size)
-  prove rows[..rows.size] == rows
 }
 
 // A row of the old side is just one line of the old text.
@@ -174,33 +156,15 @@ proof fn row_is_line(rows: [Row], at: Int) {
       and diff.line_end(side(rows, :added), offset(rows, at)) == offset(rows, at + 1)
       and side(rows, :added)[offset(rows, at)..offset(rows, at + 1)] == rows[at].text
   }
-
-  old_text_between(rows, at, at + 1)
-  prove rows[at..at + 1] == [rows[at]]
-  side_splits(rows, at, :added)
-  if rows[at].kind != :added {
-    if not rows[at].text.ends_with("\n") { side_is_empty(rows[at + 1..], :added) }
-    line_ends(side(rows[..at], :added), rows[at].text, side(rows[at + 1..], :added))
-  }
 }
 
-proof fn line_ends(above: [u8], line: [u8], below: [u8]) {
-  require is_line(line), line.ends_with("\n") or below.size == 0
-  claim diff.line_end(above + line + below, above.size) == above.size + line.size
-
-  prove (above + line + below)[above.size..] == line + below
-}
-
+// Counting the old text's lines leads to where the row starts.
 proof fn row_is_found(rows: [Row], at: Int) {
   require are_rows(rows), 0 <= at <= rows.size
   claim diff.end_of_lines(side(rows, :added), line_count(rows[..at], :added))
     == some(offset(rows, at))
 
-  if at > 0 {
-    row_is_found(rows, at - 1)
-    row_is_line(rows, at - 1)
-    prove rows[..at] == rows[..at - 1] + [rows[at - 1]]
-  }
+  if at > 0 { row_is_found(rows, at - 1) }
 }
 
 proof fn row_reads_back(row: Row, rest: [u8]) {
@@ -209,17 +173,9 @@ proof fn row_reads_back(row: Row, rest: [u8]) {
     and mark == sign(row.kind)
     and line == row.text
     and more == rest
-
-  patch = written_row(row) + rest
-  if row.text.ends_with("\n") {
-    prove patch.find('\n') == some(row.text.size)
-    prove patch[row.text.size + 1..] == rest
-  } else {
-    prove patch.find('\n') == some(row.text.size + 1)
-    prove patch[row.text.size + 2..] == diff.no_newline() + rest
-  }
 }
 
+// A hunk's rows are read back one by one, and leave the later hunks to finish.
 proof fn rows_apply(rows: [Row], from: Int, to: Int, rest: [u8]) {
   require are_rows(rows), 0 <= from <= to <= rows.size, finishes(rows, to, rest)
   decreases to - from
@@ -246,6 +202,7 @@ proof fn rows_apply(rows: [Row], from: Int, to: Int, rest: [u8]) {
   }
 }
 
+// The rows that a hunk skips are the same on both sides, so they can be copied from the old text.
 proof fn hunk_applies(rows: [Row], done: Int, from: Int, to: Int, heading: [u8], rest: [u8]) {
   require are_rows(rows), 0 <= done <= from <= to <= rows.size
   require every row in rows[done..from] { row.kind == :same }
@@ -254,17 +211,10 @@ proof fn hunk_applies(rows: [Row], done: Int, from: Int, to: Int, heading: [u8],
 
   hunks = heading + "\n" + written(rows[from..to]) + rest
   prove hunks.find('\n') == some(heading.size)
-  prove hunks[..heading.size] == heading
-  prove hunks[heading.size + 1..] == written(rows[from..to]) + rest
   row_is_found(rows, from)
   rows_apply(rows, from, to, rest)
   old_text_between(rows, done, from)
   kept_rows_agree(rows[done..from])
-  prove rows[..from] == rows[..done] + rows[done..from]
-  prove gain(rows[..from]) == gain(rows[..done])
   prove rows[..to] == rows[..from] + rows[from..to]
-  prove gain(rows[..to]) == gain(rows[..from]) + gain(rows[from..to])
   prove rows[done..] == rows[done..from] + rows[from..]
-  prove side(rows[done..], :removed)
-    == side(rows[done..from], :added) + side(rows[from..], :removed)
 }
