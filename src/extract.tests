@@ -119,6 +119,17 @@ test "tabs and CR LF are kept, and the last line needn't have an ending" {
     == "def part(a):\r\n\tprint(a)\r\n\r\n\r\ndef f(a):\r\n\tif a:\r\n\t\tpart(a)\r\n"
 }
 
+test "a form feed isn't part of the indentation" {
+  expect patched(" \x0cdef f(a):\n>\x0c  a()\n")
+    == "def part(a):\n  a()\n\n\n\x0cdef f(a):\n  part(a)\n"
+}
+
+test "the end of a loop isn't the end of the function, even on its last line" {
+  expect patched(" def f(p):\n  for i in p:\n>  if i: return i\n")
+    .ends_with("  outcome, value = part(i)\n  if outcome == \"return\":\n   return value\n")
+  expect patched(" def f(p):\n> for i in p:\n>  if i: return i\n").ends_with(" return part(p)\n")
+}
+
 test "a long list of parameters is wrapped" {
   (a, b) = ("a".repeat(40), "b".repeat(40))
   expect patched(" def f({a}, {b}):\n>  {a}[{b}]\n")

@@ -64,6 +64,11 @@ test "nor can one that starts a jump of its own, and cancels it" {
   expect x_in(start + ">  break|print(x)") == "in breaks"
 }
 
+test "a `finally` may change it on the way to a loop that's in the range" {
+  inner = "> while g():|>  try: break|>  finally: x = 1|"
+  expect x_in("x = 0|while p:|{inner}> break|print(x)") == "in breaks"
+}
+
 test "a name can't turn into a global" { expect x_in("print(x)|>x = 1") fails :no_longer_local }
 
 test "a closure's variable flows in and out like any other, if neither side changes it later" {
@@ -82,6 +87,7 @@ test "a closure from before the range mustn't miss a change, or make one" {
 
 test "nor must a closure from the range" {
   expect x_in("x = 1|>g = (x for _ in p)|x = 2") fails :shared_with_closure
+  expect x_in("x = 1|>g = lambda: x|del x") fails :shared_with_closure
   expect x_in("x = 1|>g = ((x := i) for i in p)|print(x)") fails :shared_with_closure
   expect x_in("for x in p:|> g(lambda: x)") fails :shared_with_closure
 }

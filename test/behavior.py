@@ -83,7 +83,8 @@ def generate(rng):
 
     indent = " " * shape.indent
     start = "".join(f"{indent}{name} = call()\n" for name in "cde" if rng.random() < 0.8)
-    text = f"{shape.header}\n{start}{block(0, False, indent)}\n{indent}call({rng.choice('abcde')})\n{shape.footer}\n"
+    end = f"{indent}call({rng.choice('abcde')})\n" if rng.random() < 0.7 else ""
+    text = f"{shape.header}\n{start}{block(0, False, indent)}\n{end}{shape.footer}\n"
     text = dressing.dress(rng, text.replace("{{", "{").replace("}}", "}"))
     try:
         compile(text.encode(), "generated", "exec")
