@@ -8,6 +8,9 @@
 - **Should a range in a method become a method?** The spec only says "a helper". It's always a plain
   function, which no subclass can override by accident. So a range that needs its class, for
   `super()` or a private `__name`, is refused.
+- **Should a suggestion take in comments?** It always begins and ends with a statement, and rule 6
+  only compares such ranges. With a comment or a blank line at one end it could be nearer, but it
+  would then often carry off the comment of the statement that it leaves behind.
 
 ## Rules that must always hold
 
@@ -21,13 +24,14 @@
 ## Other rules
 
 - The helper goes just above the function and its comment, in the same scope. For a method, it goes
-  above the class. It's `async` if the range awaits.
+  above the class. It's `async` if the range awaits. A `#!` or coding line stays at the top.
 - Comments at the ends of the range move with it, and blank lines there stay.
 - Parameters and results are in the order that the function first uses them.
 - A `global` or `nonlocal` statement is repeated on whichever side needs it.
 - The name can't be a built-in's, start with two underscores, or clash with a name that's in use.
 - The nearest range is the one whose first and last lines move least in total. A tie goes to the
-  longer range, and then the earlier. It may be in another function.
+  longer range, and then the earlier. It may be in another function, and the name may turn out to
+  be in use there.
 - A variable that nothing can have set yet isn't passed, so the range may read it as it did before.
 - A statement that calls `sys.exit(...)` is taken never to finish. An `assert` may be skipped.
 - A lambda or a generator expression may run at any later time, unless it goes straight to a built-in

@@ -56,35 +56,75 @@ in NOTES.md. On the original file:
 It exits with 0 for a patch, 1 for a refusal, 2 for a bad argument or file, and 3 if the output was
 lost. Files have to be UTF-8, with the syntax of Python 3.11 or earlier.
 
-Two things can change that the source doesn't show, so read the patch. An object that only the
+A few things can change that the source doesn't show, so read the patch. An object that only the
 range's variables refer to, such as a `NamedTemporaryFile`, is now released when the helper returns.
-And code that looks at the call stack sees one more frame.
+Code that looks at the call stack sees one more frame, and code that lists the module's names sees
+the helper. A function or class that's defined in the range has the helper in its `__qualname__`.
+And a `StopIteration` that leaves an async helper reaches its caller as a `RuntimeError`.
 
 ## What's proved
 
 Python's `ast` and `symtable` describe each function (src/python.py and python/), and Stet builds a
-flow graph from that and makes the decisions. For every path through that graph, a plan that's
-accepted has these properties:
+flow graph from that and makes the decisions. The proofs take that description and that graph as
+given. They say nothing about a run that crashes.
+
+**The range** (src/selection.stet, src/plan.stet)
+
+- A range is selected if, and only if, its code begins and ends with statements of one block of a
+  function. Blank lines and comments at its ends don't count. If statements nest as a tree, which is
+  only tested, that means that no statement is split.
+- No patch is printed for a range that wasn't selected, or in which a yield was found.
+
+**The plan** (src/passage.stet, src/plan.stet), for every path through the graph
 
 - A variable that the range changes, and that may be read after the range ends or jumps, is among
-  the results for that exit.
+  the results for that exit. A variable that it doesn't change is never a result.
 - No change in the range is needed after an exception that leaves the range.
-- No parameter can be unset where the range begins.
+- A variable is a parameter if the helper may read, or hand back, the value that it had before. The
+  exception is one that nothing can have set yet, and that's local to the helper too.
+- No parameter can be unset where the range begins, and no result where it's handed back.
+- The plan has every jump out of the range, and every way that the helper can return.
 
-It's also proved that no plan is accepted for a range in which a yield was found, and that the
-patch's rows are the file's own lines, with only the helper added and the range replaced.
+**The helper and its call** (src/protocol.stet, src/helper.stet)
+
+- Each result is in the helper's `return` for each exit that needs it, in the place where the call
+  unpacks it. So are the outcome and the returned value. The call assigns none of the function's
+  other variables.
+- The call repeats each planned `return`, `break` or `continue`, and makes no jump if the range just
+  ended. A range that ends its function only has its value passed on.
+- The helper's header and its call list just the planned parameters, in the same order.
+- The helper has the `return` for each planned jump, and the one for the range's end if it needs one.
+
+**The patch** (src/main.stet, src/patch.stet)
+
+- The printed hunks apply exactly to the text that was read, with any byte-order mark. The result is
+  that text, with the helper added and the range replaced by the call.
+- Only comments come between the helper and the definition that it stands beside, and a `#!` line
+  stays first.
+
+## What's checked on every call
+
+The patched file compiles, each added line is one whole line, and a function's variables have
+distinct names.
 
 ## What's only tested
 
-- That the graph is true to Python, finding the yields, and refusing a range that splits a statement.
-- That the helper gets every value that it reads, that its results are set and final when it returns,
-  and that closures see what they did.
-- That good ranges are accepted, and that a suggestion is the nearest one.
-- Writing the plan as Python, and the rows as a unified diff, with any byte-order mark.
+- That the description and the graph are true to Python. That includes where statements begin and
+  end, finding the yields, and which definition the helper stands beside.
+- That results are final when the helper returns, that closures see what they did, and the other
+  refusals in NOTES.md.
+- That good ranges are accepted: a command that refused every plan would meet the claims about one.
+  Also that a suggestion can be extracted, and is the nearest.
+- The rest of the helper's text: its indentation, the order of its parts, the code between its jumps,
+  the expression that's taken from a `return`, `async`, and `global` and `nonlocal` statements.
+- Whether a range ends its function, and that `outcome` and `value` hide no outer name.
+- That a definition keeps its comment, and that a coding line stays at the top.
+- The file names at the top of the patch, and that `patch` and `git apply` accept it.
 
 So it's only tested that the patched program behaves the same. test/behavior.py extracts ranges from
-random functions, and compares what each does before and after. On every run, the command also checks
-that the patched file compiles.
+random functions, in files with comments, decorators, tabs and other code, and compares what each
+does before and after. It checks the patched text, and each refusal of a split statement, against
+test/placement.py, which shares no code with the command.
 
 Most calls take about a tenth of a second. The search for a suggestion can be slow if a very long
 range is refused because of a variable: a second for 300 statements, and 25 seconds for 1,000.
