@@ -34,8 +34,8 @@
   be in use there.
 - A variable that nothing can have set yet isn't passed, so the range may read it as it did before.
 - A statement that calls `sys.exit(...)` is taken never to finish. An `assert` may be skipped.
-- A lambda or a generator expression may run at any later time, unless it goes straight to a built-in
-  that uses it up, such as `sum` or `sorted`, or to a string literal's `join`.
+- A lambda or a generator expression may run at any later time, unless it goes straight to a
+  built-in that uses it up, such as `sum` or `sorted`, or to a string literal's `join`.
 - A range is also refused if:
   - it isn't inside a function, can never run, or has the function's docstring
   - a value that it would hand back might be unset, be lost in an exception, or be changed by a

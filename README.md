@@ -93,7 +93,8 @@ given. They say nothing about a run that crashes.
 - The call repeats each planned `return`, `break` or `continue`, and makes no jump if the range just
   ended. A range that ends its function only has its value passed on.
 - The helper's header and its call list just the planned parameters, in the same order.
-- The helper has the `return` for each planned jump, and the one for the range's end if it needs one.
+- The helper has the `return` for each planned jump, and the one for the range's end if it needs
+  one.
 
 **The patch** (src/main.stet, src/patch.stet)
 
@@ -115,8 +116,9 @@ distinct names.
   refusals in NOTES.md.
 - That good ranges are accepted: a command that refused every plan would meet the claims about one.
   Also that a suggestion can be extracted, and is the nearest.
-- The rest of the helper's text: its indentation, the order of its parts, the code between its jumps,
-  the expression that's taken from a `return`, `async`, and `global` and `nonlocal` statements.
+- The rest of the helper's text: its indentation, the order of its parts, the code between its
+  jumps, the expression that's taken from a `return`, `async`, and `global` and `nonlocal`
+  statements.
 - Whether a range ends its function, and that `outcome` and `value` hide no outer name.
 - That a definition keeps its comment, and that a coding line stays at the top.
 - The file names at the top of the patch, and that `patch` and `git apply` accept it.
