@@ -79,7 +79,8 @@ test "so does a name that Python wouldn't take as it is" {
 
 test "so does a name that's in use" {
   name = each("f", "b", "print", "len")
-  expect command("f.py 2 {name}") == "2 the name `{name}` is already in use"
+  range = each("2", "4", "1-2")  // The last two would be refused, whatever the name.
+  expect command("f.py {range} {name}") == "2 the name `{name}` is already in use"
 }
 
 test "so does a file that can't be used" {

@@ -21,6 +21,10 @@ test "the nearest range may be in another function, or there may be none" {
   expect suggestion(">import os\n def f():\n  yield\n") == "none"
 }
 
+test "it isn't in a function that uses the helper's name" {
+  expect suggestion(" def f():\n> yield\n def g(part):\n  pass\n def h():\n  pass\n") == "line 6"
+}
+
 table Piece | text: Str {
   set       | "x = g()"
   use       | "g(x, y)"
