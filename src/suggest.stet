@@ -12,6 +12,13 @@ import ./source { Source }
 // The distance between two ranges is how far the first line moves, plus how far the last does. Of
 // two that are as near, the longer wins, and then the earlier.
 pub fn nearest(source: Source, range: Span, name: Str) -> Span? {
+  // **A range that's suggested can be extracted,** with this name.
+  claim if result is some(span) {
+    any extract.extract(tried_source, _, tried, tried_name) returned _ {
+      tried_source == source and tried.code == span and tried_name == name
+    }
+  }
+
   var search = Search.new(source, range)
   for distance in 0..2 * source.lines.size {
     for candidate in search.candidates(range, distance) {
