@@ -51,12 +51,13 @@ fn patch_for(source: Source, range: Span, name: Str) -> Patch {
 
   claim if succeeds { is_extraction(source, range, patch.after(result)) }
 
-  chosen = selection.select(source, range)
-  function = source.outline.functions[chosen.function]
-  if source.is_taken(function, name) {
+  // This comes first, or a bad range would get a suggestion that steers clear of its function.
+  if source.is_taken_around(range, name) {
     fail Failure.bad_input("the name `{name}` is already in use")
   }
 
+  chosen = selection.select(source, range)
+  function = source.outline.functions[chosen.function]
   extract.extract(source, Graph.of(function), chosen, name)
 }
 
@@ -101,7 +102,7 @@ fn run(options: Options) {
   var changes = patch_for(source, range, options.name) catch Refusal(refusal) {
     advice: Text = match suggest.nearest(source, range, options.name) {
       some(nearest) => "the nearest range that can be extracted is {nearest.first}-{nearest.last}"
-      none => "no range in this file can be extracted"
+      none => "no range in this file can be extracted as `{options.name}`"
     }
 
     fail Failure.refused("can't extract {range.words()}: {refusal.reason()}", advice)

@@ -64,7 +64,7 @@ test "a refusal exits with 1, and suggests a range in place of a patch" {
 test "a refusal says if there's nothing to suggest" {
   expect command("flat.py 1 g")
     == "1 can't extract line 1: it isn't inside the body of one function"
-      + "|no range in this file can be extracted"
+      + "|no range in this file can be extracted as `g`"
 }
 
 test "a bad range exits with 2" {

@@ -8,6 +8,8 @@ pub data Span { first: LineNumber, last: LineNumber } where first <= last
 
 pub fn Span.has(self, line: Int) -> Bool { @first <= line <= @last }
 
+pub fn Span.overlaps(self, other: Span) -> Bool { @first <= other.last and other.first <= @last }
+
 pub fn Span.words(self) -> Text {
   if @first == @last { "line {@first}" } else { "lines {@first}-{@last}" }
 }

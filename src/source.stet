@@ -1,5 +1,5 @@
 // A Python file, with its lines and its outline.
-import ./python { Function, InvalidSource, LineKind, LineNumber, Outline, Position, Python }
+import ./python { Function, InvalidSource, LineKind, LineNumber, Outline, Position, Python, Span }
 
 pub type Source { pub readonly lines: List<Text>, pub readonly outline: Outline }
   claim are_lines(@lines)
@@ -55,4 +55,12 @@ pub fn Source.between(self, start: Position, end: Position) -> Text {
 // True if a new name in or beside this function could hide another, or be hidden by it.
 pub fn Source.is_taken(self, function: Function, name: Str) -> Bool {
   @outline.global_names.has(name) or function.nearby_names.has(name)
+}
+
+// The same for every function that has a statement in the range, even in part.
+pub fn Source.is_taken_around(self, range: Span, name: Str) -> Bool {
+  @outline.global_names.has(name) or @outline.functions.any(function => {
+    function.nearby_names.has(name)
+      and function.blocks.any(block => block.any(statement => statement.overlaps(range)))
+  })
 }

@@ -80,6 +80,7 @@ fn Search.candidates(self, range: Span, distance: Int) -> List<Selection> {
 fn Search.can_extract(edit self, source: Source, candidate: Selection, name: Str) -> Bool {
   function = source.outline.functions[candidate.function]
   plan.check_obstacles(function, candidate.code) catch _ { return false }
+  if source.is_taken(function, name) { return false }
 
   graph = @graphs.get_or_insert_by(candidate.function, () => Graph.of(function))
   if @suspects.get(candidate.function) is some(suspect) {
