@@ -116,3 +116,11 @@ test "`del` has to go on releasing the value" {
   expect x_in("x = g()|>del x|g()") fails :outlives_del
   expect x_in(">x = g()|>del x|g()") == ""
 }
+
+test "a variable that's named `sys` or `super` is like any other" {
+  expect x_in("sys = p|x = 0|>x = 1|sys.exit()|print(x)") == "next"
+
+  (source, span) = samples.parse(samples.function("super = p|>super = g()|super()"))
+  graph = Graph.of(source.outline.functions[0])
+  expect passage(Region.new(graph, span), 1).handed_back_on == [Exit.next]
+}
