@@ -1,0 +1,86 @@
+#!/usr/bin/env python3
+"""Tries the corners of Python that behavior.py's random programs would seldom or never reach.
+
+Each family lists every combination of some choices, as programs that define f(). The range is the
+lines that begin with `>`. Python is the judge: unless the command turns the range down, f() has to
+end in the same way after the patch.
+"""
+import os
+import subprocess
+import sys
+from concurrent.futures import ProcessPoolExecutor
+from itertools import product
+from pathlib import Path
+
+
+def hidden_names():
+    """Each name that the command knows the meaning of, given another meaning in each way."""
+    uses = {
+        "sys": " x = 0\n> x = 1\n sys.exit()\n return x",
+        "super": " x = 0\n> x = super()\n return x is mine",
+        "open": " x = 0\n with open():\n>  x = 1\n>  1 / 0\n  x = 2\n return x",
+        "sum": " x = 0\n sum(x for _ in [1])\n> x = 1\n return list(mine.kept[0])",
+        "max": " x = 0\n max([], key=lambda: x)\n> x = 1\n return mine.kept[1]()",
+    }
+    mine = (
+        "class Mine:\n def __call__(self, *a, **k): self.kept = [*a, *k.values()]; return self\n"
+        " exit = __enter__ = __exit__ = __call__\n"
+        "import os\nmine = os.mine = Mine()\n"
+    )
+    bindings = [
+        "def f({0}=mine):\n{1}",
+        "def f():\n {0} = mine\n{1}",
+        "def f():\n for {0} in [mine]: pass\n {0} = {0}\n{1}",
+        "def f():\n from os import mine as {0}\n{1}",
+        "from os import mine as {0}\ndef f():\n{1}",
+        "def f():\n{1}\n{0} = mine",
+        "def g():\n global {0}\n {0} = mine\ng()\ndef f():\n{1}",
+    ]
+    for (name, use), binding in product(uses.items(), bindings):
+        yield mine + binding.format(name, use)
+    for name in uses:
+        yield f"def f():\n {name} = int\n> {name} = list\n return {name}()"
+
+
+FAMILIES = [hidden_names]
+
+
+def ending(path):
+    names = {}
+    try:
+        exec(compile(path.read_bytes(), "case", "exec"), names)
+        return repr(names["f"]())
+    except BaseException as error:
+        return f"raised {error!r}"
+
+
+def verdict(sample):
+    lines, path = sample.split("\n"), Path(f"corner{os.getpid()}.py")
+    marked = [number for number, line in enumerate(lines, 1) if line.startswith(">")]
+    path.write_bytes("".join(line.removeprefix(">") + "\n" for line in lines).encode())
+    before = ending(path)
+
+    run = subprocess.run([os.environ["PROGRAM"], path, f"{marked[0]}-{marked[-1]}", "helper"], capture_output=True)
+    if run.returncode == 1 and not run.stdout:
+        return "refused"
+    if run.returncode != 0:
+        return f"exit code {run.returncode}: {run.stderr.decode()}"
+    subprocess.run(["patch", "-s", "--binary", path], input=run.stdout, check=True)
+    after = ending(path)
+    return "same" if before == after else f"{before} became {after}"
+
+
+def count_failures(family, pool):
+    samples = list(family())
+    verdicts = list(pool.map(verdict, samples))
+    failures = [f"{each}, in:\n{sample}" for sample, each in zip(samples, verdicts) if each not in ("same", "refused")]
+    if "same" not in verdicts:
+        failures.append("no range was extracted")
+    tally = f"{verdicts.count('same')} the same, {verdicts.count('refused')} refused, {len(failures)} wrong"
+    print(*failures, f"{family.__name__}: {tally}", sep="\n\n")
+    return len(failures)
+
+
+if __name__ == "__main__":
+    with ProcessPoolExecutor(4) as pool:
+        sys.exit(sum(count_failures(family, pool) for family in FAMILIES) > 0)
