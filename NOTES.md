@@ -33,7 +33,8 @@
   longer range, and then the earlier. It may be in another function, and the name may turn out to
   be in use there.
 - A variable that nothing can have set yet isn't passed, so the range may read it as it did before.
-- A statement that calls `sys.exit(...)` is taken never to finish. An `assert` may be skipped.
+- A statement that calls `sys.exit(...)` is taken never to finish, unless the file gives the name
+  `sys` another meaning anywhere. An `assert` may be skipped.
 - A lambda or a generator expression may run at any later time, unless it goes straight to a
   built-in that uses it up, such as `sum` or `sorted`, or to a string literal's `join`.
 - A range is also refused if:

@@ -88,7 +88,7 @@ class Lowering:
                 return self.access(Access.declare, name)
             case ast.AnnAssign():  # A function doesn't evaluate its variables' annotations.
                 return self.values(node.value, node.target)
-            case ast.Expr(value=ast.Call(func=ast.Attribute(value=ast.Name(id="sys"), attr="exit"))):
+            case ast.Expr() if self.calls_sys_exit(node.value):
                 return self.sequence(self.value(node.value), self.always_raises)
             case ast.Expr() | ast.Delete() | ast.Pass() | ast.Global() | ast.Nonlocal():
                 return self.values(*ast.iter_child_nodes(node))
@@ -196,6 +196,12 @@ class Lowering:
                 return name in names and name not in self.hidden and self.scope.is_builtin(name)
         return False
 
+    def calls_sys_exit(self, node):
+        match node:
+            case ast.Call(func=ast.Attribute(value=ast.Name(id="sys"), attr="exit")):
+                return not self.scope.module.rebinds_sys
+        return False
+
     def bind(self, name):
         return self.sequence(self.may_raise, self.access(Access.write, name))
 
@@ -264,7 +270,7 @@ class Lowering:
                 step = self.comprehension(node, is_deferred=isinstance(node, ast.GeneratorExp))
             case ast.Call() if finds_own_class(node):  # super() reads the first parameter.
                 first = parameters(self.scope.node.args)[:1]
-                step = self.sequence(*[self.access(Access.read, each.arg) for each in first])
+                step = self.sequence(self.values(*operands(node)), *[self.access(Access.read, it.arg) for it in first])
             case ast.Call() if self.consumes_argument(node):
                 step = self.consuming_call(node)
             case _:

@@ -67,6 +67,19 @@ class Scope:
     def has_star_import(self):
         return any(isinstance(node, ast.alias) and node.name == "*" for node in ast.walk(self.node))
 
+    @functools.cached_property
+    def rebinds_sys(self):
+        """True if anything in the file but `import sys` binds that name."""
+        symbols = [symbol for symbol in all_symbols(self.table) if symbol.get_name() == "sys"]
+        if any(symbol.is_assigned() or symbol.is_parameter() for symbol in symbols):
+            return True
+        return any(
+            (alias.asname or alias.name) == "sys" and (alias.name != "sys" or isinstance(node, ast.ImportFrom))
+            for node in ast.walk(self.node)
+            if isinstance(node, (ast.Import, ast.ImportFrom))
+            for alias in node.names
+        )
+
 
 def outer_names(table):
     """Lists the enclosing functions' variables that a scope uses, each with whether it changes it."""

@@ -63,6 +63,7 @@ test "a handler may see what the `try` didn't get to set" {
   expect unset_here("try: a = 1; b = g()\nexcept E as e:\n pass # here") == "b"
   expect unset_here("try: a = g()\nexcept E as e: a = 1\nelse: b = 1\npass # here") == "b e"
   expect unset_here("try: a = g()\nexcept E: sys.exit(1)\npass # here") == ""
+  expect unset_here("import sys\ntry: a = g()\nexcept E: sys.exit(1)\npass # here") == ""
   expect needed_here("a = 1\ntry:\n pass # here\n a = g()\nexcept E: print(a)") == "a"
 }
 
