@@ -51,7 +51,7 @@ test "the helper is async only if the range waits" {
 
 test "a range that needs its class is refused" {
   method = " class C:\n  def m(self):\n>  "
-  expect verdict(method + each("super().m()", "print(__class__)"))
+  expect verdict(method + each("super().m()", "print(__class__)", "s = super; s()", "super(*a)"))
     == "line 3 uses `super()` or `__class__`"
   expect verdict(method + each("self.__x", "__x = 1", "import __x")).contains("private name")
   expect verdict(method + "super(C, self).__init__()") == "ok"
@@ -59,9 +59,28 @@ test "a range that needs its class is refused" {
 }
 
 test "so is one in a function that looks up its variables by name" {
-  lookup = each("locals()", "vars()", "eval(p)", "exec(p, None)")
+  lookup = each(
+    "locals()",
+    "vars()",
+    "eval(p)",
+    "exec(p, None)",
+    "eval(p, None, None)",
+    "*map(eval, p)",
+    "builtins.locals()",
+    "sys._getframe().f_locals",
+  )
   expect verdict(samples.function(">x = 1|print({lookup})")).starts_with("line 3 looks up")
   expect verdict(samples.function(">x = vars(p), eval(p, \{})")) == "ok"
+
+  harmless = each(
+    "exec(p, None, p)",
+    "map(vars, p)",
+    "locals = p; g(locals)",
+    "[eval for eval in p]",
+    "p.eval()",
+    "sys._getframe(1).f_locals",
+  )
+  expect verdict(samples.function(">x = 1|{harmless}")) == "ok"
 }
 
 test "so is one whose helper would turn up in the enclosing function's `locals()`" {
