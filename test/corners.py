@@ -42,7 +42,30 @@ def hidden_names():
         yield f"def f():\n {name} = int\n> {name} = list\n return {name}()"
 
 
-FAMILIES = [hidden_names]
+def frame_lookups():
+    """Each way to read a variable through the frame, on either side of the range's edge."""
+    calls = [("locals", ""), ("vars", ""), ("dir", ""), ("vars", "*[]"), ("dir", "*[]"), ("dir", "int")]
+    namespaces = ["", ", None", ", None, None", ", *[]", ", None, *[None]", ", {'x': 5}", ", None, {'x': 5}"]
+    calls += [(name, "'x'" + namespace) for name in ("eval", "exec") for namespace in namespaces]
+    lookups = [f"{prefix}{name}({arguments})" for name, arguments in calls for prefix in ("", "builtins.")]
+    lookups += ["[*map(eval, 'x')]", "[*map(exec, 'x')]", "[locals][0]()", "functools.partial(eval, 'x')()"]
+    lookups += [f"{frame}.f_locals" for frame in ("sys._getframe()", "sys._getframe(0)", "inspect.currentframe()")]
+    bodies = ["> x = 1\n return {}", " x = 1\n> return {}"]
+    for lookup, body, star in product(lookups, bodies, ["", "from math import *"]):
+        yield f"import builtins, functools, inspect, sys\n{star}\ndef f():\n{body.format(lookup)}"
+
+
+def class_lookups():
+    """Each way to call `super`, which may find the class and the first parameter through the frame."""
+    bodies = [">  return {}.who()", ">  self = C(2)\n  return {}.who()"]
+    calls = ["super()", "super(*[])", "[super][0]()", "super(C, self)", "super(C, *[self])", "super(__class__, self)"]
+    methods = [body.format(call) for body, call in product(bodies, calls)]
+    methods += ["  parent = super\n" + body.format("parent()") for body in bodies]
+    for method in methods:
+        yield f"class B(int):\n def who(self): return self\nclass C(B):\n def m(self):\n{method}\nf = C(1).m"
+
+
+FAMILIES = [hidden_names, frame_lookups, class_lookups]
 
 
 def ending(path):
