@@ -47,7 +47,8 @@
   - it awaits, inside a `try` or a `with` that names `StopIteration`
   - it has a bare `raise` without the `except*` that it's in
   - its function, or the one that the helper would go in, calls `locals()`, `vars()` or `dir()` with
-    no argument, or `eval` or `exec` with no namespace
+    no argument, calls `eval` or `exec` with no namespace, passes on `locals`, `eval`, `exec` or a
+    method's `super`, or reads `f_locals` straight from `currentframe()` or `_getframe()`
   - its lines mix tabs and spaces in ways that can't be indented together
 - A file is rejected if it has a lone carriage return, or a statement that starts with a lone
   backslash.

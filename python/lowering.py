@@ -4,7 +4,7 @@ import contextlib
 
 from scopes import outer_names, parameters
 from stet import Access, Exit, Jump, Obstacle, ObstacleKind, Position, ReturnValue, Span, Step
-from surroundings import catches_stop_iteration, finds_own_class, inspects_frame
+from surroundings import catches_stop_iteration, inspects_frame, is_bare_super
 
 CONSUMERS = "all any dict frozenset list max min next set sorted sum tuple".split()
 
@@ -58,7 +58,9 @@ class Lowering:
 
     def note(self, node):
         """Records what the node asks of the frame that it runs in."""
-        if inspects_frame(node):
+        if isinstance(node, ast.Name) and node.id in self.hidden:
+            return
+        if inspects_frame(self.scope, node):
             self.obstacles.append(Obstacle(node.lineno, ObstacleKind.inspects_frame))
         elif self.is_deferred:
             return
@@ -245,6 +247,9 @@ class Lowering:
             case ast.Name(ctx=ast.Del()):
                 read = self.access(Access.read, node.id)
                 return self.sequence(read, self.may_raise, self.access(Access.unset, node.id))
+            case ast.Name() if self.scope.class_name and is_bare_super(self.scope, node):
+                first = [each.arg for each in parameters(self.scope.node.args)[:1]]  # super() reads it.
+                step = self.sequence(*[self.access(Access.read, name) for name in [node.id, *first]])
             case ast.Name():
                 return self.sequence(self.access(Access.read, node.id), self.may_raise)
             case ast.Tuple(ctx=ast.Store()) | ast.List(ctx=ast.Store()):
@@ -268,9 +273,6 @@ class Lowering:
                 step = self.closure(node, is_deferred=True)
             case ast.ListComp() | ast.SetComp() | ast.DictComp() | ast.GeneratorExp():
                 step = self.comprehension(node, is_deferred=isinstance(node, ast.GeneratorExp))
-            case ast.Call() if finds_own_class(node):  # super() reads the first parameter.
-                first = parameters(self.scope.node.args)[:1]
-                step = self.sequence(self.values(*operands(node)), *[self.access(Access.read, it.arg) for it in first])
             case ast.Call() if self.consumes_argument(node):
                 step = self.consuming_call(node)
             case _:

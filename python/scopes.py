@@ -44,10 +44,12 @@ class Scope:
 
     def is_builtin(self, name):
         """True if nothing in the file can hide the built-in with this name."""
+        return not self.hides_builtin(name) and not self.module.has_star_import
+
+    def hides_builtin(self, name):
         if not self.parent:
-            return name not in self.bound_globals and not self.has_star_import
-        hides = isinstance(self.node, FUNCTIONS) and self.is_local(name)
-        return not hides and self.parent.is_builtin(name)
+            return name in self.bound_globals
+        return isinstance(self.node, FUNCTIONS) and self.is_local(name) or self.parent.hides_builtin(name)
 
     def global_names(self):
         used = [symbol.get_name() for symbol in all_symbols(self.table) if symbol.is_global()]
@@ -62,6 +64,11 @@ class Scope:
     def bound_globals(self):
         symbols = self.table.get_symbols() + [each for each in all_symbols(self.table) if each.is_declared_global()]
         return {symbol.get_name() for symbol in symbols if is_bound(symbol)}
+
+    @functools.cached_property
+    def calls(self):
+        """Maps each expression that's called to its call."""
+        return {node.func: node for node in ast.walk(self.node) if isinstance(node, ast.Call)}
 
     @functools.cached_property
     def has_star_import(self):

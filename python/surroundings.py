@@ -1,5 +1,6 @@
 """Finds what ties a function's statements to the place where they stand, apart from its variables."""
 import ast
+import itertools
 
 from layout import DEFINITIONS, bodies
 from scopes import is_private
@@ -13,8 +14,10 @@ def obstacles(scope):
     if ast.get_docstring(scope.node, clean=False) is not None:
         found.append(Obstacle(body[0].lineno, ObstacleKind.docstring))
     for node in walk(body):
-        if scope.class_name and finds_own_class(node):
+        if scope.class_name and finds_own_class(scope, node):
             found.append(Obstacle(node.lineno, ObstacleKind.uses_super))
+            if is_bare_super(scope, node) and node not in scope.module.calls:
+                found.append(Obstacle(node.lineno, ObstacleKind.passes_super_on))
         if scope.outermost_class_or_self() is not scope and any(is_private(name) for name in identifiers(node)):
             found.append(Obstacle(node.lineno, ObstacleKind.private_name))
     return found
@@ -62,20 +65,44 @@ def own_statements(statements, kinds):
     return found
 
 
-def finds_own_class(node):
+def finds_own_class(scope, node):
+    return is_bare_super(scope, node) or isinstance(node, ast.Name) and node.id == "__class__"
+
+
+def is_bare_super(scope, node):
+    """True for a mention of `super` that may be called with no arguments."""
+    return builtin_name(scope, node) == "super" and not sure_arguments(scope, node)
+
+
+def inspects_frame(scope, node):
+    match builtin_name(scope, node):
+        case "locals":
+            return True
+        case "vars" | "dir":  # One that's passed on, as in map(vars, rows), is taken to get an argument.
+            return node in scope.module.calls and not sure_arguments(scope, node)
+        case "eval" | "exec":
+            namespaces = sure_arguments(scope, node)[1:]
+            return all(isinstance(each, ast.Constant) and each.value is None for each in namespaces)
     match node:
-        case ast.Call(func=ast.Name(id="super"), args=[]) | ast.Name(id="__class__"):
-            return True
+        case ast.Attribute(attr="f_locals", value=ast.Call(func=callee, args=[] | [ast.Constant(value=0)])):
+            return identifiers(callee) in (["_getframe"], ["currentframe"])
     return False
 
 
-def inspects_frame(call):
-    match call:
-        case ast.Call(func=ast.Name(id="locals" | "vars" | "dir"), args=[]):
-            return True
-        case ast.Call(func=ast.Name(id="eval" | "exec"), args=[_] | [_, ast.Constant(value=None)]):
-            return True
-    return False
+def builtin_name(scope, node):
+    """Names the built-in that an expression may stand for. A call counts even if the name is hidden."""
+    match node:
+        case ast.Name(id=name, ctx=ast.Load()) if node in scope.module.calls or not scope.hides_builtin(name):
+            return name
+        case ast.Attribute(value=ast.Name(id="builtins" | "__builtins__"), attr=name):
+            return name
+    return None
+
+
+def sure_arguments(scope, callee):
+    """Lists the arguments before the first `*`. There are none if the expression isn't called on the spot."""
+    call = scope.module.calls.get(callee)
+    return list(itertools.takewhile(lambda each: not isinstance(each, ast.Starred), call.args)) if call else []
 
 
 def catches_stop_iteration(statement):

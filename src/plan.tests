@@ -53,6 +53,7 @@ test "a range that needs its class is refused" {
   method = " class C:\n  def m(self):\n>  "
   expect verdict(method + each("super().m()", "print(__class__)", "s = super; s()", "super(*a)"))
     == "line 3 uses `super()` or `__class__`"
+  expect verdict(" class C:\n  def m(self):\n   s = super\n>  s()").starts_with("line 3 passes")
   expect verdict(method + each("self.__x", "__x = 1", "import __x")).contains("private name")
   expect verdict(method + "super(C, self).__init__()") == "ok"
   expect verdict(" class C:\n  def m(self):\n   def g():\n>   self.__x") == "ok"

@@ -79,6 +79,7 @@ pub table ObstacleKind | reason: Str {
   yields               | "yields"
   docstring            | "is the function's docstring"
   uses_super           | "uses `super()` or `__class__`"
+  passes_super_on      | "passes `super` on, so any line might call it"
   private_name         | "has a private name, which only its class can use"
   inspects_frame       | "looks up the function's variables by name, so none of them can move"
   would_see_helper     | "looks up the enclosing function's variables, which would include the helper"
