@@ -107,6 +107,13 @@ test "an async helper can't raise StopIteration to its caller" {
   expect verdict(" async def f(p):\n> {manager} await next(p)\n") == "ok"
 }
 
+test "nor can it if the handler doesn't name it, but the range plainly raises it" {
+  (above, below) = (" async def f(p):\n  try:\n", "  except Exception as e: log(e)\n")
+  expect verdict("{above}>  await next(p)\n{below}").contains("StopIteration")
+  expect verdict("{above}>  await next(p, None)\n{below}") == "ok"
+  expect verdict("{above}   next(p)\n>  await p\n{below}") == "ok"
+}
+
 test "a bare `raise` stays with its `except*`" {
   expect verdict(samples.function("try: g()|except* E:|> if p: raise"))
     == "the `raise` on line 4 has to stay with its `except*`"
