@@ -65,7 +65,22 @@ def class_lookups():
         yield f"class B(int):\n def who(self): return self\nclass C(B):\n def m(self):\n{method}\nf = C(1).m"
 
 
-FAMILIES = [hidden_names, frame_lookups, class_lookups]
+def stopped_iterators():
+    """Each way for a coroutine's range to run out of items, under each thing that might see that."""
+    sources = ["next(empty)", "next(*[empty])", "builtins.next(empty)", "empty.__next__()", "raise StopIteration",
+               "raise StopIteration(1)", "[next(empty) for _ in [1]]", "next(empty, None)", "raise KeyError"]
+    handlers = ["StopIteration", "DONE", "Exception", "BaseException", "RuntimeError"]
+    catchers = [f" try:\n{{}}\n except {handler} as error: return error" for handler in handlers]
+    catchers += [" with contextlib.suppress(*DONE):\n{}", " try:\n{}\n finally: pass", " if empty:\n{}"]
+    start = (
+        "import builtins, contextlib\nDONE, empty = (StopIteration,), iter([])\nasync def pause(): pass\n"
+        "def f(): g().send(None)\nasync def g():\n"
+    )
+    for source, catcher, first in product(sources, catchers, ["await pause()", "pass"]):
+        yield start + catcher.format(f">  {first}\n>  {source}")
+
+
+FAMILIES = [hidden_names, frame_lookups, class_lookups, stopped_iterators]
 
 
 def ending(path):
