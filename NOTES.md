@@ -44,7 +44,8 @@
   - it shares a variable with a closure, and one of them might miss the other's change
   - it deletes a variable that it would be passed, or has the only binding of one that stays in use
     and isn't handed back
-  - it awaits, inside a `try` or a `with` that names `StopIteration`
+  - it awaits inside a `with` or a `try` with handlers, and either that names `StopIteration`, or
+    the range raises one, uses `__next__` or calls `next` with no default
   - it has a bare `raise` without the `except*` that it's in
   - its function, or the one that the helper would go in, calls `locals()`, `vars()` or `dir()` with
     no argument, calls `eval` or `exec` with no namespace, passes on `locals`, `eval`, `exec` or a

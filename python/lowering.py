@@ -3,8 +3,8 @@ import ast
 import contextlib
 
 from scopes import outer_names, parameters
-from stet import Access, Exit, Jump, Obstacle, ObstacleKind, Position, ReturnValue, Span, Step
-from surroundings import catches_stop_iteration, inspects_frame, is_bare_super
+from stet import Access, Catcher, Exit, Jump, Obstacle, ObstacleKind, Position, ReturnValue, Span, Step
+from surroundings import inspects_frame, is_bare_super, names_stop_iteration, raises_stop_iteration
 
 CONSUMERS = "all any dict frozenset list max min next set sorted sum tuple".split()
 
@@ -16,7 +16,7 @@ class Lowering:
         self.scope, self.layout = scope, layout
         self.steps = []
         self.variables = {}
-        self.obstacles, self.await_lines, self.stop_catchers = [], [], []
+        self.obstacles, self.await_lines, self.stop_lines, self.catchers = [], [], [], []
         self.hidden = frozenset()  # the names that belong to a lambda or a comprehension
         self.is_deferred = False  # true in code that may run at any later time
         self.nothing = self.add(Step.sequence([]))
@@ -70,14 +70,18 @@ class Lowering:
             self.await_lines.append(node.lineno)
         elif isinstance(node, ast.comprehension) and node.is_async:
             self.await_lines.append(node.target.lineno)
+        elif raises_stop_iteration(self.scope, node):
+            self.stop_lines.append(node.lineno)
 
     def statement(self, node):
         self.note(node)
         if isinstance(node, ast.AnnAssign):  # A `yield` there never runs, but still makes a generator.
             for part in ast.walk(node.annotation):
                 self.note(part)
-        if catches_stop_iteration(node) and self.layout.is_indented_block(node.body):
-            self.stop_catchers.append(Span(self.layout.span(node.body[0]).first, node.body[-1].end_lineno))
+        may_catch = isinstance(node, (ast.With, ast.AsyncWith)) or getattr(node, "handlers", None)
+        if may_catch and self.layout.is_indented_block(node.body):
+            body = Span(self.layout.span(node.body[0]).first, node.body[-1].end_lineno)
+            self.catchers.append(Catcher(body, names_stop_iteration(node)))
         match node:
             case ast.Assign():
                 return self.values(node.value, *node.targets)

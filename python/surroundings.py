@@ -105,7 +105,17 @@ def sure_arguments(scope, callee):
     return list(itertools.takewhile(lambda each: not isinstance(each, ast.Starred), call.args)) if call else []
 
 
-def catches_stop_iteration(statement):
+def raises_stop_iteration(scope, node):
+    """True where the source shows that it may. Any other call might too."""
+    match node:
+        case ast.Raise(exc=error) if error:
+            return any("StopIteration" in identifiers(part) for part in ast.walk(error))
+        case ast.Attribute(attr="__next__"):
+            return True
+    return builtin_name(scope, node) == "next" and len(sure_arguments(scope, node)) < 2
+
+
+def names_stop_iteration(statement):
     """True if it's named by one of a `try`'s handlers, or by a manager such as `suppress(StopIteration)`."""
     types = [handler.type for handler in getattr(statement, "handlers", []) if handler.type]
     return any("StopIteration" in identifiers(node) for node in walk(types + getattr(statement, "items", [])))

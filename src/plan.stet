@@ -50,7 +50,7 @@ pub fn plan(function: Function, region: Region) -> Plan {
 
   // Python turns a StopIteration that leaves a coroutine into a RuntimeError.
   is_async = function.await_lines.any(line => region.span.has(line))
-  if is_async and function.stop_catchers.any(body => body.has(region.span.first)) {
+  if is_async and expects_stop_iteration(function, region.span) {
     fail Refusal.hides_stop_iteration
   }
 
@@ -73,4 +73,12 @@ pub fn plan(function: Function, region: Region) -> Plan {
     jumps: region.jumps(),
     is_async,
   }
+}
+
+// True if there's a sign that a StopIteration may leave the range, and be seen by the function.
+fn expects_stop_iteration(function: Function, span: Span) -> Bool {
+  may_stop = function.stop_lines.any(line => span.has(line))
+  function.catchers.any(
+    each => each.body.has(span.first) and (may_stop or each.names_stop_iteration)
+  )
 }

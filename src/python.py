@@ -83,7 +83,8 @@ def describe(scope, layout, host):
         root=root,
         obstacles=lowering.obstacles + surroundings.obstacles(scope) + surroundings.host_obstacles(host),
         await_lines=lowering.await_lines,
-        stop_catchers=lowering.stop_catchers,
+        stop_lines=lowering.stop_lines,
+        catchers=lowering.catchers,
         group_reraises=surroundings.group_reraises(scope),
         declarations=surroundings.declarations(scope),
         nearby_names=scope.nearby_names,

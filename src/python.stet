@@ -87,6 +87,9 @@ pub table ObstacleKind | reason: Str {
 
 pub data Obstacle { line: LineNumber, kind: ObstacleKind }
 
+// The block of a `with`, or of a `try` that has handlers.
+pub data Catcher { body: Span, names_stop_iteration: Bool }
+
 // A bare `raise` in an `except*` clause.
 pub data GroupReraise { line: LineNumber, clause_line: LineNumber }
 
@@ -110,7 +113,8 @@ pub data Function {
 
   obstacles: List<Obstacle>,
   await_lines: List<LineNumber>,
-  stop_catchers: List<Span>,  // the block of each `try` or `with` that names StopIteration
+  stop_lines: List<LineNumber>,  // where it plainly may raise StopIteration, as `next(items)` does
+  catchers: List<Catcher>,
   group_reraises: List<GroupReraise>,
   declarations: List<Declaration>,
 
