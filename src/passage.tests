@@ -69,7 +69,11 @@ test "a `finally` may change it on the way to a loop that's in the range" {
   expect x_in("x = 0|while p:|{inner}> break|print(x)") == "in breaks"
 }
 
-test "a name can't turn into a global" { expect x_in("print(x)|>x = 1") fails :no_longer_local }
+test "a name can't turn into a global" {
+  expect x_in("print(x)|>x = 1") fails :no_longer_local
+  expect x_in("(x): int|print(x)|>x = 1") fails :no_longer_local
+  expect x_in("print(x)|>y: (x := 1) = 2") fails :no_longer_local
+}
 
 test "a closure's variable flows in and out like any other, if neither side changes it later" {
   expect x_in("x = 1|>g = lambda: x|print(x)") == "in"
