@@ -80,7 +80,17 @@ def stopped_iterators():
         yield start + catcher.format(f">  {first}\n>  {source}")
 
 
-FAMILIES = [hidden_names, frame_lookups, class_lookups, stopped_iterators]
+def bindings():
+    """Each statement that may make x local, inside the range or out of it, where there's a global x too."""
+    forms = ["pass", "x = 1", "x += 1", "del x", "x: int", "(x): int", "(x): int = 1", "x.y: int", "y: (x := 1)",
+             "y: (x := 1) = 2", "f.y: (x := 1) = 2", "y: lambda: (x := 1)", "import os as x", "class x: pass",
+             "def x(): pass", "def g(a: (x := 1)): pass", "for x in []: pass", "[x := 1 for _ in []]",
+             "((x := 1) for _ in [])", "[x for x in []]", "lambda: (x := 1)", "lambda a=(x := 1): a"]
+    for form, body in product(forms, ["> {}", " {}\n> x = 1"]):
+        yield f"x = 5\ndef f():\n try: return x\n except NameError: pass\n{body.format(form)}"
+
+
+FAMILIES = [hidden_names, frame_lookups, class_lookups, stopped_iterators, bindings]
 
 
 def ending(path):
