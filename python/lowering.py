@@ -75,9 +75,6 @@ class Lowering:
 
     def statement(self, node):
         self.note(node)
-        if isinstance(node, ast.AnnAssign):  # A `yield` there never runs, but still makes a generator.
-            for part in ast.walk(node.annotation):
-                self.note(part)
         may_catch = isinstance(node, (ast.With, ast.AsyncWith)) or getattr(node, "handlers", None)
         if may_catch and self.layout.is_indented_block(node.body):
             body = Span(self.layout.span(node.body[0]).first, node.body[-1].end_lineno)
@@ -90,10 +87,11 @@ class Lowering:
                 return self.sequence(read, self.value(node.value), self.may_raise, self.value(node.target))
             case ast.AugAssign():
                 return self.sequence(self.values(node.target, node.value), self.may_raise)
-            case ast.AnnAssign(value=None, target=ast.Name(id=name)):
-                return self.access(Access.declare, name)
-            case ast.AnnAssign():  # A function doesn't evaluate its variables' annotations.
-                return self.values(node.value, node.target)
+            case ast.AnnAssign(value=None, target=ast.Name(id=name)):  # `(x): int` doesn't make x local.
+                declared = self.access(Access.declare, name) if node.simple else self.nothing
+                return self.sequence(self.annotation(node.annotation), declared)
+            case ast.AnnAssign():
+                return self.sequence(self.annotation(node.annotation), self.values(node.value, node.target))
             case ast.Expr() if self.calls_sys_exit(node.value):
                 return self.sequence(self.value(node.value), self.always_raises)
             case ast.Expr() | ast.Delete() | ast.Pass() | ast.Global() | ast.Nonlocal():
@@ -129,6 +127,12 @@ class Lowering:
             case ast.Match():
                 return self.match_statement(node)
         raise NotImplementedError(type(node).__name__)
+
+    def annotation(self, node):
+        """A variable's annotation never runs, but a `yield` there makes a generator, and a `:=` a local."""
+        for part in ast.walk(node):
+            self.note(part)
+        return self.sequence(*[self.access(Access.declare, name) for name in assigned_names(node)])
 
     def definition(self, node):
         if isinstance(node, ast.ClassDef):
