@@ -9,6 +9,7 @@ fn files() -> FakeDisk {
   disk.files["flat.py"] = copy "x = 1\n".bytes
   disk.files["broken.py"] = copy "x = 1\ndef f(:\n".bytes
   disk.files["latin.py"] = concat(["# ", [0xe9], "\n"])
+  disk.files["both.py"] = concat([patch.byte_order_mark, "# coding: latin-1\n", sample])
   disk
 }
 
@@ -89,6 +90,7 @@ test "so does a file that can't be used" {
     ("missing.py 1", "\"missing.py\": no such file or folder"),
     ("broken.py 1", "broken.py:2: invalid syntax"),
     ("latin.py 1", "\"latin.py\": it isn't UTF-8 text"),
+    ("both.py 3", "both.py: encoding problem: iso-8859-1 with BOM"),
   )
 
   expect command("{arguments} g") == "2 {message}"

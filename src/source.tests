@@ -21,3 +21,14 @@ test "a statement's indentation has to be on its own line" {
   indent = each("    ", "  ", "")
   expect Source.parse("if a:\n    b\n    \\\n{indent}c\n") fails InvalidSource { .. }
 }
+
+test "a coding line mustn't make Python read other text than UTF-8 gives" {
+  text = each(
+    "# coding: utf-7\nx = 1 #+AAo-y = x\n",
+    "# coding: unicode_escape\nf(\\x29\n",
+    "# coding: latin-1\nx = 'é'\n",
+  )
+  expect Source.parse(text) fails InvalidSource { .. }
+  expect Source.parse(each("# coding: latin-1\nx = 1\n", "# coding: utf8\nx = 'é'\n")).lines.size
+    == 2
+}
