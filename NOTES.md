@@ -51,5 +51,5 @@
     no argument, calls `eval` or `exec` with no namespace, passes on `locals`, `eval`, `exec` or a
     method's `super`, or reads `f_locals` straight from `currentframe()` or `_getframe()`
   - its lines mix tabs and spaces in ways that can't be indented together
-- A file is rejected if it has a lone carriage return, or a statement that starts with a lone
-  backslash.
+- A file is rejected if it has a lone carriage return, a statement that starts with a lone
+  backslash, or a coding line by which it doesn't read the same as UTF-8.

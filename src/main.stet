@@ -88,7 +88,11 @@ fn run(options: Options) {
   }
 
   text = io.read_text(options.file.path()) catch e { fail Failure.bad_input("{e}") }
-  source = Source.parse(text.trim_prefix(patch.byte_order_mark)) catch InvalidSource(e) {
+  source = {
+    // A byte-order mark may clash with a coding line.
+    if text.starts_with(patch.byte_order_mark) { Python.check_syntax(text) }
+    Source.parse(text.trim_prefix(patch.byte_order_mark))
+  } catch InvalidSource(e) {
     place = if e.line is some(line) { ":{line}" } else { "" }
     fail Failure.bad_input("{options.file.text()}{place}: {e.message}")
   }

@@ -1,9 +1,11 @@
 """The Python side of python.stet."""
 import ast
 import contextlib
+import io
 import keyword
 import sys
 import threading
+import tokenize
 import unicodedata
 import warnings
 
@@ -32,9 +34,13 @@ def recursion_limit(limit):
 
 
 def check_syntax(source):
+    data = source.encode()
     try:
         with recursion_limit(1_000):  # Python's default
-            compile(source.encode(), "<source>", "exec", dont_inherit=True)
+            compile(data, "<source>", "exec", dont_inherit=True)
+        encoding, _ = tokenize.detect_encoding(io.BytesIO(data).readline)
+        if data.decode(encoding) != data.decode("utf-8-sig"):
+            raise InvalidSource(None, f"it declares {encoding}, and doesn't read the same as UTF-8")
     except SyntaxError as error:
         raise InvalidSource(error.lineno or None, error.msg) from None
     except ValueError as error:
