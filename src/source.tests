@@ -17,6 +17,11 @@ test "an expression may be as deep as Python allows, and no deeper" {
   expect Source.parse("def f(a):\n return a" + "+a".repeat(50_000)) fails InvalidSource { .. }
 }
 
+test "so may brackets" {
+  deepest = "(".repeat(200) + "a" + ")".repeat(200)
+  expect Source.parse("def f(a):\n return 1, {deepest}").lines.size == 2
+}
+
 test "a statement's indentation has to be on its own line" {
   indent = each("    ", "  ", "")
   expect Source.parse("if a:\n    b\n    \\\n{indent}c\n") fails InvalidSource { .. }
