@@ -90,7 +90,19 @@ def bindings():
         yield f"x = 5\ndef f():\n try: return x\n except NameError: pass\n{body.format(form)}"
 
 
-FAMILIES = [hidden_names, frame_lookups, class_lookups, stopped_iterators, bindings]
+def returned_tuples():
+    """Each way to bracket a tuple and its items, up to Python's limit of 200 levels."""
+    def bracket(text, levels):
+        return "(" * levels + text + ")" * levels
+
+    items = ["1", "(1)", "()", "(1, 2)", "*[1]", "'(,'", "( # ),\n> 1 # (,\n>)", "(x := 1)"]
+    for item, form, levels in product(items, ["{0},", "{0}, {0}"], [0, 1, 2]):
+        yield f"def f():\n> if f: return {bracket(form.format(item), levels)}\n f()"
+    for form, levels in product(["{}", "{}, 1", "1, {}"], [199, 200]):
+        yield f"def f():\n> if f: return {form.format(bracket('1', levels))}\n f()"
+
+
+FAMILIES = [hidden_names, frame_lookups, class_lookups, stopped_iterators, bindings, returned_tuples]
 
 
 def ending(path):
