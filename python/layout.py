@@ -1,9 +1,10 @@
 """Finds where statements lie in the text."""
 import ast
 import io
+import re
 import tokenize
 
-from stet import InvalidSource, LineKind, Span
+from stet import InvalidSource, LineKind, Position, Span
 
 FUNCTIONS = (ast.FunctionDef, ast.AsyncFunctionDef)
 DEFINITIONS = (*FUNCTIONS, ast.ClassDef)
@@ -71,13 +72,26 @@ class Layout:
 
     def is_bare_tuple(self, node):
         """True for `a, b` and `(a), (b)`, but not for `(a, b)`."""
-        if not isinstance(node, ast.Tuple):
+        if not isinstance(node, ast.Tuple) or not node.elts:
             return False
-        lines = [line.encode() for line in self.lines[node.lineno - 1 : node.end_lineno]]
-        lines[-1] = lines[-1][: node.end_col_offset]
-        text = b"".join(lines)[node.col_offset :].decode()
-        items = ast.parse(f"[{text}]", mode="eval").body.elts
-        return [ast.dump(item) for item in items] != [ast.dump(node)]
+        first = node.elts[0]
+        before, after = self.between(start_of(node), start_of(first)), self.between(end_of(first), end_of(node))
+        # No string can come before the first comma, so a `#` there starts a comment.
+        before, after = (re.sub("#.*", "", text).partition(",")[0] for text in (before, after))
+        return before.count("(") == after.count(")")
+
+    def between(self, start, end):
+        lines = [line.encode() for line in self.lines[start.line - 1 : end.line]]
+        lines[-1] = lines[-1][: end.column]
+        return b"".join(lines)[start.column :].decode()
+
+
+def start_of(node):
+    return Position(node.lineno, node.col_offset)
+
+
+def end_of(node):
+    return Position(node.end_lineno, node.end_col_offset)
 
 
 def bodies(statement):

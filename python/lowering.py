@@ -2,8 +2,9 @@
 import ast
 import contextlib
 
+from layout import end_of, start_of
 from scopes import outer_names, parameters
-from stet import Access, Catcher, Exit, Jump, Obstacle, ObstacleKind, Position, ReturnValue, Span, Step
+from stet import Access, Catcher, Exit, Jump, Obstacle, ObstacleKind, ReturnValue, Span, Step
 from surroundings import inspects_frame, is_bare_super, names_stop_iteration, raises_stop_iteration
 
 CONSUMERS = "all any dict frozenset list max min next set sorted sum tuple".split()
@@ -219,11 +220,10 @@ class Lowering:
         return self.sequence(self.may_raise, self.may_be_false, self.value(target))
 
     def jump(self, node, exit):
-        start, end = Position(node.lineno, node.col_offset), Position(node.end_lineno, node.end_col_offset)
         value = ReturnValue.absent
         if exit == Exit.returns and node.value:
             value = ReturnValue.bare_tuple if self.layout.is_bare_tuple(node.value) else ReturnValue.single
-        return self.add(Step.jump(Jump(exit, start, end, value)))
+        return self.add(Step.jump(Jump(exit, start_of(node), end_of(node), value)))
 
     def test(self, node):
         """Lowers a condition, so that the body of `if a and (b := f())` is known to have b."""
