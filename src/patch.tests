@@ -1,3 +1,5 @@
+import system
+
 fn numbered(count: Int) -> List<Text> { List.filled_by(count, at => "{at + 1}\n") }
 
 fn replace_line(lines: [Text], helper_line: Int, line: Int) -> Patch {
@@ -34,4 +36,6 @@ test "a byte-order mark stays at the start of the file" {
 expect header_name("a", "./src/x.py") == "a/src/x.py"
 expect header_name("a", "my file.py") == "a/my file.py\t"
 expect header_name("a", "x\n\".py") == `"a/x\012\".py"`
+expect header_name("a", "././src/.//x.py") == "a/src/x.py"
+expect header_name("a", system.decode_file_name(concat(["caf", [0xe9]]))) == `"a/caf\351"`
 expect header("x.py") == "--- a/x.py\n+++ b/x.py\n"
