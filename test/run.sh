@@ -31,6 +31,12 @@ after='def g(a):\n  print(a)\n\n\ndef f(a):\n  g(a)\n'
 check_patch ./folder/plain.py "$before" "$after"
 check_patch 'with space.py' "$before" "$after"
 check_patch 'with "é".py' "$before" "$after"
+for start in '' ./ ././ .//; do
+  for slash in / // /./; do check_patch "${start}folder${slash}plain.py" "$before" "$after"; done
+done
+for bytes in '\t' '\n' '\\' '\177' '\200' '\351' '\377' '\303\251\351' '\364\217\273\251'; do
+  for rest in '' ' b'; do check_patch "$(printf "a$bytes$rest.py")" "$before" "$after"; done
+done
 check_patch marked.py "\357\273\277$before" "\357\273\277$after"
 check_patch unended.py 'def f(a):\n  print(a)' "$after"
 check_patch crlf.py 'def f(a):\r\n\ta()\r\n' 'def g(a):\r\n\ta()\r\n\r\n\r\ndef f(a):\r\n\tg(a)\r\n'
