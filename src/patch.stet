@@ -3,6 +3,7 @@
 part proofs/patch
 
 import diff { ChangeKind }
+import system
 import ./python { LineNumber, Span }
 import ./source { are_lines, is_line, text_of }
 
@@ -209,12 +210,14 @@ fn rows_text(rows: [Row]) -> Text {
 
 // Writes a file's name as git does, so that both `git apply` and `patch -p1` can read it.
 fn header_name(side: Str, path: Str) -> Text {
-  name = "{side}/{path.trim_prefix("./").trim_prefix("/")}"
+  folders_and_file = path.split('/').filter(each => each != "" and each != ".")
+  name = "{side}/{folders_and_file.join("/")}"
   var escaped = ""
   for char in name.chars {
-    match char {
-      '"' | '\\' => escaped.add("\\{char}")
-      '\0'..='\x1f' => escaped.add("\\{Int(char).to_radix(8, 3)}")
+    match system.raw_name_bytes("{char}") {
+      ['"' | '\\'] => escaped.add("\\{char}")
+      // A lone byte above ASCII isn't UTF-8.
+      [byte] if byte < 0x20 or byte >= 0x80 => escaped.add("\\{Int(byte).to_radix(8, 3)}")
       else => escaped.push_char(char)
     }
   }

@@ -1,5 +1,3 @@
-import system
-
 fn numbered(count: Int) -> List<Text> { List.filled_by(count, at => "{at + 1}\n") }
 
 fn replace_line(lines: [Text], helper_line: Int, line: Int) -> Patch {
