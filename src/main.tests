@@ -79,7 +79,7 @@ test "so does a name that Python wouldn't take as it is" {
 }
 
 test "so does a name that's in use" {
-  name = each("f", "b", "print", "len")
+  name = each("f", "b", "print", "len", "exit")
   range = each("2", "4", "1-2")  // The last two would be refused, whatever the name.
   expect command("f.py {range} {name}") == "2 the name `{name}` is already in use"
 }
