@@ -43,5 +43,8 @@ check_patch crlf.py 'def f(a):\r\n\ta()\r\n' 'def g(a):\r\n\ta()\r\n\r\n\r\ndef 
 
 expect_exit 1 "$PROGRAM" unended.py 1 h
 expect_exit 2 "$PROGRAM" missing.py 1 h
+for name in $(python3 -c 'print(*dir(__builtins__))'); do
+  expect_exit 2 "$PROGRAM" unended.py 2 "$name"
+done
 expect_exit 0 "$PROGRAM" --help
 grep -q FIRST-LAST out
