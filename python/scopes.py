@@ -6,6 +6,9 @@ import symtable
 
 from layout import DEFINITIONS, FUNCTIONS, bodies
 
+# The `site` module adds these to an ordinary Python, but isn't loaded in ours.
+SITE_BUILTINS = "copyright credits exit help license quit".split()
+
 
 class Scope:
     def __init__(self, node, table, parent=None):
@@ -53,7 +56,7 @@ class Scope:
 
     def global_names(self):
         used = [symbol.get_name() for symbol in all_symbols(self.table) if symbol.is_global()]
-        return sorted({*self.names, *used, *dir(builtins)})
+        return sorted({*self.names, *used, *dir(builtins), *SITE_BUILTINS})
 
     @functools.cached_property
     def nearby_names(self):
