@@ -128,3 +128,9 @@ test "a variable that's named `sys` or `super` is like any other" {
   graph = Graph.of(source.outline.functions[0])
   expect passage(Region.new(graph, span), 1).handed_back_on == [Exit.next]
 }
+
+// From Python 3.12, symtable merges a comprehension's names with those of the scope around it.
+test "a comprehension has a scope of its own" {
+  expect x_in("x = 0|>x = 1|class C:| x = 3| y = [x for _ in p]") == "next"
+  expect x_in("x = 0|>x = 1|def g():| [x for x in p]| return lambda: x") == "next"
+}

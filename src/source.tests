@@ -5,6 +5,11 @@ test "each line has a kind" {
   expect source.lines.size == 9 and source.line(7) == "  1)\r\n"
 }
 
+// From Python 3.12, tokenize splits an f-string up. With `=`, it prints the spaces in its braces.
+test "all of an f-string is a string" {
+  expect Source.parse("f'''\{x\n  =}'''\n").kind(2) == :string
+}
+
 test "an empty file has no lines" { expect Source.parse("").lines.is_empty() }
 
 test "text that Python or patch would misread is rejected" {
