@@ -102,7 +102,27 @@ def returned_tuples():
         yield f"def f():\n> if f: return {form.format(bracket('1', levels))}\n f()"
 
 
-FAMILIES = [hidden_names, frame_lookups, class_lookups, stopped_iterators, bindings, returned_tuples]
+def comprehension_scopes():
+    """Each kind of comprehension, where its x isn't the x of the scope around it."""
+    kinds = ["[x for VAR in [7]]", "{x for VAR in [7]}", "{(x): ( # )\n x # é\n) for VAR in [7]}", "[*(x for VAR in [7])]",
+             "[[x for VAR in [7]]for i in 'é']", "f'é{[x for VAR in [7]]}'"]
+    bodies = [
+        ("_", " x = 0\n> x = 1\n class C:\n  x = 3\n  y = {}\n return C.y"),
+        ("x", " x = 0\n> x = 1\n def g():\n  {}\n  return x\n return g()"),
+        ("x", " {}\n> return x"),
+    ]
+    for kind, (variable, body) in product(kinds, bodies):
+        yield "x = 5\ndef f():\n" + body.format(kind.replace("VAR", variable))
+
+
+def long_strings():
+    """Each place for a line break in a string, in a range whose indentation changes."""
+    for prefix, text in product(["", "b", "f", "rf"], ["a|b", "a\\|b", "{{|}}", "{1}|{2}", "{|1=}", "{1|=}", "{1=|}"]):
+        yield f"def f():\n if f:\n>  return {prefix}'''{text}'''".replace("|", "\n>   ")
+
+
+FAMILIES = [hidden_names, frame_lookups, class_lookups, stopped_iterators, bindings, returned_tuples,
+            comprehension_scopes, long_strings]
 
 
 def ending(path):
