@@ -26,7 +26,7 @@ class Layout:
                 raise InvalidSource(number, LONE_BACKSLASH)
 
     def read_tokens(self):
-        first = None
+        first, open_strings = None, []
         for token in tokenize.generate_tokens(iter(self.lines).__next__):
             line = token.start[0]
             if token.type == tokenize.COMMENT:
@@ -43,6 +43,11 @@ class Layout:
                     first = line
                     self.kinds[line - 1] = LineKind.statement
                     self.statement_starts.add(token.start)
+                # From Python 3.12, an f-string is several tokens.
+                if tokenize.tok_name[token.type] == "FSTRING_START":
+                    open_strings.append(line)
+                elif tokenize.tok_name[token.type] == "FSTRING_END":
+                    line = open_strings.pop()
                 for inner in range(line, token.end[0]):
                     self.kinds[inner] = LineKind.string
 

@@ -2,9 +2,12 @@
 import ast
 import builtins
 import functools
+import itertools
+import re
 import symtable
+import sys
 
-from layout import DEFINITIONS, FUNCTIONS, bodies
+from layout import DEFINITIONS, FUNCTIONS, bodies, end_of, start_of
 
 # The `site` module adds these to an ordinary Python, but isn't loaded in ours.
 SITE_BUILTINS = "copyright credits exit help license quit".split()
@@ -20,6 +23,8 @@ class Scope:
 
     @staticmethod
     def of_module(tree, source):
+        if sys.version_info >= (3, 12):
+            source = with_generators(tree, source)
         return Scope(tree, symtable.symtable(source, "<source>", "exec"))
 
     def table_of(self, definition):
@@ -89,6 +94,30 @@ class Scope:
             if isinstance(node, (ast.Import, ast.ImportFrom))
             for alias in node.names
         )
+
+
+def with_generators(tree, source):
+    """Turns `[a for b in c]` and the like into `([a] for b in c)`, on the same lines.
+
+    From Python 3.12, symtable merges a comprehension's names with those around it, but not a generator's.
+    """
+    text = bytearray(source.encode())
+    line_starts = [0, *itertools.accumulate(len(line) + 1 for line in text.split(b"\n"))]
+    up_to_clause = re.compile(rb"(#.*|[\s)\\])*")
+
+    def offset(position):
+        return line_starts[position.line - 1] + position.column
+
+    edits = []
+    for node in ast.walk(tree):
+        if isinstance(node, (ast.ListComp, ast.SetComp, ast.DictComp)):
+            item = node.value if isinstance(node, ast.DictComp) else node.elt
+            start, end = offset(start_of(node)), offset(end_of(node))
+            clause = up_to_clause.match(text, offset(end_of(item))).end()
+            edits += [(start, start, b"("), (clause, clause, text[end - 1 : end]), (end - 1, end, b")")]
+    for start, end, replacement in sorted(edits, reverse=True):
+        text[start:end] = replacement
+    return text.decode()
 
 
 def outer_names(table):
