@@ -283,8 +283,8 @@ class Lowering:
                 step = self.comprehension(node, is_deferred=isinstance(node, ast.GeneratorExp))
             case ast.Call() if self.consumes_argument(node):
                 step = self.consuming_call(node)
-            case _:
-                step = self.values(*operands(node))
+            case _:  # Through `self.values(*...)`, each level would use up some of Python 3.12's C stack.
+                step = self.sequence(*[self.value(operand) for operand in operands(node)])
         return self.sequence(step, self.may_raise)
 
     def consumes_argument(self, node):
