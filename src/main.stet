@@ -8,11 +8,14 @@ import system
 import ./extract
 import ./graph { Graph }
 import ./patch { Patch }
+import ./plan
 import ./python { InvalidSource, LineNumber, Python, Span }
 import ./refusal { Refusal }
+import ./region { Region }
 import ./selection { Selection }
 import ./source { Source, text_of }
 import ./suggest
+import ./helper
 
 // Prints a patch that turns some lines of a Python function into a helper function.
 data Options {
@@ -51,6 +54,15 @@ fn patch_for(source: Source, range: Span, name: Str) -> Patch {
 
   claim if succeeds { is_extraction(source, range, patch.after(result)) }
 
+  // The claims about a plan hold for any graph, so it has to be that of the range's own function.
+  claim if succeeds {
+    chosen = selection.select(source, range)
+    function = source.outline.functions[chosen.function]
+    planned = plan.plan(function, Region.new(Graph.of(function), chosen.code))
+    patch.after(result)
+      == patch.rewritten(source.lines, helper.write(source, chosen, planned, name))
+  }
+
   // This comes first, or a bad range would get a suggestion that steers clear of its function.
   if source.is_taken_around(range, name) {
     fail Failure.bad_input("the name `{name}` is already in use")
@@ -65,9 +77,10 @@ fn run(options: Options) {
   // **What's printed fits the file that was read, and changes only the range that was asked for.**
   claim before io.write_stdout(output) {
     any io.read_text(_, _) returned text {
-      any patch_for(source, range, _) returned changes {
+      any patch_for(source, range, name) returned changes {
         mark = if text.starts_with(patch.byte_order_mark) { patch.byte_order_mark } else { "" }
         parse_range(options.range) == range
+          and name == options.name
           and text == mark + text_of(source.lines)
           and is_extraction(source, range, patch.after(changes))
           and output.strip_prefix(patch.header(options.file.text())) is some(hunks)

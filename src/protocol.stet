@@ -115,6 +115,11 @@ pub fn Protocol.new(
     }
   }
 
+  // The helper only runs off its end if the call unpacks nothing.
+  claim if plan.exits.has(:next) and result.last_statement() is none {
+    result.targets().size == 0 or (is_tail and result.returns_directly())
+  }
+
   // The call overwrites no other variable.
   claim every variable, name in variables {
     if result.targets().has(name) { plan.passages[variable].handed_back_on.size > 0 }
