@@ -7,6 +7,7 @@ import io
 import system
 import ./extract
 import ./graph { Graph }
+import ./helper
 import ./patch { Patch }
 import ./plan
 import ./python { InvalidSource, LineNumber, Python, Span }
@@ -15,7 +16,6 @@ import ./region { Region }
 import ./selection { Selection }
 import ./source { Source, text_of }
 import ./suggest
-import ./helper
 
 // Prints a patch that turns some lines of a Python function into a helper function.
 data Options {
