@@ -2,6 +2,14 @@
 
 ## Open questions
 
+- **Is a value "needed later" if only its lifetime matters?** The command only counts reads. So after
+  extracting `folder = TemporaryDirectory(); path = folder.name`, the folder is gone when the helper
+  returns. And after extracting `log = None`, the caller still holds the file, unflushed. Handing
+  back every changed variable would mend both, but most helpers would get results that nobody
+  reads, and a variable that's only sometimes set would need a refusal.
+- **Should an async helper be refused under every handler?** Python turns a `StopIteration` that
+  leaves it into a `RuntimeError`. It's refused where the source shows one, but not if one only comes
+  from a function that it calls. Ruling that out would refuse every `await` in a `try` or a `with`.
 - **May a `with` swallow an exception?** Some do, and the source doesn't say which. The command
   assumes that any may, apart from the built-in `open(...)`. That's the safe reading, but it refuses
   some harmless ranges, such as one that reads a variable first set inside an earlier `with lock:`.
@@ -11,6 +19,11 @@
 - **Should a suggestion take in comments?** It always begins and ends with a statement, and rule 6
   only compares such ranges. With a comment or a blank line at one end it could be nearer, but it
   would then often carry off the comment of the statement that it leaves behind.
+- **May the search for a suggestion give up?** It always finds the nearest range, which can take a
+  minute in a function of 1,000 statements. With a limit, it would sometimes suggest nothing.
+- **Which folder is a patch for?** It names the file as the command line did. So for an absolute path
+  it only applies in /, and `patch` and `git apply` reject a path with `..`. It could name the file
+  from the working folder or the repository's top instead.
 
 ## Rules that must always hold
 
@@ -29,9 +42,9 @@
 - Parameters and results are in the order that the function first uses them.
 - A `global` or `nonlocal` statement is repeated on whichever side needs it.
 - The name can't be a built-in's, start with two underscores, or clash with a name that's in use.
+  Names that only an `import *` brings in aren't known, unless the file reads them as globals.
 - The nearest range is the one whose first and last lines move least in total. A tie goes to the
-  longer range, and then the earlier. It may be in another function, and the name may turn out to
-  be in use there.
+  longer range, and then the earlier. It may be in another function, but not one that uses the name.
 - A variable that nothing can have set yet isn't passed, so the range may read it as it did before.
 - A statement that calls `sys.exit(...)` is taken never to finish, unless the file gives the name
   `sys` another meaning anywhere. An `assert` may be skipped.

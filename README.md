@@ -56,11 +56,17 @@ in NOTES.md. On the original file:
 It exits with 0 for a patch, 1 for a refusal, 2 for a bad argument or file, and 3 if the output was
 lost. Files have to be UTF-8, with the syntax of Python 3.11 or earlier.
 
-A few things can change that the source doesn't show, so read the patch. An object that only the
-range's variables refer to, such as a `NamedTemporaryFile`, is now released when the helper returns.
-Code that looks at the call stack sees one more frame, and code that lists the module's names sees
-the helper. A function or class that's defined in the range has the helper in its `__qualname__`.
-And a `StopIteration` that leaves an async helper reaches its caller as a `RuntimeError`.
+A few things can change that the source doesn't show, so read the patch:
+
+- An object that only the range's variables refer to, such as a `NamedTemporaryFile`, is now released
+  when the helper returns. One that the range lets go of, as in `log = None`, may live longer.
+- Code that looks at the call stack sees one more frame, and each has only some of the variables. So
+  does an `eval` whose namespace turns out to be None, or that's called by another name.
+- Code that lists the module's names sees the helper, and an `import *` may bring in the same name.
+  A function or class that's defined in the range has the helper in its `__qualname__`.
+- If a function that an async helper calls raises `StopIteration`, the helper's caller gets a
+  `RuntimeError`.
+- Built-ins and `sys.exit` are taken to do what they usually do, even if they're patched at run time.
 
 ## What's proved
 
@@ -68,12 +74,14 @@ Python's `ast` and `symtable` describe each function (src/python.py and python/)
 flow graph from that and makes the decisions. The proofs take that description and that graph as
 given. They say nothing about a run that crashes.
 
-**The range** (src/selection.stet, src/plan.stet)
+**The range** (src/selection.stet, src/plan.stet, src/suggest.stet)
 
 - A range is selected if, and only if, its code begins and ends with statements of one block of a
   function. Blank lines and comments at its ends don't count. If statements nest as a tree, which is
   only tested, that means that no statement is split.
 - No patch is printed for a range that wasn't selected, or in which a yield was found.
+- A range is suggested only after a patch has been made for it, with the same name. No patch is made
+  with a name that was found to be in use.
 
 **The plan** (src/passage.stet, src/plan.stet), for every path through the graph
 
@@ -115,7 +123,9 @@ distinct names.
 - That results are final when the helper returns, that closures see what they did, and the other
   refusals in NOTES.md.
 - That good ranges are accepted: a command that refused every plan would meet the claims about one.
-  Also that a suggestion can be extracted, and is the nearest.
+  Also that a suggestion is whole statements, was tried on its own function's graph, and is the
+  nearest.
+- Reading FIRST-LAST, and finding the names that are in use.
 - The rest of the helper's text: its indentation, the order of its parts, the code between its
   jumps, the expression that's taken from a `return`, `async`, and `global` and `nonlocal`
   statements.
@@ -126,7 +136,10 @@ distinct names.
 So it's only tested that the patched program behaves the same. test/behavior.py extracts ranges from
 random functions, in files with comments, decorators, tabs and other code, and compares what each
 does before and after. It checks the patched text, and each refusal of a split statement, against
-test/placement.py, which shares no code with the command.
+test/placement.py, which shares no code with the command. test/corners.py compares behavior in the
+same way for rarer code, such as hidden built-ins, `eval` and `StopIteration`. Some of python/ is
+only for Python 3.12 and later, so to test that, put such a version first on the PATH.
 
 Most calls take about a tenth of a second. The search for a suggestion can be slow if a very long
-range is refused because of a variable: a second for 300 statements, and 25 seconds for 1,000.
+range is refused because of a variable, or can never run: up to 2 seconds for 300 statements, and a
+minute for 1,000.
