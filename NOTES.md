@@ -7,20 +7,6 @@
   returns. And after extracting `log = None`, the caller still holds the file, unflushed. Handing
   back every changed variable would mend both, but most helpers would get results that nobody
   reads, and a variable that's only sometimes set would need a refusal.
-- **Should an async helper be refused under every handler?** Python turns a `StopIteration` that
-  leaves it into a `RuntimeError`. It's refused where the source shows one, but not if one only comes
-  from a function that it calls. Ruling that out would refuse every `await` in a `try` or a `with`.
-- **May a `with` swallow an exception?** Some do, and the source doesn't say which. The command
-  assumes that any may, apart from the built-in `open(...)`. That's the safe reading, but it refuses
-  some harmless ranges, such as one that reads a variable first set inside an earlier `with lock:`.
-- **Should a range in a method become a method?** The spec only says "a helper". It's always a plain
-  function, which no subclass can override by accident. So a range that needs its class, for
-  `super()` or a private `__name`, is refused.
-- **Should a suggestion take in comments?** It always begins and ends with a statement, and rule 6
-  only compares such ranges. With a comment or a blank line at one end it could be nearer, but it
-  would then often carry off the comment of the statement that it leaves behind.
-- **May the search for a suggestion give up?** It always finds the nearest range, which can take a
-  minute in a function of 1,000 statements. With a limit, it would sometimes suggest nothing.
 - **Which folder is a patch for?** It names the file as the command line did. So for an absolute path
   it only applies in /, and `patch` and `git apply` reject a path with `..`. It could name the file
   from the working folder or the repository's top instead.
@@ -32,7 +18,8 @@
 3. The helper is never passed a variable that might be unset.
 4. My text outside the range is unchanged, apart from the inserted helper.
 5. A range that splits a statement or yields is refused.
-6. A range that's suggested can be extracted, and none that can is nearer.
+6. A range that's suggested can be extracted, and begins and ends with a statement. It's the nearest
+   of those that do.
 
 ## Other rules
 

@@ -56,6 +56,15 @@ in NOTES.md. On the original file:
 It exits with 0 for a patch, 1 for a refusal, 2 for a bad argument or file, and 3 if the output was
 lost. Files have to be UTF-8, with the syntax of Python 3.11 or earlier.
 
+A few rules decide what you get:
+
+- Any `with` but the built-in `open(...)` is taken to be able to swallow an exception. That refuses
+  some harmless ranges, such as one that reads a variable first set inside an earlier `with lock:`.
+- A range in a method gives a plain function. So one that needs its class, for `super()` or a private
+  `__name`, is refused.
+- A suggestion begins and ends with a statement, never with a comment or a blank line, and it's the
+  nearest such range.
+
 A few things can change that the source doesn't show, so read the patch:
 
 - An object that only the range's variables refer to, such as a `NamedTemporaryFile`, is now released
@@ -65,7 +74,7 @@ A few things can change that the source doesn't show, so read the patch:
 - Code that lists the module's names sees the helper, and an `import *` may bring in the same name.
   A function or class that's defined in the range has the helper in its `__qualname__`.
 - If a function that an async helper calls raises `StopIteration`, the helper's caller gets a
-  `RuntimeError`.
+  `RuntimeError`. A range isn't refused for a `StopIteration` that the source doesn't show.
 - Built-ins and `sys.exit` are taken to do what they usually do, even if they're patched at run time.
 
 ## What's proved
@@ -140,6 +149,6 @@ test/placement.py, which shares no code with the command. test/corners.py compar
 same way for rarer code, such as hidden built-ins, `eval` and `StopIteration`. Some of python/ is
 only for Python 3.12 and later, so to test that, put such a version first on the PATH.
 
-Most calls take about a tenth of a second. The search for a suggestion can be slow if a very long
-range is refused because of a variable, or can never run: up to 2 seconds for 300 statements, and a
-minute for 1,000.
+Most calls take about a tenth of a second. The search for a suggestion never gives up, so it can be
+slow if a very long range is refused because of a variable, or can never run: up to 2 seconds for 300
+statements, and a minute for 1,000.
