@@ -145,3 +145,16 @@ test "a temporary doesn't hide one of the user's names" {
 test "indentation that can't be moved is refused" {
   expect patched(" def f(a):\n>        \t\tif a:\n>\t\t         pass\n") fails :mixed_indentation(3)
 }
+
+test "a temporary folder is handed back, though only its path is read" {
+  sample = """
+     def report(rows):
+    >    folder = tempfile.TemporaryDirectory()
+    >    path = os.path.join(folder.name, "out.txt")
+         with open(path, "w") as f:
+             f.write(rows)
+    """
+
+  expect patched(sample).contains("    return folder, path\n")
+  expect patched(sample).contains("    folder, path = part()\n")
+}
