@@ -121,8 +121,36 @@ def long_strings():
         yield f"def f():\n if f:\n>  return {prefix}'''{text}'''".replace("|", "\n>   ")
 
 
+def temporaries():
+    """Each way to give x a temporary file or folder, and each way for the function to go on and need it."""
+    start = (
+        "import contextlib, tempfile, weakref\nfrom tempfile import NamedTemporaryFile, TemporaryDirectory, TemporaryFile\n"
+        "made, seen = [], []\ndef note(new): made.append(weakref.ref(new)); return new\n"
+        "def look(*_): seen.append([each() is not None for each in made[-1:]]); return len(seen) < 3\n"
+        "class Looker: __enter__ = __exit__ = look\ndef f(): g(); return seen\ndef g(x=None, y=None):\n"
+    )
+    makers = [f"note({module}{name}())" for module in ("", "tempfile.")
+              for name in ("TemporaryDirectory", "NamedTemporaryFile", "TemporaryFile")]
+    forms = ["x = {}", "y = x = {}", "x: object = {}", "y, [x] = 1, [{}]", "y, *x = 1, {}", "x = []; x += [{}]",
+             "(x := {})", "[x := {} for _ in [1]]", "[*iter((x := {}) for _ in [1])]", "x = [{} for _ in [1]]",
+             "x = dict(a={})", "x = (lambda: {})()", "x = lambda a={}: a", "for x in [{}]: pass", "if f: x = {}",
+             "match {}:\n case x: pass", "def h():\n nonlocal x\n x = {}\nh()", "x = {}\nif not f: return 1"]
+    places = [" if f:\n{}\n look()", " if f:\n{}\n x = look()", " if f:\n{}\n return look()", " while look():\n{}",
+              " for _ in iter(look, False):\n{}", " for x in iter(look, False):\n{}", " with Looker():\n{}",
+              " with open(tempfile.__file__):\n{}\n look()", " try:\n{}\n finally: look()",
+              " try:\n{}\n except KeyError: pass\n look()", " with contextlib.suppress(KeyError):\n{}\n look()",
+              " with Looker(), contextlib.suppress(KeyError):\n{}", " while look():\n{}\n look()"]
+    endings = ["", "\nreturn", "\nraise KeyError"]
+    cases = [(f"x = {maker}", places[0]) for maker in makers]
+    cases += [(form.format(makers[0]), place) for form, place in product(forms, places[:2])]
+    cases += [(f"x = {makers[0]}{end}", place) for end, place in product(endings, places)]
+    cases += [(f"x = {makers[0]}\n{jump}", places[-1]) for jump in ("break", "continue")]
+    for code, place in cases:
+        yield start + place.format("\n".join(f">  {line}" for line in code.split("\n")))
+
+
 FAMILIES = [hidden_names, frame_lookups, class_lookups, stopped_iterators, bindings, returned_tuples,
-            comprehension_scopes, long_strings]
+            comprehension_scopes, long_strings, temporaries]
 
 
 def ending(path):
