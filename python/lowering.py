@@ -3,9 +3,10 @@ import ast
 import contextlib
 
 from layout import end_of, start_of
-from scopes import outer_names, parameters
+from scopes import bound_names, outer_names, parameters
 from stet import Access, Catcher, Exit, Jump, Obstacle, ObstacleKind, ReturnValue, Span, Step
 from surroundings import inspects_frame, is_bare_super, names_stop_iteration, raises_stop_iteration
+from temporaries import holders
 
 CONSUMERS = "all any dict frozenset list max min next set sorted sum tuple".split()
 
@@ -49,12 +50,18 @@ class Lowering:
         name = self.scope.mangle(name)
         if name in self.hidden or not self.scope.is_local(name):
             return self.nothing
-        if self.is_deferred:
+        if self.is_deferred and access != Access.hold_temporary:
             access = Access.capture if access == Access.read else Access.capture_to_change
         return self.add(Step.access(access, self.variables.setdefault(name, len(self.variables))))
 
+    def hold_temporaries(self, node):
+        return self.sequence(*[self.access(Access.hold_temporary, name) for name in holders(node)])
+
     def block(self, statements):
-        steps = [self.add(Step.statement(self.layout.span(node).first, self.statement(node))) for node in statements]
+        steps = []
+        for node in statements:
+            body = self.sequence(self.statement(node), self.hold_temporaries(node))
+            steps.append(self.add(Step.statement(self.layout.span(node).first, body)))
         return self.sequence(*steps)
 
     def note(self, node):
@@ -141,10 +148,11 @@ class Lowering:
         else:
             header = [*defaults(node.args), *[each.annotation for each in parameters(node.args)], node.returns]
         evaluated = self.values(*node.decorator_list, *header)
-        captures = [
-            self.access(Access.capture_to_change if changes else Access.capture, name)
-            for name, changes in outer_names(self.scope.table_of(node))
-        ]
+        captures = []
+        for name, changes in outer_names(self.scope.table_of(node)):
+            captures.append(self.access(Access.capture_to_change if changes else Access.capture, name))
+            if changes and any(name in map(self.scope.mangle, holders(part)) for part in ast.walk(node)):
+                captures.append(self.access(Access.hold_temporary, name))
         return self.sequence(evaluated, *captures, self.bind(node.name))
 
     def try_statement(self, node):
@@ -175,7 +183,7 @@ class Lowering:
         body = self.sequence(self.value(target), self.with_statement(items[1:], statements))
         if not self.calls_builtin(manager, "open"):  # Any other manager may swallow an exception.
             body = self.attempt(body, self.may_raise)
-        return self.sequence(start, self.add(Step.protect(body, self.may_raise)))
+        return self.sequence(start, self.add(Step.protect(body, self.add(Step.close))))
 
     def match_statement(self, node):
         subject, cases = self.value(node.subject), []
@@ -186,12 +194,10 @@ class Lowering:
 
     def pattern(self, node):
         """Python binds a pattern's names only once all of it has matched."""
-        parts = list(ast.walk(node))
-        steps = [self.value(part) for part in parts if isinstance(part, ast.Name)]
+        steps = [self.value(part) for part in ast.walk(node) if isinstance(part, ast.Name)]
         if not is_irrefutable(node):
             steps += [self.may_raise, self.may_be_false]
-        names = [getattr(part, "name", None) or getattr(part, "rest", None) for part in parts]
-        return self.sequence(*steps, *[self.access(Access.write, name) for name in names if name])
+        return self.sequence(*steps, *[self.access(Access.write, name) for name in bound_names(node)])
 
     def first_match(self, arms, otherwise):
         for test, body in reversed(arms):
@@ -266,7 +272,7 @@ class Lowering:
             case ast.Tuple() | ast.List():
                 return self.values(*node.elts)
             case ast.NamedExpr():
-                step = self.values(node.value, node.target)
+                step = self.sequence(self.values(node.value, node.target), self.hold_temporaries(node))
             case ast.BoolOp():
                 step = self.branch(self.test(node), self.nothing, self.nothing)
             case ast.IfExp():

@@ -163,3 +163,18 @@ def definitions(statements):
 def parameters(arguments):
     listed = [*arguments.posonlyargs, *arguments.args, arguments.vararg, *arguments.kwonlyargs, arguments.kwarg]
     return [parameter for parameter in listed if parameter]
+
+
+def bound_names(target):
+    """Lists the names that a target or a pattern binds."""
+    match target:
+        case ast.Name(id=name):
+            return [name]
+        case ast.Starred():
+            return bound_names(target.value)
+        case ast.Tuple() | ast.List():
+            return [name for item in target.elts for name in bound_names(item)]
+        case ast.pattern():
+            names = [getattr(part, "name", None) or getattr(part, "rest", None) for part in ast.walk(target)]
+            return [name for name in names if name]
+    return []

@@ -42,10 +42,16 @@ pub spec fn leaves_set(graph: Graph, variable: Variable, path: [Size]) -> Bool {
     and every i in 1..path.size { not unsets(graph.nodes[path[i]], variable) }
 }
 
+// The path ends where the function runs more of its code.
+pub spec fn leads_to_code(graph: Graph, path: [Size]) -> Bool {
+  is_path(graph.edges, graph.nodes.size, path)
+    and graph.nodes[path[path.size - 1]].action == :proceed
+}
+
 pub table liveness_role(access: Access?) -> Role {
   some(:read) or some(:capture) or some(:capture_to_change) => :source
   some(:write) or some(:unset)                              => :barrier
-  some(:declare) or none                                    => :open
+  some(:declare) or some(:hold_temporary) or none           => :open
 }
 
 // Marks the nodes from which the variable's present value may be read.

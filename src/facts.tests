@@ -99,3 +99,37 @@ test "twelve `finally` clauses, each inside the last, don't exhaust memory" {
 
   expect needed_here("{body}{" ".repeat(13)}pass # here") == "p"
 }
+
+// Lists the variables that the body gives a temporary file or folder.
+fn holders(body: Str) -> Text {
+  function = Source.parse(
+    "async def f(p):\n" + body.lines().map(line => " {line}\n").join("")
+  ).outline.functions[0]
+  graph = Graph.of(function)
+  var names = List<Text>()
+  for variable, name in function.variables {
+    if graph.nodes.any(node => node.access_to(variable) == :hold_temporary) { names.push(name) }
+  }
+
+  names.sorted().join(" ")
+}
+
+test "a temporary comes from a call of one of three names, bare or after a dot" {
+  maker = each("TemporaryDirectory", "NamedTemporaryFile", "TemporaryFile")
+  expect holders("a = {maker}()\nb = g([p.q.{maker}(1).name])\nc = a") == "a b"
+  expect holders("a = {maker}\nb = {maker}.g()\nc = My{maker}()\nd = lambda: {maker}()") == ""
+}
+
+test "each variable that's assigned from such a call holds it" {
+  expect holders("a = [b, *c] = TemporaryFile()\nd: T = TemporaryFile()") == "a b c d"
+  expect holders("p += [TemporaryFile()]\ng(a := TemporaryFile(), b := 1)") == "a p"
+  expect holders("for a in [TemporaryFile()]: b = 1") == "a"
+  expect holders("match TemporaryFile():\n case [a, *b]: c = 1") == "a b"
+  expect holders("a = b = 1\ndef g():\n nonlocal a, b\n a = TemporaryFile()\n b = 2") == "a"
+}
+
+test "the variable of a `with` doesn't, nor does an object or an inner scope's variable" {
+  expect holders("with TemporaryFile() as a, (b := TemporaryFile()) as c: pass") == "b"
+  expect holders("p.a = p[(b := 1)] = TemporaryFile()") == ""
+  expect holders("def g(): p = TemporaryFile()\ng(lambda: (p := TemporaryFile()))") == ""
+}

@@ -4,11 +4,13 @@ import ./reach { Edge }
 
 pub type Action =
   | nothing
+  | proceed  // The function goes on to more of its code: it begins a statement, or closes a `with`.
   | access(Access, Variable)
   | jump(Jump, target_line: Size)  // the line of the loop that it acts on, or 0 for a return
 
 // `line` is where the innermost statement that the node is part of begins, or 0 if there's none.
-// A statement is entered at one node, and ends normally at another. Neither has an action.
+// A statement is entered at one node, and ends normally at another. Neither has an access or a
+// jump.
 pub data Node { action: Action, line: Size }
 
 pub fn Node.access_to(self, variable: Variable) -> Access? {
@@ -76,8 +78,8 @@ fn Graph.add(edit self, steps: [Step], step: StepId, next: Size, context: Contex
   line = context.line
   match steps[step] {
     :access(access, variable) => @add_before(next, :access(access, variable), line)
-    :may_raise => {
-      from = @add_before(next, :nothing, line)
+    :may_raise | :close => {
+      from = @add_before(next, if steps[step] is :close { :proceed } else { :nothing }, line)
       @edges.push(Edge { from, to: context.on_raise, exit: :raises })
       from
     }
@@ -100,7 +102,7 @@ fn Graph.add(edit self, steps: [Step], step: StepId, next: Size, context: Contex
     :statement(own_line, body) => {
       end = @add_before(next, :nothing, own_line)
       first = @add(steps, body, end, Context { ..context, line: own_line })
-      @add_before(first, :nothing, own_line)
+      @add_before(first, :proceed, own_line)
     }
     :branch(condition, then, otherwise) => {
       on_false = @add(steps, otherwise, next, context)
@@ -136,7 +138,13 @@ fn Graph.add_protected(
   context: Context,
 ) -> Size {
   var inner = context
-  inner.on_raise = @add_cleanup(steps, cleanup, :raises, context.on_raise, context)
+
+  // An exception that only passes through a `with` doesn't let the function go on. And until it's
+  // caught, its traceback keeps a helper's variables alive.
+  if steps[cleanup] is not :close {
+    inner.on_raise = @add_cleanup(steps, cleanup, :raises, context.on_raise, context)
+  }
+
   inner.on_return = @add_node(:nothing, context.line)
   if edit inner.innermost_loop is some(target) {
     target.on_break = @add_node(:nothing, context.line)

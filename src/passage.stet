@@ -1,6 +1,6 @@
 // Decides how one variable crosses the edges of a range: whether the helper takes it, and on which
 // of its exits it hands it back.
-import ./facts { changes, leads_to_read, leaves_set, leaves_unset, reads }
+import ./facts { changes, leads_to_code, leads_to_read, leaves_set, leaves_unset, reads }
 import ./python { Access, Exit, Variable }
 import ./reach { Edge, Role, is_path }
 import ./region { Region, covers, departure, enters, leaves }
@@ -47,7 +47,7 @@ pub spec fn results_are_set(region: Region, variable: Variable, handed_back_on: 
   }
 }
 
-// If the range changes the variable, and it may be read after some exit, it's handed back there.
+// If the range changes the variable, and it's needed after some exit, it's handed back there.
 pub spec fn hands_back_all_needed(
   region: Region,
   variable: Variable,
@@ -108,9 +108,19 @@ pub spec fn range_changes(region: Region, variable: Variable) -> Bool {
   }
 }
 
+// A value is needed by code that reads it. A temporary file or folder is needed by any code at all.
 pub spec fn is_needed_after(region: Region, variable: Variable, exit: Edge) -> Bool {
   leaves(region.graph, region.span, exit) and any path: [Size] {
-    leads_to_read(region.graph, variable, path) and path[0] == exit.to
+    (leads_to_read(region.graph, variable, path)
+        or (gets_temporary(region, variable) and leads_to_code(region.graph, path)))
+      and path[0] == exit.to
+  }
+}
+
+spec fn gets_temporary(region: Region, variable: Variable) -> Bool {
+  any node in region.graph.nodes {
+    region.span.first <= node.line <= region.span.last
+      and node.action == :access(:hold_temporary, variable)
   }
 }
 

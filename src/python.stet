@@ -52,6 +52,7 @@ pub type Access =
   | declare            // `x: int` makes x local, and leaves its value alone.
   | capture            // A closure is made, which may read it at any later time.
   | capture_to_change  // The same, but the closure may also set or unset it.
+  | hold_temporary     // This statement may give it a temporary file or folder.
 
 pub type Variable = Size  // an index into the function's variables
 
@@ -66,6 +67,7 @@ pub type Step =
   | always_raises
   | may_be_false
   | is_false
+  | close  // A `with` closes its manager, which may raise.
   | jump(Jump)
   | sequence(List<StepId>)
   | statement(line: LineNumber, body: StepId)
