@@ -2,11 +2,6 @@
 
 ## Open questions
 
-- **Is a value "needed later" if only its lifetime matters?** The command only counts reads. So after
-  extracting `folder = TemporaryDirectory(); path = folder.name`, the folder is gone when the helper
-  returns. And after extracting `log = None`, the caller still holds the file, unflushed. Handing
-  back every changed variable would mend both, but most helpers would get results that nobody
-  reads, and a variable that's only sometimes set would need a refusal.
 - **Which folder is a patch for?** It names the file as the command line did. So for an absolute path
   it only applies in /, and `patch` and `git apply` reject a path with `..`. It could name the file
   from the working folder or the repository's top instead.
@@ -20,6 +15,8 @@
 5. A range that splits a statement or yields is refused.
 6. A range that's suggested can be extracted, and begins and ends with a statement. It's the nearest
    of those that do.
+7. A variable that the range gives a temporary file or folder, by the rule in README.md, is handed
+   back whenever my function goes on, or else the range is refused.
 
 ## Other rules
 
@@ -33,6 +30,11 @@
 - The nearest range is the one whose first and last lines move least in total. A tie goes to the
   longer range, and then the earlier. It may be in another function, but not one that uses the name.
 - A variable that nothing can have set yet isn't passed, so the range may read it as it did before.
+- Every name that's assigned from an expression that makes a temporary counts: by `=`, `+=`, `:=`,
+  unpacking, a `for` or a `case`, or by an inner function through `nonlocal`. A call in a lambda counts
+  too, unless that lambda is the whole expression.
+- The function goes on if any statement can run, even `pass`, or if a `with` around the range has yet
+  to close. An exception that only passes out through `with open(...)` doesn't count.
 - A statement that calls `sys.exit(...)` is taken never to finish, unless the file gives the name
   `sys` another meaning anywhere. An `assert` may be skipped.
 - A lambda or a generator expression may run at any later time, unless it goes straight to a

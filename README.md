@@ -58,6 +58,11 @@ lost. Files have to be UTF-8, with the syntax of Python 3.11 or earlier.
 
 A few rules decide what you get:
 
+- If the range assigns a variable from an expression that calls `TemporaryDirectory`,
+  `NamedTemporaryFile` or `TemporaryFile`, bare or after a dot, then any code of the function that can
+  run after the range counts as reading it. So it's handed back, or the range is refused, as when it
+  might be unset. If nothing runs afterward, it isn't needed. The variable of a `with ... as` doesn't
+  count.
 - Any `with` but the built-in `open(...)` is taken to be able to swallow an exception. That refuses
   some harmless ranges, such as one that reads a variable first set inside an earlier `with lock:`.
 - A range in a method gives a plain function. So one that needs its class, for `super()` or a private
@@ -67,8 +72,10 @@ A few rules decide what you get:
 
 A few things can change that the source doesn't show, so read the patch:
 
-- An object that only the range's variables refer to, such as a `NamedTemporaryFile`, is now released
-  when the helper returns. One that the range lets go of, as in `log = None`, may live longer.
+- Any other object that only the range's variables refer to is now released when the helper returns.
+  That includes a temporary that's made under another name or by your own function, or that's kept
+  only by `box.file = ...` or `files.append(...)`. One that the range lets go of, as in `log = None`,
+  may live longer.
 - Code that looks at the call stack sees one more frame, and each has only some of the variables. So
   does an `eval` whose namespace turns out to be None, or that's called by another name.
 - Code that lists the module's names sees the helper, and an `import *` may bring in the same name.
@@ -94,8 +101,11 @@ given. They say nothing about a run that crashes.
 
 **The plan** (src/passage.stet, src/plan.stet), for every path through the graph
 
+- A variable that the range doesn't change is never a result.
 - A variable that the range changes, and that may be read after the range ends or jumps, is among
-  the results for that exit. A variable that it doesn't change is never a result.
+  the results for that exit.
+- So is a variable that the range changes and was found to give a temporary file or folder, for each
+  end or jump after which the function may go on, whether or not it's read.
 - No change in the range is needed after an exception that leaves the range.
 - A variable is a parameter if the helper may read, or hand back, the value that it had before. The
   exception is one that nothing can have set yet, and that's local to the helper too.
@@ -128,7 +138,8 @@ distinct names.
 ## What's only tested
 
 - That the description and the graph are true to Python. That includes where statements begin and
-  end, finding the yields, and which definition the helper stands beside.
+  end, finding the yields and the temporaries, where the function goes on, and which definition the
+  helper stands beside.
 - That results are final when the helper returns, that closures see what they did, and the other
   refusals in NOTES.md.
 - That good ranges are accepted: a command that refused every plan would meet the claims about one.
@@ -146,8 +157,8 @@ So it's only tested that the patched program behaves the same. test/behavior.py 
 random functions, in files with comments, decorators, tabs and other code, and compares what each
 does before and after. It checks the patched text, and each refusal of a split statement, against
 test/placement.py, which shares no code with the command. test/corners.py compares behavior in the
-same way for rarer code, such as hidden built-ins, `eval` and `StopIteration`. Some of python/ is
-only for Python 3.12 and later, so to test that, put such a version first on the PATH.
+same way for rarer code, such as hidden built-ins, `eval`, `StopIteration` and temporary files. Some
+of python/ is only for Python 3.12 and later, so to test that, put such a version first on the PATH.
 
 Most calls take about a tenth of a second. The search for a suggestion never gives up, so it can be
 slow if a very long range is refused because of a variable, or can never run: up to 2 seconds for 300

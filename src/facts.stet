@@ -74,6 +74,26 @@ pub fn needed(graph: Graph, variable: Variable) -> List<Bool> {
   marks
 }
 
+// Marks the nodes from which the function may run more of its code.
+pub fn goes_on(graph: Graph) -> List<Bool> {
+  claim result.size == graph.nodes.size
+  claim every path: [Size] {
+    if leads_to_code(graph, path) { result[path[0]] }
+  }
+
+  roles = graph.nodes.map(node => if node.action == :proceed { Role.source } else { Role.open })
+  marks = reach.spread(graph.edges, :backward, roles)
+
+  // The mark passes from node to node along any such path.
+  prove every path: [Size] {
+    if leads_to_code(graph, path) { marks[path[0]] }
+  } by {
+    reach.reaches_start(graph.edges, roles, marks, path)
+  }
+
+  marks
+}
+
 // Marks the nodes after which the variable may have no value.
 pub fn maybe_unset(graph: Graph, variable: Variable) -> List<Bool> {
   claim result.size == graph.nodes.size

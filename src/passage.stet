@@ -184,12 +184,21 @@ fn is_change(access: Access?) -> Bool { access == :write or access == :unset }
 fn exits_that_need(region: Region, variable: Variable) -> List<Exit> {
   needed = facts.needed(region.graph, variable)
   changed = changed_in_range(region, variable)
-  needy_exits = region.exits.filter(edge => needed[edge.to])
+  needy_exits =
+    region.exits.filter(edge => needed[edge.to]) + exits_that_keep_alive(region, variable)
   if needy_exits.any(edge => edge.exit == :raises and changed[edge.from]) {
     fail Hazard.lost_in_exception
   }
 
   Exit.all.filter(exit => exit != :raises and needy_exits.any(edge => edge.exit == exit))
+}
+
+// The exits after which the function goes on, if the range gives the variable a temporary.
+fn exits_that_keep_alive(region: Region, variable: Variable) -> List<Edge> {
+  if not region.temporaries.has(variable) { return [] }
+
+  goes_on = facts.goes_on(region.graph)
+  region.exits.filter(edge => goes_on[edge.to])
 }
 
 // Marks the nodes by which this run of the range may have changed the variable.
@@ -287,6 +296,9 @@ fn splits_closure(region: Region, variable: Variable) -> Bool {
     if region.has(at) { inside.push(access) } else if region.precedes[at] { before.push(access) }
     if region.follows[at] { after.push(access) }
   }
+
+  // Any code that follows counts as reading a temporary.
+  if not exits_that_keep_alive(region, variable).is_empty() { after.push(:read) }
 
   outlives_copy(before, inside) or outlives_copy(inside, after)
 }

@@ -134,3 +134,42 @@ test "a comprehension has a scope of its own" {
   expect x_in("x = 0|>x = 1|class C:| x = 3| y = [x for _ in p]") == "next"
   expect x_in("x = 0|>x = 1|def g():| [x for x in p]| return lambda: x") == "next"
 }
+
+test "a temporary is needed by any code that can run after the range" {
+  later = each("g()", "pass", "return", "x = None", "if p: g()")
+  expect x_in(">x = TemporaryFile()|{later}") == "next"
+  around = each("while True", "for x in p", "with p", "with open(p)")
+  expect x_in("{around}:|> x = TemporaryFile()") == "next"
+  expect x_in("try:|> x = TemporaryFile()|> return|finally: pass") == "returns"
+  expect x_in("while p:|> x = TemporaryFile()|> if not 0: break|g()") == "breaks"
+}
+
+test "it isn't needed if nothing of the function runs afterward" {
+  expect x_in(">x = TemporaryFile()|>return g(x)|g()") == ""
+  expect x_in("if p:|> x = TemporaryFile()|else: g()") == ""
+  expect x_in("while p:|> x = TemporaryFile()|> break") == ""
+  expect x_in("try: g()|finally:|> x = TemporaryFile()") == ""
+  expect x_in(">x = TemporaryFile()|>if p: return|g()") == "next"
+}
+
+test "the usual rules apply to it" {
+  expect x_in("x = None|>if p: x = TemporaryFile()|g()") == "in next"
+  expect x_in(">if p: x = TemporaryFile()|g()") fails :unset_on_exit
+  expect x_in(">x = TemporaryFile()|>del x|g()") fails :unset_on_exit
+  expect x_in(
+    "x = 0|>def h():|> nonlocal x|> x = TemporaryFile()|>h()|g()"
+  ) fails :shared_with_closure
+  after = each("except E: pass", "finally: pass")
+  expect x_in("try:|> x = TemporaryFile()|> g()|{after}") fails :lost_in_exception
+}
+
+test "after an exception, the function only goes on from a `with` that may swallow it" {
+  expect x_in("with p:|> x = TemporaryFile()|> g()| g()") fails :lost_in_exception
+  expect x_in("with open(p):|> x = TemporaryFile()|> g()|g()") == "next"
+}
+
+test "other lifetimes don't count, nor does a temporary from outside the range" {
+  expect x_in(">x = open(p)|g()") == ""
+  expect x_in(">with TemporaryFile() as x: g(x)|g()") == ""
+  expect x_in("x = TemporaryFile()|>x = None|g()") == ""
+}

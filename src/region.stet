@@ -7,6 +7,7 @@ pub type Region {
   pub readonly graph: read Graph,
   pub readonly span: Span,
   pub readonly mentioned: Set<Variable>,
+  pub readonly temporaries: Set<Variable>,  // those that it gives a temporary file or folder
 
   // There may be several of each, since a `finally` has several copies.
   pub readonly entries: List<Edge>,
@@ -22,6 +23,11 @@ pub type Region {
 }
   claim every node in @graph.nodes {
     if @span.has(node.line) and node.action is :access(_, variable) { @mentioned.has(variable) }
+  }
+  claim every node in @graph.nodes {
+    if @span.has(node.line) and node.action is :access(:hold_temporary, variable) {
+      @temporaries.has(variable)
+    }
   }
   claim every edge in @graph.edges {
     if enters(@graph, @span, edge) { @entries.has(edge) }
@@ -66,9 +72,12 @@ pub spec fn jump_out(graph: Graph, span: Span, node: Int) -> Jump? {
 pub fn Region.new(graph: Graph, span: Span) -> Region {
   claim result.graph == graph and result.span == span
 
-  var mentioned = Set<Variable>()
+  var mentioned = Set<Variable>(), temporaries = Set<Variable>()
   for node in graph.nodes {
-    if span.has(node.line) and node.action is :access(_, variable) { mentioned.add(variable) }
+    if span.has(node.line) and node.action is :access(access, variable) {
+      mentioned.add(variable)
+      if access == :hold_temporary { temporaries.add(variable) }
+    }
   }
 
   is_inside = graph.nodes.map(node => span.has(node.line))
@@ -86,7 +95,7 @@ pub fn Region.new(graph: Graph, span: Span) -> Region {
 
   precedes = connected(graph, entries.map(edge => edge.from), :backward)
   follows = connected(graph, exits.map(edge => edge.to), :forward)
-  Region { graph, span, mentioned, entries, exits, departures, precedes, follows }
+  Region { graph, span, mentioned, temporaries, entries, exits, departures, precedes, follows }
 }
 
 fn connected(graph: Graph, sources: [Size], direction: Direction) -> List<Bool> {
