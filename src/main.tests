@@ -1,3 +1,4 @@
+import file_details
 import system { FakeDisk, FakeEnv, FakeLog, FakeStdout }
 
 const sample = "def f(a):\n    b = a + 1\n    yield b\n    if a:\n        c = b\n    print(c)\n"
@@ -14,7 +15,7 @@ fn files() -> FakeDisk {
 }
 
 with Env = FakeEnv.new(),
-  Fs, Disk = files(),
+  Fs, Disk, FileInfo, FileControl = files(),
   Log = FakeLog.new(),
   Stdout, Console = FakeStdout.new()
 
@@ -279,6 +280,29 @@ test "nor is a temporary if the function ends with the range" {
     -    folder = tempfile.TemporaryDirectory()
     -    return make(folder.name)
     +    return fill(make)
+
+    """
+}
+
+test "a patch names the file where it really is" {
+  Fs.files["src/m.py"] = copy "def f(a):\n    b = a + 1\n    return b\n".bytes
+  Fs.files["docs/notes.txt"] = copy "notes\n".bytes
+  file_details.make_symlink("src/m.py", "link.py")
+  path = each("docs/../src/m.py", "/here/src/m.py", "link.py")
+  expect command("{path} 2-2 step") == "0"
+  expect Stdout.out == """
+    --- a/src/m.py
+    +++ b/src/m.py
+    @@ -1,3 +1,8 @@
+    +def step(a):
+    +    b = a + 1
+    +    return b
+    +
+    +
+     def f(a):
+    -    b = a + 1
+    +    b = step(a)
+         return b
 
     """
 }
