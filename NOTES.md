@@ -2,9 +2,7 @@
 
 ## Open questions
 
-- **Which folder is a patch for?** It names the file as the command line did. So for an absolute path
-  it only applies in /, and `patch` and `git apply` reject a path with `..`. It could name the file
-  from the working folder or the repository's top instead.
+None.
 
 ## Rules that must always hold
 
@@ -17,6 +15,8 @@
    of those that do.
 7. A variable that the range gives a temporary file or folder, by the rule in README.md, is handed
    back whenever my function goes on, or else the range is refused.
+8. A patch for a file inside the working folder applies there, by `patch -p1` and by `git apply`, to
+   the file that was read, however I spelled its path.
 
 ## Other rules
 
@@ -53,5 +53,7 @@
     no argument, calls `eval` or `exec` with no namespace, passes on `locals`, `eval`, `exec` or a
     method's `super`, or reads `f_locals` straight from `currentframe()` or `_getframe()`
   - its lines mix tabs and spaces in ways that can't be indented together
+- A pipe, such as /dev/stdin, is in no folder, so its patch names it as it was typed. Every file is
+  outside a working folder that has no path, as when it's been removed.
 - A file is rejected if it has a lone carriage return, a statement that starts with a lone
   backslash, or a coding line by which it doesn't read the same as UTF-8.

@@ -56,6 +56,10 @@ in NOTES.md. On the original file:
 It exits with 0 for a patch, 1 for a refusal, 2 for a bad argument or file, and 3 if the output was
 lost. Files have to be UTF-8, with the syntax of Python 3.11 or earlier.
 
+The patch names the file where it really is, with links followed and no `.` or `..`. A file inside
+the working folder is named from there. Any other is named from the root, and a line on standard
+error says that the patch applies in `/`. Error messages name the file as you typed it.
+
 A few rules decide what you get:
 
 - If the range assigns a variable from an expression that calls `TemporaryDirectory`,
@@ -123,12 +127,15 @@ given. They say nothing about a run that crashes.
 - The helper has the `return` for each planned jump, and the one for the range's end if it needs
   one.
 
-**The patch** (src/main.stet, src/patch.stet)
+**The patch** (src/main.stet, src/patch.stet, src/location.stet)
 
 - The printed hunks apply exactly to the text that was read, with any byte-order mark. The result is
   that text, with the helper added and the range replaced by the call.
 - Only comments come between the helper and the definition that it stands beside, and a `#!` line
   stays first.
+- Given the real paths of the file and the working folder, the file counts as outside just if it isn't
+  below that folder. If it's inside, the name that's chosen leads to it from there, and if not, it's
+  the whole path.
 
 ## What's checked on every call
 
@@ -151,7 +158,8 @@ distinct names.
   statements.
 - Whether a range ends its function, and that `outcome` and `value` hide no outer name.
 - That a definition keeps its comment, and that a coding line stays at the top.
-- The file names at the top of the patch, and that `patch` and `git apply` accept it.
+- Looking up the real paths, how the name is written at the top of the patch, and that `patch` and
+  `git apply` accept it. test/paths.sh has both apply it, for each way to spell a path.
 
 So it's only tested that the patched program behaves the same. test/behavior.py extracts ranges from
 random functions, in files with comments, decorators, tabs and other code, and compares what each

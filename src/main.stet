@@ -8,6 +8,7 @@ import system
 import ./extract
 import ./graph { Graph }
 import ./helper
+import ./location { Location }
 import ./patch { Patch }
 import ./plan
 import ./python { InvalidSource, LineNumber, Python, Span }
@@ -73,6 +74,18 @@ fn patch_for(source: Source, range: Span, name: Str) -> Patch {
   extract.extract(source, Graph.of(function), chosen, name)
 }
 
+fn find_location(file: cli.File) -> Location {
+  real_file = io.real_path(file.path()) catch e {
+    // A pipe, such as /dev/stdin, can be read but isn't in any folder.
+    if e.reason is :missing { return Location { name: file.text(), is_outside: false } }
+    fail Failure.bad_input("{e}")
+  }
+
+  // If the working folder has no path, as when it's been removed, a file that has one isn't in it.
+  working_folder = io.real_path(".") catch _ { return location.locate(real_file, none) }
+  location.locate(real_file, working_folder)
+}
+
 fn run(options: Options) {
   // **What's printed fits the file that was read, and changes only the range that was asked for.**
   claim before io.write_stdout(output) {
@@ -83,8 +96,10 @@ fn run(options: Options) {
           and name == options.name
           and text == mark + text_of(source.lines)
           and is_extraction(source, range, patch.after(changes))
-          and output.strip_prefix(patch.header(options.file.text())) is some(hunks)
-          and diff.apply_exactly(text, hunks) == some(mark + text_of(patch.after(changes)))
+          and any find_location(_) returned found {
+            output.strip_prefix(patch.header(found.name)) is some(hunks)
+              and diff.apply_exactly(text, hunks) == some(mark + text_of(patch.after(changes)))
+          }
       }
     }
   }
@@ -126,8 +141,13 @@ fn run(options: Options) {
   }
 
   if text.starts_with(patch.byte_order_mark) { changes.keep_byte_order_mark() }
-  io.write_stdout(patch.header(options.file.text()) + changes.hunks()) catch e {
+  found = find_location(options.file)
+  io.write_stdout(patch.header(found.name) + changes.hunks()) catch e {
     fail Failure.lost_output("the patch is incomplete: {e}")
+  }
+
+  if found.is_outside {
+    _ = report(0, "{options.file.text()} is outside the working folder, so the patch applies in /")
   }
 }
 

@@ -306,3 +306,23 @@ test "a patch names the file where it really is" {
 
     """
 }
+
+test "a file outside the working folder is named from the root, and a line says so" {
+  Fs.files["/here-2/f.py"] = copy sample.bytes
+  file_details.make_symlink("../here-2/f.py", "link.py")
+  path = each("/here-2/f.py", "../here-2/f.py", "link.py")
+  expect command("{path} 2 g")
+    == "0 {path} is outside the working folder, so the patch applies in /"
+  expect Stdout.out.starts_with("--- a/here-2/f.py\n+++ b/here-2/f.py\n@@")
+}
+
+test "an error names the file as it was typed, and says nothing of where it is" {
+  Fs.files["/other/f.py"] = copy sample.bytes
+  file_details.make_symlink("/other/f.py", "link.py")
+  expect command("link.py 7 g") == "2 link.py has only 6 lines"
+}
+
+test "no patch is printed for a file whose place can't be looked up" {
+  Disk.real_path.answer_next(:failed(:denied))
+  expect command("f.py 2 g") == "2 \"f.py\": access is denied" and Stdout.out == ""
+}

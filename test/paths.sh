@@ -61,5 +61,15 @@ check work/deep ../m.py work/src/m.py / 1
 check work/folder "$top/work/link.py" work/src/m.py work/folder 0
 check / "$top/door/link.py" work/src/m.py / 0
 
+# A pipe has no place, so it keeps the name that it was given.
+cat before | "$PROGRAM" /dev/stdin 2 g > out
+test "$(head -n 1 out)" = '--- a/dev/stdin'
+
+# Nothing is inside a working folder that has been removed.
+mkdir gone
+(cd gone && rmdir ../gone && "$PROGRAM" "$top/before" 2 g) > out 2> err
+test "$(head -n 1 out)" = "--- a$top/before"
+grep -q 'outside the working folder' err
+
 echo "$failures failures"
 test "$failures" = 0
