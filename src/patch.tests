@@ -37,3 +37,4 @@ expect header_name("a", "x\n\".py") == `"a/x\012\".py"`
 expect header_name("a", "././src/.//x.py") == "a/src/x.py"
 expect header_name("a", system.decode_file_name(concat(["caf", [0xe9]]))) == `"a/caf\351"`
 expect header("x.py") == "--- a/x.py\n+++ b/x.py\n"
+expect header_name("a", "x.py ") == `"a/x.py "`
