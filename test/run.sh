@@ -37,6 +37,9 @@ done
 for bytes in '\t' '\n' '\\' '\177' '\200' '\351' '\377' '\303\251\351' '\364\217\273\251'; do
   for rest in '' ' b'; do check_patch "$(printf "a$bytes$rest.py")" "$before" "$after"; done
 done
+for name in ' a' 'a ' ' ' 'a  b  ' 'a\t' 'a\r' 'a\177' 'a\302\240'; do
+  check_patch "$(printf "$name")" "$before" "$after"
+done
 check_patch marked.py "\357\273\277$before" "\357\273\277$after"
 check_patch unended.py 'def f(a):\n  print(a)' "$after"
 check_patch crlf.py 'def f(a):\r\n\ta()\r\n' 'def g(a):\r\n\ta()\r\n\r\n\r\ndef f(a):\r\n\tg(a)\r\n'
