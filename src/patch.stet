@@ -222,5 +222,7 @@ fn header_name(side: Str, path: Str) -> Text {
     }
   }
 
-  if escaped != name { "\"{escaped}\"" } else if name.has(' ') { "{name}\t" } else { name }
+  // Outside quotes, `patch` drops the spaces at the end of a name.
+  if escaped != name or name.ends_with(" ") { return "\"{escaped}\"" }
+  if name.has(' ') { "{name}\t" } else { name }
 }
