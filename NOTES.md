@@ -2,7 +2,11 @@
 
 ## Open questions
 
-None.
+- **What should a patch say where plain `git apply` guesses wrong?** Run in pkg/, below a repository's
+  top, git takes `a/pkg/m.py` to be named from the top. So a patch for pkg/pkg/m.py fails, or goes to
+  pkg/m.py if it fits there too, against rule 8. `patch -p1` and `git apply -p1` are right. The file
+  has to be named from the working folder, and git guesses from that name alone. The command could
+  warn, but would have to look for a repository in the folders above.
 
 ## Rules that must always hold
 

@@ -60,6 +60,9 @@ The patch names the file where it really is, with links followed and no `.` or `
 the working folder is named from there. Any other is named from the root, and a line on standard
 error says that the patch applies in `/`. Error messages name the file as you typed it.
 
+Below a repository's top, use `git apply -p1`. Without `-p1`, git picks the wrong file if the name
+begins with the working folder's own path in the repository, as `pkg/m.py` does in pkg/.
+
 A few rules decide what you get:
 
 - If the range assigns a variable from an expression that calls `TemporaryDirectory`,

@@ -61,6 +61,13 @@ check work/deep ../m.py work/src/m.py / 1
 check work/folder "$top/work/link.py" work/src/m.py work/folder 0
 check / "$top/door/link.py" work/src/m.py / 0
 
+# Below a repository's top, git guesses how much of a name to drop, unless it's told.
+mkdir work/src/src
+cp before work/src/src/m.py
+(cd work/src && "$PROGRAM" src/m.py 2 g | git apply -p1)
+cmp after work/src/src/m.py
+cmp before work/src/m.py
+
 # A pipe has no place, so it keeps the name that it was given.
 cat before | "$PROGRAM" /dev/stdin 2 g > out
 test "$(head -n 1 out)" = '--- a/dev/stdin'
