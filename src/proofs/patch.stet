@@ -27,11 +27,6 @@ proof fn side_splits(rows: [Row], at: Int, left_out: ChangeKind) {
     == side(rows[..at], left_out) + side([rows[at]], left_out) + side(rows[at + 1..], left_out)
 }
 
-proof fn side_is_empty(rows: [Row], left_out: ChangeKind) {
-  require every row in rows { row.kind == left_out }
-  claim side(rows, left_out).size == 0
-}
-
 // The mark goes at the start of the first row's text, on each side that has that row.
 proof fn first_row_marked(rows: [Row], marked: [Row], left_out: ChangeKind) {
   require rows.size == marked.size > 0, rows[0].kind == marked[0].kind, rows[1..] == marked[1..]
@@ -61,7 +56,6 @@ proof fn mark_moves_up(rows: [Row], top: Int, unmarked: [Row], removed: Row, mar
 
   side_splits(rows, top, :added)
   side_splits(unmarked, top, :added)
-  side_is_empty(rows[..top], :added)
   first_row_marked(unmarked, marked, :added)
   first_row_marked(unmarked, marked, :removed)
 }
