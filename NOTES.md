@@ -2,11 +2,7 @@
 
 ## Open questions
 
-- **What should a patch say where plain `git apply` guesses wrong?** Run in pkg/, below a repository's
-  top, git takes `a/pkg/m.py` to be named from the top. So a patch for pkg/pkg/m.py fails, or goes to
-  pkg/m.py if it fits there too, against rule 8. `patch -p1` and `git apply -p1` are right. The file
-  has to be named from the working folder, and git guesses from that name alone. The command could
-  warn, but would have to look for a repository in the folders above.
+None.
 
 ## Rules that must always hold
 
@@ -19,13 +15,17 @@
    of those that do.
 7. A variable that the range gives a temporary file or folder, by the rule in README.md, is handed
    back whenever my function goes on, or else the range is refused.
-8. A patch for a file inside the working folder applies there, by `patch -p1` and by `git apply`, to
-   the file that was read, however I spelled its path.
+8. A patch for a file inside the working folder applies there, by `patch -p1` and by `git apply -p1`,
+   to the file that was read, however I spelled its path.
+9. With `--method`, and within the limits in README.md, the call reaches the new helper, whichever
+   subclass the object belongs to, and the helper neither hides nor overrides anything that my file
+   uses. Rules 1 to 8 hold too.
 
 ## Other rules
 
 - The helper goes just above the function and its comment, in the same scope. For a method, it goes
-  above the class. It's `async` if the range awaits. A `#!` or coding line stays at the top.
+  above the class, unless `--method` is given. It's `async` if the range awaits. A `#!` or coding line
+  stays at the top.
 - Comments at the ends of the range move with it, and blank lines there stay.
 - Parameters and results are in the order that the function first uses them.
 - A `global` or `nonlocal` statement is repeated on whichever side needs it.
@@ -61,3 +61,25 @@
   outside a working folder that has no path, as when it's been removed.
 - A file is rejected if it has a lone carriage return, a statement that starts with a lone
   backslash, or a coding line by which it doesn't read the same as UTF-8.
+
+## Other rules, with `--method`
+
+- The helper goes just above the method's comment and decorators, at the same indentation, and one
+  blank line follows it. A method under an `if` or a `try` in the class's body is still a method.
+- An ordinary method's helper has the method's first parameter as its own, and is called through it.
+  So is that of a `@classmethod`, `__new__`, `__init_subclass__` or `__class_getitem__`, and it's a
+  `@classmethod`. Any other `@staticmethod` gets a static helper, which is called by the class's name.
+- The range may use `super()`, `__class__` and private names.
+- The name may start with two underscores, if it doesn't end with two. It's also in use if anywhere in
+  the file it follows a dot as an attribute, is bound in a class's body, or is the whole of a string.
+  For a private name, so is its mangled form.
+- A range is also refused if:
+  - its own function isn't a method
+  - the class's body calls the method, or uses it as a decorator
+  - the call would go through the first parameter, but there's no named positional one, or it's
+    assigned or deleted anywhere in the method, even by an inner function
+  - an otherwise ordinary method has a decorator, and its first parameter isn't named `self`
+  - the call would use the class's name, but the class is decorated, is directly inside another
+    class, or has a name that the file also binds in another way
+- A suggestion is the nearest range that can be extracted with `--method`.
+- Without the option, a refusal ends with a line that says so if `--method` would print a patch.
