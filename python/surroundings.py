@@ -7,18 +7,20 @@ from scopes import is_private
 from stet import Declaration, GroupReraise, Obstacle, ObstacleKind
 
 
-def obstacles(scope):
+def obstacles(scope, as_method):
     """Lists those that are obstacles at any depth. lowering.py finds the ones in the function's own frame."""
     body = scope.node.body
+    leaves_class = not as_method and scope.outermost_class_or_self() is not scope
     found = []
     if ast.get_docstring(scope.node, clean=False) is not None:
         found.append(Obstacle(body[0].lineno, ObstacleKind.docstring))
     for node in walk(body):
         if scope.class_name and finds_own_class(scope, node):
-            found.append(Obstacle(node.lineno, ObstacleKind.uses_super))
+            if not as_method:
+                found.append(Obstacle(node.lineno, ObstacleKind.uses_super))
             if is_bare_super(scope, node) and node not in scope.module.calls:
                 found.append(Obstacle(node.lineno, ObstacleKind.passes_super_on))
-        if scope.outermost_class_or_self() is not scope and any(is_private(name) for name in identifiers(node)):
+        if leaves_class and any(is_private(name) for name in identifiers(node)):
             found.append(Obstacle(node.lineno, ObstacleKind.private_name))
     return found
 
@@ -28,12 +30,13 @@ def host_obstacles(host):
     return [Obstacle(lookup.line, ObstacleKind.would_see_helper) for lookup in lookups]
 
 
-def declarations(scope):
+def declarations(scope, spellings):
     declared = {}
     for statement in own_statements(scope.node.body, (ast.Global, ast.Nonlocal)):
         keyword = "global" if isinstance(statement, ast.Global) else "nonlocal"
         for name in map(scope.mangle, statement.names):
-            declared.setdefault(name, Declaration(keyword, name, [], [])).lines.append(statement.lineno)
+            declaration = declared.setdefault(name, Declaration(keyword, spellings.get(name, name), [], []))
+            declaration.lines.append(statement.lineno)
     # A name that only looks the same counts as a use, since a spare declaration does no harm.
     for node in walk(scope.node.body) if declared else []:
         if not isinstance(node, (ast.Attribute, ast.keyword)):

@@ -43,13 +43,16 @@ pub fn extract(source: Source, graph: Graph, selection: Selection, name: Str) ->
 
   // What's written is the plan for this code, so the claims about both apply to the patch.
   claim if succeeds {
-    planned =
-      plan.plan(source.outline.functions[selection.function], Region.new(graph, selection.code))
+    planned = plan.plan(
+      source.outline.functions[selection.function],
+      Region.new(graph, selection.code),
+      source.form,
+    )
     after(result) == rewritten(source.lines, helper.write(source, selection, planned, name))
   }
 
   function = source.outline.functions[selection.function]
-  planned = plan.plan(function, Region.new(graph, selection.code))
+  planned = plan.plan(function, Region.new(graph, selection.code), source.form)
   changes = Patch.new(source.lines, helper.write(source, selection, planned, name))
 
   // This catches the rare limits, such as a file whose declared encoding can't hold the name.

@@ -1,8 +1,9 @@
+import ./python { Form }
 import ./samples
 import ./selection
 
-fn patched(sample: Str) -> Text {
-  (source, span) = samples.parse(sample)
+fn patched(sample: Str, form: Form = :function) -> Text {
+  (source, span) = samples.parse(sample, form)
   chosen = selection.select(source, span)
   extract(source, Graph.of(source.outline.functions[chosen.function]), chosen, "part")
     .patched_text()
@@ -157,4 +158,66 @@ test "a temporary folder is handed back, though only its path is read" {
 
   expect patched(sample).contains("    return folder, path\n")
   expect patched(sample).contains("    folder, path = part()\n")
+}
+
+test "a method stays in its branch, and takes the first parameter even if it doesn't use it" {
+  sample = """
+     class C:
+       if fast:
+         # Runs it.
+         def run(this, /, a):
+    >      print(a)
+    """
+
+  expect patched(sample, :method) == """
+    class C:
+      if fast:
+        def part(this, a):
+          print(a)
+
+        # Runs it.
+        def run(this, /, a):
+          this.part(a)
+
+    """
+}
+
+test "a method may use its class, and private names keep their spelling" {
+  sample = """
+     class C(B):
+       def run(__me, __a):
+         global __g
+    >    __b = __g = super().run(__a, __class__, __me.__c)
+         return __b
+    """
+
+  expect patched(sample, :method) == """
+    class C(B):
+      def part(__me, __a):
+        global __g
+        __b = __g = super().run(__a, __class__, __me.__c)
+        return __b
+
+      def run(__me, __a):
+        global __g
+        __b = __me.part(__a)
+        return __b
+    """
+}
+
+test "a method's long lists are wrapped, and only its header has the first parameter" {
+  (a, b) = ("a".repeat(40), "b".repeat(40))
+  expect patched(" class C:\n  def f(self, {a}, {b}):\n>  self[{a}, {b}]\n", :method)
+    == "class C:\n def part(\n  self,\n  {a},\n  {b},\n ):\n  self[{a}, {b}]\n\n"
+      + " def f(self, {a}, {b}):\n  self.part(\n   {a},\n   {b},\n  )\n"
+}
+
+test "a method that's in a function isn't among that function's `locals()`" {
+  sample = samples.function("class C:| def m(self):|>  print(p)|return locals()")
+  expect patched(sample) fails :obstacle(_)
+  expect patched(sample, :method).contains("self.part()")
+}
+
+test "a method that passes `super` on is still refused" {
+  expect patched(" class C:\n  def m(self):\n   s = super\n>  s()\n", :method) fails :obstacle(_)
 }

@@ -1,4 +1,5 @@
 // Writes the text of a helper and of its call, in the file's own indentation and line endings.
+import ./method { Binding }
 import ./patch { Rewrite }
 import ./plan { Plan }
 import ./protocol { Protocol }
@@ -36,9 +37,11 @@ pub fn write(source: Source, selection: Selection, plan: Plan, name: Str) -> Rew
     def_indent = indentation(source.line(function.home))
     call_indent = indentation(source.line(selection.code.first))
     (async_word, await_word) = if plan.is_async { ("async ", "await ") } else { ("", "") }
-    header = style.bracketed(def_indent, "{async_word}def {name}", parameters, ":")
-    call =
-      style.bracketed(call_indent, "{protocol.call_prefix()}{await_word}{name}", parameters, "")
+    signature = Signature.new(plan.binding, name, parameters)
+    header = style.lines(def_indent, signature.decorators)
+      + style.bracketed(def_indent, "{async_word}def {name}", signature.parameters, ":")
+    head = "{protocol.call_prefix()}{await_word}{signature.callee}"
+    call = style.bracketed(call_indent, head, signature.arguments, "")
     header.is_prefix_of(result.helper)
       and ends_with_lines(
         result.call,
@@ -62,7 +65,7 @@ pub fn write(source: Source, selection: Selection, plan: Plan, name: Str) -> Rew
 
   function = source.outline.functions[selection.function]
   protocol = protocol_for(source, selection, plan, name)
-  parameters = parameter_names(plan, function.variables)
+  signature = Signature.new(plan.binding, name, parameter_names(plan, function.variables))
   style = Style.of(source, function)
   call_indent = indentation(source.line(selection.code.first))
   def_indent = indentation(source.line(function.home))
@@ -70,7 +73,8 @@ pub fn write(source: Source, selection: Selection, plan: Plan, name: Str) -> Rew
   (for_helper, for_caller) = declarations(function, selection.code)
   (async_word, await_word) = if plan.is_async { ("async ", "await ") } else { ("", "") }
 
-  var helper = style.bracketed(def_indent, "{async_word}def {name}", parameters, ":")
+  var helper = style.lines(def_indent, signature.decorators)
+  helper.append(style.bracketed(def_indent, "{async_word}def {name}", signature.parameters, ":"))
   helper.append(style.lines(body_indent, for_helper))
   body = rewritten_range(source, selection.moved, plan.jumps, protocol).join("")
   helper.append(
@@ -87,8 +91,8 @@ pub fn write(source: Source, selection: Selection, plan: Plan, name: Str) -> Rew
   helper.grow_by(if def_indent.is_empty() { 2 } else { 1 }, style.newline)
 
   var call = style.lines(call_indent, for_caller)
-  head = "{protocol.call_prefix()}{await_word}{name}"
-  call.append(style.bracketed(call_indent, head, parameters, ""))
+  head = "{protocol.call_prefix()}{await_word}{signature.callee}"
+  call.append(style.bracketed(call_indent, head, signature.arguments, ""))
   call.append(style.lines(call_indent, protocol.after_call(style.step)))
   Rewrite {
     helper_line: above_comments(source, function.home),
@@ -132,6 +136,30 @@ fn parameter_names(plan: Plan, variables: DistinctNames) -> List<Text> {
   }
 
   names
+}
+
+// How a helper is declared and called.
+data Signature {
+  decorators: List<Text>,
+  parameters: List<Text>,
+  callee: Text,
+  arguments: List<Text>,
+}
+
+// `inputs` are the variables that the helper needs.
+fn Signature.new(binding: Binding?, name: Str, inputs: [Text]) -> Signature {
+  some(Binding { kind, receiver }) = binding
+    else return Signature { decorators: [], parameters: inputs, callee: name, arguments: inputs }
+
+  decorators: List<Text> = if kind.decorator is some(word) { ["@{word}"] } else { [] }
+  callee = "{receiver}.{name}"
+  if kind == :static_method {
+    return Signature { decorators, parameters: inputs, callee, arguments: inputs }
+  }
+
+  // Python passes the receiver itself.
+  arguments = inputs.filter(each => each != receiver)
+  Signature { decorators, parameters: [receiver] + arguments, callee, arguments }
 }
 
 data Style { step: Text, newline: Text } where newline == "\n" or newline == "\r\n"

@@ -1,4 +1,4 @@
-// extract-function FILE FIRST-LAST NAME
+// extract-function [--method] FILE FIRST-LAST NAME
 //
 // Prints a patch that moves those lines of a Python function into a helper. It never writes a file.
 import cli
@@ -11,7 +11,7 @@ import ./helper
 import ./location { Location }
 import ./patch { Patch }
 import ./plan
-import ./python { InvalidSource, LineNumber, Python, Span }
+import ./python { Form, InvalidSource, LineNumber, Python, Span }
 import ./refusal { Refusal }
 import ./region { Region }
 import ./selection { Selection }
@@ -20,6 +20,7 @@ import ./suggest
 
 // Prints a patch that turns some lines of a Python function into a helper function.
 data Options {
+  method: Bool,  // make the helper a method of the same class
   file: cli.File,
   range: Text,  // the lines to extract, such as 120-134, or a single line
   name: Text,   // the helper's name
@@ -59,7 +60,7 @@ fn patch_for(source: Source, range: Span, name: Str) -> Patch {
   claim if succeeds {
     chosen = selection.select(source, range)
     function = source.outline.functions[chosen.function]
-    planned = plan.plan(function, Region.new(Graph.of(function), chosen.code))
+    planned = plan.plan(function, Region.new(Graph.of(function), chosen.code), source.form)
     patch.after(result)
       == patch.rewritten(source.lines, helper.write(source, chosen, planned, name))
   }
@@ -110,6 +111,8 @@ fn run(options: Options) {
   range = parse_range(options.range)
     else fail Failure.bad_input("`{options.range}` isn't a range of lines, such as 120-134")
 
+  form: Form = if options.method { :method } else { :function }
+
   // Python treats a name that starts with two underscores specially, in a class and in a module.
   if not Python.is_identifier(options.name) or options.name.starts_with("__") {
     fail Failure.bad_input("`{options.name}` can't be a helper's name")
@@ -119,7 +122,7 @@ fn run(options: Options) {
   source = {
     // A byte-order mark may clash with a coding line.
     if text.starts_with(patch.byte_order_mark) { Python.check_syntax(text) }
-    Source.parse(text.trim_prefix(patch.byte_order_mark))
+    Source.parse(text.trim_prefix(patch.byte_order_mark), form)
   } catch InvalidSource(e) {
     place = if e.line is some(line) { ":{line}" } else { "" }
     fail Failure.bad_input("{options.file.text()}{place}: {e.message}")

@@ -1,6 +1,7 @@
 // Works out a helper's parameters, results and exits, or why the range can't have one.
+import ./method { Binding }
 import ./passage { Passage }
-import ./python { Exit, Function, Jump, Span }
+import ./python { Exit, Form, Function, Jump, Span }
 import ./refusal { Refusal }
 import ./region { Region, departure, jump_out }
 
@@ -9,6 +10,7 @@ pub data Plan {
   exits: List<Exit>,        // the ways that the helper may return
   jumps: List<Jump>,        // the statements that become its `return` statements
   is_async: Bool,
+  binding: Binding? = none,  // if it's a method
 }
 
 pub fn check_obstacles(function: Function, span: Span) {
@@ -23,7 +25,7 @@ pub fn check_obstacles(function: Function, span: Span) {
   }
 }
 
-pub fn plan(function: Function, region: Region) -> Plan {
+pub fn plan(function: Function, region: Region, form: Form = :function) -> Plan {
   claim if function.obstacles.any(obstacle => region.span.has(obstacle.line)) { fails }
   claim if succeeds { result.passages.size == function.variables.size }
   claim if succeeds {
@@ -45,6 +47,7 @@ pub fn plan(function: Function, region: Region) -> Plan {
     }
   }
 
+  binding: Binding? = if form == :method { method.bind(function) } else { none }
   check_obstacles(function, region.span)
   if region.entries.is_empty() { fail Refusal.never_runs }
 
@@ -72,6 +75,7 @@ pub fn plan(function: Function, region: Region) -> Plan {
     exits: Exit.all.filter(exit => region.departures.has(exit)),
     jumps: region.jumps(),
     is_async,
+    binding,
   }
 }
 

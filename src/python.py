@@ -9,11 +9,12 @@ import tokenize
 import unicodedata
 import warnings
 
+import methods
 import surroundings
 from layout import Layout
 from lowering import Lowering
 from scopes import Scope
-from stet import Function, InvalidSource, Outline, Span
+from stet import Form, Function, InvalidSource, Outline, Span
 
 # The recursion limit is shared by all threads, and decides how deep a program the compiler accepts.
 recursion_limit_lock = threading.Lock()
@@ -54,14 +55,14 @@ def is_identifier(name):
     return name.isidentifier() and not keyword.iskeyword(name) and unicodedata.is_normalized("NFKC", name)
 
 
-def outline(source):
+def outline(source, form):
     check_syntax(source)
     # That accepts expressions some 3,000 levels deep, and each level takes several calls here.
     with recursion_limit(30_000):
-        return describe_module(source)
+        return describe_module(source, form)
 
 
-def describe_module(source):
+def describe_module(source, form):
     layout = Layout(source)
     # Later versions add kinds of scope that this code doesn't know.
     try:
@@ -71,27 +72,32 @@ def describe_module(source):
     module = Scope.of_module(tree, source)
     functions = {}
     for scope in module.functions():
-        functions[scope] = describe(scope, layout, host=functions.get(scope.outermost_class_or_self().parent))
+        functions[scope] = describe(scope, layout, form, functions)
     return Outline(layout.kinds, list(functions.values()), module.global_names())
 
 
-def describe(scope, layout, host):
-    """`host` describes the function that this one's helpers would be defined in, if there is one."""
+def describe(scope, layout, form, described):
+    """`described` maps the scopes of the functions above this one to their descriptions."""
     node, lowering = scope.node, Lowering(scope, layout)
     root = lowering.function()
+    method = methods.describe_method(scope) if form == Form.method else None
+    home = scope if method else scope.outermost_class_or_self()
+    spellings = methods.private_spellings(scope) if method else {}
+    obstacles = surroundings.obstacles(scope, method) + surroundings.host_obstacles(described.get(home.parent))
     return Function(
         first_line=layout.span(node).first,
-        home=layout.span(scope.outermost_class_or_self().node).first,
+        home=layout.span(home.node).first,
         body=Span(layout.span(node.body[0]).first, layout.span(node).last),
         blocks=layout.blocks(node.body),
-        variables=list(lowering.variables),
+        variables=[spellings.get(name, name) for name in lowering.variables],
         steps=lowering.steps,
         root=root,
-        obstacles=lowering.obstacles + surroundings.obstacles(scope) + surroundings.host_obstacles(host),
+        obstacles=lowering.obstacles + obstacles,
         await_lines=lowering.await_lines,
         stop_lines=lowering.stop_lines,
         catchers=lowering.catchers,
         group_reraises=surroundings.group_reraises(scope),
-        declarations=surroundings.declarations(scope),
+        declarations=surroundings.declarations(scope, spellings),
         nearby_names=scope.nearby_names,
+        method=method,
     )

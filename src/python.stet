@@ -100,6 +100,18 @@ pub data Declaration { keyword: Text, name: Text, lines: List<LineNumber>, uses:
 
 pub type DistinctNames = List<Text> where every at, name in it { not it[..at].has(name) }
 
+// What a helper is to be.
+pub type Form = function | method
+
+pub data Class { name: Text }
+
+pub data Method {
+  name: Text,
+  decorators: List<Text>,          // the name of each, or "" for any other expression
+  has_positional_parameter: Bool,  // If so, the first one is the first of the function's variables.
+  owner: Class,
+}
+
 pub data Function {
   first_line: LineNumber,  // of its decorators, if it has any
   home: LineNumber,        // the first line of the definition that its helpers stand beside
@@ -122,6 +134,8 @@ pub data Function {
 
   // Every name in it, in the functions around it, and in the functions inside those.
   nearby_names: List<Text>,
+
+  method: Method?,  // if it's a method, and its helpers are to be methods too
 }
 
 pub data Outline {
@@ -159,7 +173,8 @@ spec fn nests_with(statement: Span, block: [Span]) -> Bool {
 pub data InvalidSource { line: Int?, message: Text }
 
 pub port Python {
-  outline(source: Str) readonly -> Outline fails InvalidSource
+  // The form decides where a helper stands, and so what ties a range to its place.
+  outline(source: Str, form: Form) readonly -> Outline fails InvalidSource
   check_syntax(source: Str) readonly fails InvalidSource
   is_identifier(name: Str) readonly -> Bool
 }

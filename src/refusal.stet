@@ -1,4 +1,5 @@
 // The reasons why a range can't be extracted.
+import ./method { Objection }
 import ./passage { Hazard }
 import ./python { Obstacle }
 
@@ -10,6 +11,7 @@ pub type Refusal =
   | hides_stop_iteration
   | regroups_exception(line: Size)
   | obstacle(Obstacle)
+  | method(Objection)
   | variable(name: Text, Hazard)
   | mixed_indentation(line: Size)
   | would_not_compile(message: Text)
@@ -25,6 +27,7 @@ pub fn Refusal.reason(self) -> Text {
       "an async helper couldn't pass StopIteration to the code that catches it"
     :regroups_exception(line) => "the `raise` on line {line} has to stay with its `except*`"
     :obstacle(obstacle) => "line {obstacle.line} {obstacle.kind.reason}"
+    :method(objection) => objection.reason
     :variable(name, hazard) => "`{name}` {hazard.reason}"
     :mixed_indentation(line) => "line {line} mixes tabs and spaces differently from the first"
     :would_not_compile(message) => "the result wouldn't compile: {message}"

@@ -1,14 +1,14 @@
 // Short Python samples for tests. A sample's range is its lines that begin with `>`.
-import ./python { Span }
+import ./python { Form, Span }
 import ./source { Source }
 
 // The first column of each line is a margin, which isn't part of the file.
-pub fn parse(sample: Str) -> (Source, Span) {
+pub fn parse(sample: Str, form: Form = :function) -> (Source, Span) {
   lines = sample.split_inclusive('\n')
   first = lines.find_where(line => line.starts_with(">")) else panic("the sample has no range")
   last = lines.find_last_where(line => line.starts_with(">")) else first
   text = lines.map(line => if line == "\n" { line } else { line[1..] }).join("")
-  (Source.parse(text), Span { first: first + 1, last: last + 1 })
+  (Source.parse(text, form), Span { first: first + 1, last: last + 1 })
 }
 
 // Makes a sample from the body of `def f(p)`, whose lines are separated by `|`.

@@ -1,7 +1,13 @@
 // A Python file, with its lines and its outline.
-import ./python { Function, InvalidSource, LineKind, LineNumber, Outline, Position, Python, Span }
+import ./python {
+  Form, Function, InvalidSource, LineKind, LineNumber, Outline, Position, Python, Span,
+}
 
-pub type Source { pub readonly lines: List<Text>, pub readonly outline: Outline }
+pub type Source {
+  pub readonly lines: List<Text>,
+  pub readonly form: Form,  // of the helpers that it's outlined for
+  pub readonly outline: Outline,
+}
   claim are_lines(@lines)
 
 // Each has its line ending, which only the last may lack.
@@ -14,15 +20,15 @@ pub spec fn is_line(text: [u8]) -> Bool { text.size > 0 and not text[..text.size
 
 pub spec fn text_of(lines: [Text]) -> [u8] { lines.flat_map(line => line.bytes) }
 
-pub fn Source.parse(text: Str) -> Source {
-  claim if succeeds { text_of(result.lines) == text }
+pub fn Source.parse(text: Str, form: Form = :function) -> Source {
+  claim if succeeds { text_of(result.lines) == text and result.form == form }
 
   // Python ends a line there and `patch` doesn't, so they'd disagree about line numbers.
   if text.count("\r") != text.count("\r\n") {
     fail InvalidSource { line: none, message: "a carriage return isn't followed by a line feed" }
   }
 
-  Source { lines: split_lines(text), outline: Python.outline(text) }
+  Source { lines: split_lines(text), form, outline: Python.outline(text, form) }
 }
 
 // std doesn't claim that the parts from `split_inclusive` add up to the text.
