@@ -1,6 +1,7 @@
 """Pairs each function and class with its symbol table."""
 import ast
 import builtins
+import collections
 import functools
 import itertools
 import re
@@ -77,6 +78,11 @@ class Scope:
     def calls(self):
         """Maps each expression that's called to its call."""
         return {node.func: node for node in ast.walk(self.node) if isinstance(node, ast.Call)}
+
+    @functools.cached_property
+    def binding_counts(self):
+        """Counts the places that bind each name, in this scope or any below it."""
+        return collections.Counter(name for node in ast.walk(self.node) for name in binds(node))
 
     @functools.cached_property
     def has_star_import(self):
@@ -158,6 +164,39 @@ def definitions(statements):
             for body in bodies(statement):
                 found += definitions(body)
     return found
+
+
+def own_nodes(nodes):
+    """Lists these nodes and those below them, apart from the code of inner scopes."""
+    found = []
+    for node in nodes:
+        if isinstance(node, (*DEFINITIONS, ast.Lambda)):
+            body = set(node.body) if isinstance(node, DEFINITIONS) else {node.body}
+            children = [child for child in ast.iter_child_nodes(node) if child not in body]
+        elif isinstance(node, (ast.ListComp, ast.SetComp, ast.DictComp, ast.GeneratorExp)):
+            children = [node.generators[0].iter]
+        else:
+            children = ast.iter_child_nodes(node)
+        found += [node, *own_nodes(children)]
+    return found
+
+
+def binds(node):
+    """Lists the names that this one node binds, deletes or moves to another scope."""
+    match node:
+        case ast.Name(ctx=ast.Store() | ast.Del()):
+            return [node.id]
+        case ast.alias():
+            return [node.asname or node.name.partition(".")[0]]
+        case ast.arg():
+            return [node.arg]
+        case ast.Global() | ast.Nonlocal():
+            return node.names
+        case ast.MatchMapping(rest=str()):
+            return [node.rest]
+        case ast.AST(name=str()):  # a definition, a handler or a pattern
+            return [node.name]
+    return []
 
 
 def parameters(arguments):

@@ -485,3 +485,25 @@ test "a method that awaits is async" {
 
     """
 }
+
+test "with --method, a refusal suggests a range that can be a method" {
+  Fs.files["node.py"] = concat([
+    """
+      class Node:
+          def root(self):
+              while self.parent:
+                  self = self.parent
+              return self
+
+          def label(self):
+              text = self.name.strip()
+              return text
+
+      """,
+  ])
+
+  expect command("--method node.py 4-4 step")
+    == "1 can't extract line 4: the method assigns or deletes its first parameter"
+      + "|the nearest range that can be extracted is 8-8"
+  expect Stdout.out == ""
+}

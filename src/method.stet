@@ -1,6 +1,9 @@
 // Decides what kind of method a helper is and what it's called through, or why it can't be one.
-import ./python { Function, Method }
+import ./graph { Graph }
+import ./python { Class, Function, Method, Variable }
 import ./refusal { Refusal }
+
+const first_parameter: Variable = 0
 
 pub table Kind  | decorator: Str? {
   ordinary      | none
@@ -15,15 +18,47 @@ pub data Binding { kind: Kind, receiver: Text }
 pub table Objection  | reason: Str {
   not_a_method       | "its function isn't a method"
   no_first_parameter | "the method has no named first parameter to call the helper through"
+  first_is_changed   | "the method assigns or deletes its first parameter"
+  may_get_class      | "the method is decorated, and its first parameter isn't `self`, so it may be a class"
+  called_by_class    | "the class's body calls the method, before the helper could be reached"
+  decorated_class    | "the helper would be called by the class's name, but the class is decorated"
+  inner_class        | "the helper would be called by the class's name, but the class is inside another class"
+  name_is_rebound    | "the helper would be called by the class's name, which the file also binds in another way"
 }
 
-pub fn bind(function: Function) -> Binding {
+pub fn bind(function: Function, graph: Graph) -> Binding {
   method = function.method else fail Refusal.method(:not_a_method)
+  if method.is_called_by_class { fail Refusal.method(:called_by_class) }
+
   kind = kind_of(method)
-  if kind == :static_method { return Binding { kind, receiver: method.owner.name } }
+  if kind == :static_method {
+    check_class_name(method.owner)
+    return Binding { kind, receiver: method.owner.name }
+  }
 
   if not method.has_positional_parameter { fail Refusal.method(:no_first_parameter) }
-  Binding { kind, receiver: function.variables[0] }
+  if is_reassigned(graph, first_parameter) { fail Refusal.method(:first_is_changed) }
+
+  receiver = function.variables[first_parameter]
+  if kind == :ordinary and not method.decorators.is_empty() and receiver != "self" {
+    fail Refusal.method(:may_get_class)
+  }
+
+  Binding { kind, receiver }
+}
+
+// Inside the method, the name has to mean the class that has the helper.
+fn check_class_name(owner: Class) {
+  if owner.is_decorated { fail Refusal.method(:decorated_class) }
+  if owner.is_in_class { fail Refusal.method(:inner_class) }
+  if owner.is_name_rebound { fail Refusal.method(:name_is_rebound) }
+}
+
+// The nodes that give the parameters their arguments are on no line.
+fn is_reassigned(graph: Graph, parameter: Variable) -> Bool {
+  graph.nodes.any(node => {
+    node.line > 0 and node.access_to(parameter) is some(:write | :unset | :capture_to_change)
+  })
 }
 
 // `__new__` is always given its class. The other two aren't if they're marked as static.

@@ -55,3 +55,98 @@ test "the first parameter has to be named and positional" {
   header = each("def m()", "def m(*self)", "def m(*, self)", "def m(**self)", "def __new__(*a)")
   expect with_header(header) == "no_first_parameter"
 }
+
+test "nothing may assign or delete it, in the range or out of it" {
+  change = each(
+    "self = 1",
+    "self += 1",
+    "del self",
+    "for self in x: pass",
+    "with x as (_, self): pass",
+    "import self",
+    "class self: pass",
+    "try: pass|  except E as self: pass",
+    "match x:|   case [*self]: pass",
+    "g((self := i) for i in x)",
+    "return; self = 1",
+    "def g():|   def h(): nonlocal self; del self",
+  )
+  decorator = each("", "@classmethod| ")
+  expect verdict("class C:| {decorator}def m(self):|>  pass|  {change}") == "first_is_changed"
+  expect verdict("class C:| @staticmethod| def m(self):|>  pass|  {change}") == "static_method C"
+}
+
+test "another variable of that name doesn't count" {
+  other = each(
+    "self.x = self[0] = 1",
+    "self: C",
+    "[self for self in x]",
+    "lambda: (self := 1)",
+    "def g(self): self = 1",
+    "def g(): nonlocal self; self.x = 1",
+  )
+  expect verdict("class C:| def m(self):|>  pass|  {other}") == "ordinary self"
+}
+
+test "a decorated method may be given its class, unless it calls it `self`" {
+  expect with_header(each("@classproperty| def m(cls)", "@a.b(1)| def m(this)")) == "may_get_class"
+  expect with_header("def m(this)") == "ordinary this"
+}
+
+test "the class's body mustn't call the method" {
+  header = each("def m(self)", "@staticmethod| def m()")
+  use = each(
+    "x = m(1)",
+    "x = [i for i in m.__func__()]",
+    "@m| def n(self): pass",
+    "@m(1)| class D: pass",
+    "def n(self, a=m()): pass",
+    "if x: y = lambda a=m(): a",
+  )
+  expect verdict("class C:| {header}:|>  pass| {use}") == "called_by_class"
+  expect verdict("class C:| for i in x:|  if i: m()|  def m(self):|>   pass") == "called_by_class"
+}
+
+test "it may name the method, or call something else of that name" {
+  use = each(
+    "@m.setter| def m(self, a): pass",
+    "x = property(m)",
+    "n = m",
+    "x = y.m()",
+    "def n(self): m()",
+    "x = lambda: m()",
+    "class D: x = m()",
+  )
+  expect verdict("class C:| def m(self):|>  pass| {use}") == "ordinary self"
+  expect verdict("class C:| x = m()| @m| def m(self):|>  pass") == "ordinary self"
+}
+
+test "a static helper needs a name that surely means its class" {
+  static = "class C:| @staticmethod| def m():|>  pass"
+  expect verdict("@g|{static}") == "decorated_class"
+  expect verdict("class B:| if x:|  class C:|   @staticmethod|   def m():|>    pass")
+    == "inner_class"
+  expect verdict("class B:| def f(self):|  class C:|   @staticmethod|   def m():|>    pass")
+    == "static_method C"
+
+  binding = each(
+    "C = g(C)",
+    "del C",
+    "class C: pass",
+    "import C.x",
+    "from x import y as C",
+    "def g(C): pass",
+    "  global C",
+    "[C for C in x]",
+    "try: pass|except E as C: pass",
+    "match x:| case \{**C}: pass",
+  )
+  expect verdict("{static}|{binding}") == "name_is_rebound"
+  expect verdict("{static}|{each("x.C = g(C, C=1)", "from C import x", "import x.C")}")
+    == "static_method C"
+}
+
+test "no other helper does" {
+  expect verdict("class B:| @g| class C:|  @classmethod|  def m(c):|>   pass|C = 1")
+    == "class_method c"
+}

@@ -47,7 +47,7 @@ pub fn plan(function: Function, region: Region, form: Form = :function) -> Plan 
     }
   }
 
-  binding: Binding? = if form == :method { method.bind(function) } else { none }
+  binding: Binding? = if form == :method { method.bind(function, region.graph) } else { none }
   check_obstacles(function, region.span)
   if region.entries.is_empty() { fail Refusal.never_runs }
 

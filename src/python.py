@@ -9,10 +9,10 @@ import tokenize
 import unicodedata
 import warnings
 
-import methods
 import surroundings
 from layout import Layout
 from lowering import Lowering
+from methods import Methods, private_spellings
 from scopes import Scope
 from stet import Form, Function, InvalidSource, Outline, Span
 
@@ -70,19 +70,20 @@ def describe_module(source, form):
     except SyntaxError as error:
         raise InvalidSource(error.lineno, error.msg) from None
     module = Scope.of_module(tree, source)
+    methods = Methods() if form == Form.method else None
     functions = {}
     for scope in module.functions():
-        functions[scope] = describe(scope, layout, form, functions)
+        functions[scope] = describe(scope, layout, methods, functions)
     return Outline(layout.kinds, list(functions.values()), module.global_names())
 
 
-def describe(scope, layout, form, described):
+def describe(scope, layout, methods, described):
     """`described` maps the scopes of the functions above this one to their descriptions."""
     node, lowering = scope.node, Lowering(scope, layout)
     root = lowering.function()
-    method = methods.describe_method(scope) if form == Form.method else None
+    method = methods and methods.describe(scope)
     home = scope if method else scope.outermost_class_or_self()
-    spellings = methods.private_spellings(scope) if method else {}
+    spellings = private_spellings(scope) if method else {}
     obstacles = surroundings.obstacles(scope, method) + surroundings.host_obstacles(described.get(home.parent))
     return Function(
         first_line=layout.span(node).first,

@@ -103,12 +103,18 @@ pub type DistinctNames = List<Text> where every at, name in it { not it[..at].ha
 // What a helper is to be.
 pub type Form = function | method
 
-pub data Class { name: Text }
+pub data Class {
+  name: Text,
+  is_decorated: Bool,
+  is_in_class: Bool,      // directly, with no function between them
+  is_name_rebound: Bool,  // by anything else in the file, in any scope
+}
 
 pub data Method {
   name: Text,
   decorators: List<Text>,          // the name of each, or "" for any other expression
   has_positional_parameter: Bool,  // If so, the first one is the first of the function's variables.
+  is_called_by_class: Bool,        // by its body, or as a decorator there
   owner: Class,
 }
 

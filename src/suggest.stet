@@ -40,6 +40,9 @@ type Search {
   // For each function, the variable that caused the last refusal. It usually causes the next too,
   // so trying it first saves looking at all the others.
   suspects: Map<Size, Variable> = Map(),
+
+  // The functions that can't have a method for a helper, whatever the range.
+  ruled_out: Set<Size> = Set(),
 }
 
 fn Search.new(source: Source, range: Span) -> Search {
@@ -78,6 +81,8 @@ fn Search.candidates(self, range: Span, distance: Int) -> List<Selection> {
 }
 
 fn Search.can_extract(edit self, source: Source, candidate: Selection, name: Str) -> Bool {
+  if @ruled_out.has(candidate.function) { return false }
+
   function = source.outline.functions[candidate.function]
   plan.check_obstacles(function, candidate.code) catch _ { return false }
   if source.is_taken(function, name) { return false }
@@ -88,6 +93,7 @@ fn Search.can_extract(edit self, source: Source, candidate: Selection, name: Str
   }
 
   _ = extract.extract(source, graph, candidate, name) catch Refusal(refusal) {
+    if refusal is :method(_) { @ruled_out.add(candidate.function) }
     if refusal is :variable(culprit, _) and function.variables.find(culprit) is some(variable) {
       @suspects[candidate.function] = variable
     }

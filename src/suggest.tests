@@ -60,6 +60,22 @@ test "no range that can be extracted is nearer" (pieces: [Piece; 4], a: u8, b: u
   set_time_limit(120s)
   (source, _) =
     samples.parse(samples.function(pieces.map(piece => piece.text).join("|") + "|>yield"))
+  check_nearest(source, a, b)
+}
+
+test "nor is one that can be extracted as a method" (pieces: [Piece; 3], a: u8, b: u8) {
+  set_time_limit(120s)
+  headers = ["def m(self):|  super().m()", "def n(x):|  pass", "def o(self):|  pass"]
+  var body = "class C:"
+  for at, piece in pieces {
+    body.add("| {headers[at]}|  {piece.text.replace("|", "|  ")}")
+  }
+
+  (source, _) = samples.parse(samples.function(body + "|>g()"), :method)
+  check_nearest(source, a, b)
+}
+
+fn check_nearest(source: Source, a: u8, b: u8) {
   (one, other) = (Int(a) % source.lines.size + 1, Int(b) % source.lines.size + 1)
   range = Span { first: min(one, other), last: max(one, other) }
   expect nearest(source, range, "part") == nearest_by_trial(source, range)
