@@ -72,7 +72,8 @@ None.
 - The range may use `super()`, `__class__` and private names.
 - The name may start with two underscores, if it doesn't end with two. It's also in use if anywhere in
   the file it follows a dot as an attribute, is bound in a class's body, or is the whole of a string.
-  For a private name, so is its mangled form.
+  For a private name, so is its mangled form. `case Point(x=0)` uses the attribute `x`, and
+  `self.__x` in class C uses `_C__x` too.
 - A range is also refused if:
   - its own function isn't a method
   - the class's body calls the method, or uses it as a decorator

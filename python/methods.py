@@ -2,9 +2,9 @@
 import ast
 import collections
 
-from scopes import is_private, own_nodes
+from scopes import binds, is_private, mangle, own_nodes
 from stet import Class, Method
-from surroundings import identifiers
+from surroundings import identifiers, walk
 
 
 class Methods:
@@ -69,6 +69,32 @@ def function_name(node):
         case ast.Attribute(attr="__func__" | "__wrapped__" | "__call__" | "__get__" | "fget" | "fset" | "fdel"):
             return function_name(node.value)
     return ""
+
+
+def member_names(tree):
+    """Lists every name that the file may use for an attribute, both as it's written and as it's mangled."""
+    names = attribute_names([tree])
+    for node in ast.walk(tree):
+        if isinstance(node, ast.ClassDef):
+            bound = {name for each in own_nodes(node.body) for name in binds(each)}
+            names |= bound | {mangle(node.name, name) for name in bound | attribute_names(node.body)}
+    return sorted(names)
+
+
+def attribute_names(statements):
+    nodes = walk(statements)
+    # An f-string's text is only a part of it, if it has anything else.
+    parts = {part for node in nodes if isinstance(node, ast.JoinedStr) and len(node.values) > 1 for part in node.values}
+    names = set()
+    for node in nodes:
+        match node:
+            case ast.Attribute():
+                names.add(node.attr)
+            case ast.MatchClass():  # `case Point(x=0)` reads `.x`.
+                names.update(node.kwd_attrs)
+            case ast.Constant(value=str()) if node.value.isidentifier() and node not in parts:
+                names.add(node.value)
+    return names
 
 
 def private_spellings(scope):

@@ -44,9 +44,7 @@ class Scope:
         return self.parent.outermost_class_or_self() if isinstance(self.parent.node, ast.ClassDef) else self
 
     def mangle(self, name):
-        """Inside class C, Python reads __x as _C__x."""
-        prefix = (self.class_name or "").lstrip("_")
-        return f"_{prefix}{name}" if prefix and is_private(name) else name
+        return mangle(self.class_name or "", name)
 
     def is_local(self, mangled):
         return mangled in self.names and is_local(self.table.lookup(mangled))
@@ -151,6 +149,12 @@ def is_local(symbol):
     return symbol.is_local() and not symbol.is_declared_global() and not symbol.is_free()
 
 
+def mangle(class_name, name):
+    """Inside class C, Python reads __x as _C__x."""
+    prefix = class_name.lstrip("_")
+    return f"_{prefix}{name}" if prefix and is_private(name) else name
+
+
 def is_private(name):
     return name.startswith("__") and not name.endswith("__")
 
@@ -167,7 +171,7 @@ def definitions(statements):
 
 
 def own_nodes(nodes):
-    """Lists these nodes and those below them, apart from the code of inner scopes."""
+    """Lists these nodes and those below them, apart from the code and parameters of inner scopes."""
     found = []
     for node in nodes:
         if isinstance(node, (*DEFINITIONS, ast.Lambda)):
@@ -177,7 +181,7 @@ def own_nodes(nodes):
             children = [node.generators[0].iter]
         else:
             children = ast.iter_child_nodes(node)
-        found += [node, *own_nodes(children)]
+        found += [node] * (not isinstance(node, ast.arg)) + own_nodes(children)
     return found
 
 

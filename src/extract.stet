@@ -29,7 +29,7 @@ pub spec fn has_obstacle(function: Function, code: Span) -> Bool {
 
 // `graph` is that of the selection's function.
 pub fn extract(source: Source, graph: Graph, selection: Selection, name: Str) -> Patch {
-  proved require not source.is_taken(source.outline.functions[selection.function], name)
+  proved require not source.is_in_use(source.outline.functions[selection.function], name)
 
   claim if succeeds {
     before(result) == source.lines and patch.keeps_first_line(result)

@@ -221,3 +221,8 @@ test "a method that's in a function isn't among that function's `locals()`" {
 test "a method that passes `super` on is still refused" {
   expect patched(" class C:\n  def m(self):\n   s = super\n>  s()\n", :method) fails :obstacle(_)
 }
+
+test "an attribute doesn't take the name of `outcome` or `value`" {
+  sample = " class C:\n  def m(self):\n>  if self.outcome: return self.value\n   g()\n"
+  expect patched(sample, :method).contains("outcome, value = self.part()")
+}

@@ -15,7 +15,7 @@ import ./python { Form, InvalidSource, LineNumber, Python, Span }
 import ./refusal { Refusal }
 import ./region { Region }
 import ./selection { Selection }
-import ./source { Source, text_of }
+import ./source { Source, is_private, text_of }
 import ./suggest
 
 // Prints a patch that turns some lines of a Python function into a helper function.
@@ -35,6 +35,12 @@ fn parse_range(text: Str) -> Span? {
   first = try LineNumber.of(try first_text.parse_digits(10))
   last = try LineNumber.of(try (last_text else first_text).parse_digits(10))
   if first <= last { Span { first, last } } else { none }
+}
+
+// Python treats a name that starts with two underscores specially. In a class, it may be private.
+fn is_helper_name(name: Str, form: Form) -> Bool {
+  Python.is_identifier(name)
+    and (not name.starts_with("__") or (form == :method and is_private(name)))
 }
 
 // The range is whole statements of a function, with no yield, and the text around it is kept.
@@ -66,7 +72,7 @@ fn patch_for(source: Source, range: Span, name: Str) -> Patch {
   }
 
   // This comes first, or a bad range would get a suggestion that steers clear of its function.
-  if source.is_taken_around(range, name) {
+  if source.is_in_use_around(range, name) {
     fail Failure.bad_input("the name `{name}` is already in use")
   }
 
@@ -113,8 +119,7 @@ fn run(options: Options) {
 
   form: Form = if options.method { :method } else { :function }
 
-  // Python treats a name that starts with two underscores specially, in a class and in a module.
-  if not Python.is_identifier(options.name) or options.name.starts_with("__") {
+  if not is_helper_name(options.name, form) {
     fail Failure.bad_input("`{options.name}` can't be a helper's name")
   }
 

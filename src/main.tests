@@ -507,3 +507,82 @@ test "with --method, a refusal suggests a range that can be a method" {
       + "|the nearest range that can be extracted is 8-8"
   expect Stdout.out == ""
 }
+
+test "a private helper keeps the range's `super()` and private names" {
+  Fs.files["account.py"] = concat([
+    """
+      class Base:
+          def describe(self):
+              return "account"
+
+
+      class Account(Base):
+          __limit = 100
+
+          def describe(self):
+              text = super().describe()
+              text += f" up to \{self.__limit}"
+              return text.title()
+
+      """,
+  ])
+
+  expect command("--method account.py 10-11 __wording") == "0"
+  expect Stdout.out == """
+    --- a/account.py
+    +++ b/account.py
+    @@ -6,7 +6,11 @@
+     class Account(Base):
+         __limit = 100
+    \x20
+    +    def __wording(self):
+    +        text = super().describe()
+    +        text += f" up to \{self.__limit}"
+    +        return text
+    +
+         def describe(self):
+    -        text = super().describe()
+    -        text += f" up to \{self.__limit}"
+    +        text = self.__wording()
+             return text.title()
+
+    """
+}
+
+test "a method's name is in use if a subclass has such an attribute" {
+  Fs.files["shapes.py"] = concat([
+    """
+      class Shape:
+          def area(self, side):
+              size = side * side
+              return size
+
+
+      class Square(Shape):
+          def __init__(self):
+              self.scaled = False
+
+      """,
+  ])
+
+  expect command("--method shapes.py {each("3-3", "1")} scaled")
+    == "2 the name `scaled` is already in use"
+  expect Stdout.out == ""
+}
+
+test "a method's name may be private, but not special" {
+  name = each("__g__", "__", "___", "2x")
+  expect command("--method f.py 2 {name}") == "2 `{name}` can't be a helper's name"
+}
+
+test "a private name is only in use in the class whose mangled form is" {
+  Fs.files["two.py"] =
+    concat(["class A:\n def f(self):\n  self._A__g()\nclass B:\n def f(self):\n  yield\n  pass\n"])
+
+  (range, message) = each(
+    ("3", "2 the name `__g` is already in use"),
+    ("7", "0"),
+    ("1", "the nearest range that can be extracted is 7-7"),
+  )
+  expect command("--method two.py {range} __g").ends_with(message)
+}

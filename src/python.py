@@ -12,7 +12,7 @@ import warnings
 import surroundings
 from layout import Layout
 from lowering import Lowering
-from methods import Methods, private_spellings
+from methods import Methods, member_names, private_spellings
 from scopes import Scope
 from stet import Form, Function, InvalidSource, Outline, Span
 
@@ -74,7 +74,8 @@ def describe_module(source, form):
     functions = {}
     for scope in module.functions():
         functions[scope] = describe(scope, layout, methods, functions)
-    return Outline(layout.kinds, list(functions.values()), module.global_names())
+    members = member_names(tree) if methods else []
+    return Outline(layout.kinds, list(functions.values()), module.global_names(), members)
 
 
 def describe(scope, layout, methods, described):

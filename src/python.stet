@@ -148,6 +148,9 @@ pub data Outline {
   line_kinds: List<LineKind>,
   functions: List<Function>,
   global_names: List<Text>,  // the built-ins, and those that the file defines or uses
+
+  // If helpers are to be methods, the names that the file may use for an attribute of any object.
+  member_names: List<Text>,
 }
 
 // Statements nest as a tree does. Those of one block don't overlap, and any other statement is

@@ -63,10 +63,29 @@ pub fn Source.is_taken(self, function: Function, name: Str) -> Bool {
   @outline.global_names.has(name) or function.nearby_names.has(name)
 }
 
+// The same for a helper's name. A method's could clash with an attribute too, and is mangled.
+pub fn Source.is_in_use(self, function: Function, name: Str) -> Bool {
+  if @is_taken(function, name) or @outline.member_names.has(name) { return true }
+
+  method = function.method else return false
+  mangled = mangle(method.owner.name, name)
+  @is_taken(function, mangled) or @outline.member_names.has(mangled)
+}
+
 // The same for every function that has a statement in the range, even in part.
-pub fn Source.is_taken_around(self, range: Span, name: Str) -> Bool {
-  @outline.global_names.has(name) or @outline.functions.any(function => {
-    function.nearby_names.has(name)
-      and function.blocks.any(block => block.any(statement => statement.overlaps(range)))
+pub fn Source.is_in_use_around(self, range: Span, name: Str) -> Bool {
+  if @outline.global_names.has(name) or @outline.member_names.has(name) { return true }
+
+  @outline.functions.any(function => {
+    function.blocks.any(block => block.any(statement => statement.overlaps(range)))
+      and @is_in_use(function, name)
   })
+}
+
+pub fn is_private(name: Str) -> Bool { name.starts_with("__") and not name.ends_with("__") }
+
+// Inside class C, Python reads __x as _C__x.
+fn mangle(class_name: Str, name: Str) -> Text {
+  prefix = class_name[class_name.skip(0, "_")..]
+  if is_private(name) and not prefix.is_empty() { "_{prefix}{name}" } else { name }
 }

@@ -41,7 +41,7 @@ type Search {
   // so trying it first saves looking at all the others.
   suspects: Map<Size, Variable> = Map(),
 
-  // The functions that can't have a method for a helper, whatever the range.
+  // The functions that use the name, or whose helper can't be a method, whatever the range.
   ruled_out: Set<Size> = Set(),
 }
 
@@ -85,7 +85,10 @@ fn Search.can_extract(edit self, source: Source, candidate: Selection, name: Str
 
   function = source.outline.functions[candidate.function]
   plan.check_obstacles(function, candidate.code) catch _ { return false }
-  if source.is_taken(function, name) { return false }
+  if source.is_in_use(function, name) {
+    @ruled_out.add(candidate.function)
+    return false
+  }
 
   graph = @graphs.get_or_insert_by(candidate.function, () => Graph.of(function))
   if @suspects.get(candidate.function) is some(suspect) {
