@@ -28,7 +28,7 @@ data Options {
 
 Options is cli.Cli { file as "FILE", range as "FIRST-LAST", name as "NAME" }
 
-type Failure = refused(reason: Text, advice: Text) | bad_input(Text) | lost_output(Text)
+type Failure = refused(reason: Text, advice: List<Text>) | bad_input(Text) | lost_output(Text)
 
 fn parse_range(text: Str) -> Span? {
   (first_text, last_text) = text.cut('-')
@@ -79,6 +79,17 @@ fn patch_for(source: Source, range: Span, name: Str) -> Patch {
   chosen = selection.select(source, range)
   function = source.outline.functions[chosen.function]
   extract.extract(source, Graph.of(function), chosen, name)
+}
+
+fn fits_as_method(source: Source, range: Span, name: Str) -> Bool {
+  // Outlining the file again takes time. Only a method's helper would stand beside something else.
+  chosen = selection.select(source, range) catch _ { return false }
+  function = source.outline.functions[chosen.function]
+  if function.home == function.first_line { return false }
+
+  for_methods = Source.parse(source.lines.join(""), :method) catch _ { return false }
+  _ = patch_for(for_methods, range, name) catch _ { return false }
+  true
 }
 
 fn find_location(file: cli.File) -> Location {
@@ -140,9 +151,14 @@ fn run(options: Options) {
   }
 
   var changes = patch_for(source, range, options.name) catch Refusal(refusal) {
-    advice: Text = match suggest.nearest(source, range, options.name) {
+    suggestion: Text = match suggest.nearest(source, range, options.name) {
       some(nearest) => "the nearest range that can be extracted is {nearest.first}-{nearest.last}"
       none => "no range in this file can be extracted as `{options.name}`"
+    }
+
+    var advice: List<Text> = [suggestion]
+    if form == :function and fits_as_method(source, range, options.name) {
+      advice.push("it can be extracted with --method")
     }
 
     fail Failure.refused("can't extract {range.words()}: {refusal.reason()}", advice)
@@ -168,8 +184,8 @@ fn main() -> u8 {
   run(options) catch failure {
     return match failure {
       :refused(reason, advice) => {
-        _ = report(1, reason)
-        report(1, advice)
+        for line in [reason] + advice { _ = report(1, line) }
+        1
       }
       :bad_input(message) => report(2, message)
       :lost_output(message) => report(3, message)

@@ -586,3 +586,48 @@ test "a private name is only in use in the class whose mangled form is" {
   )
   expect command("--method two.py {range} __g").ends_with(message)
 }
+
+test "a refusal says if --method would print a patch" {
+  Fs.files["account.py"] = concat([
+    """
+      class Base:
+          def describe(self):
+              return "account"
+
+
+      class Account(Base):
+          __limit = 100
+
+          def describe(self):
+              text = super().describe()
+              text += f" up to \{self.__limit}"
+              return text.title()
+
+      """,
+  ])
+
+  expect command("account.py 10-11 wording")
+    == "1 can't extract lines 10-11: line 10 uses `super()` or `__class__`"
+      + "|the nearest range that can be extracted is 12-12|it can be extracted with --method"
+  expect Stdout.out == ""
+}
+
+test "it doesn't if --method would be turned down too" {
+  Fs.files["c.py"] = concat([
+    """
+      class C(B):
+          def m(self):
+              super().m()
+              yield self.size
+              def inner(self):
+                  super().m()
+          def n(self):
+              self = super().n()
+
+      """,
+  ])
+
+  arguments = each("3 size", "3-4 g", "2-3 g", "6 g", "8 g", "4 g --method")
+  messages = command("c.py {arguments}")
+  expect messages.starts_with("1 ") and not messages.contains("--method")
+}
