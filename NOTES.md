@@ -76,10 +76,15 @@ None.
   `self.__x` in class C uses `_C__x` too.
 - A range is also refused if:
   - its own function isn't a method
-  - the class's body calls the method, or uses it as a decorator
+  - the class's body calls the method, or uses it as a decorator, after defining it. That includes a
+    call by another name that it's given there, and one by `map`, `filter`, `reduce`, or the `key` of
+    a sort, `min` or `max`.
+  - the class's body calls `locals()` or the like. A function around the class may.
+  - the class's body changes an ordinary method's kind, as in `m = staticmethod(m)`
   - the call would go through the first parameter, but there's no named positional one, or it's
     assigned or deleted anywhere in the method, even by an inner function
-  - an otherwise ordinary method has a decorator, and its first parameter isn't named `self`
+  - an otherwise ordinary method has a decorator, and its first parameter isn't named `self`. To
+    hand it to anything but `property` in the class's body counts as decorating it.
   - the call would use the class's name, but the class is decorated, is directly inside another
     class, or has a name that the file also binds in another way
 - A suggestion is the nearest range that can be extracted with `--method`.

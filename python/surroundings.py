@@ -102,6 +102,14 @@ def builtin_name(scope, node):
     return None
 
 
+def plain_name(node):
+    """Gives f for `f` and for `builtins.f`, and "" for any other expression."""
+    match node:
+        case ast.Name(id=name) | ast.Attribute(value=ast.Name(id="builtins"), attr=name):
+            return name
+    return ""
+
+
 def sure_arguments(scope, callee):
     """Lists the arguments before the first `*`. There are none if the expression isn't called on the spot."""
     call = scope.module.calls.get(callee)

@@ -21,6 +21,8 @@ pub table Objection  | reason: Str {
   first_is_changed   | "the method assigns or deletes its first parameter"
   may_get_class      | "the method is decorated, and its first parameter isn't `self`, so it may be a class"
   called_by_class    | "the class's body calls the method, before the helper could be reached"
+  kind_is_changed    | "the class's body makes the method a static or class method after defining it"
+  would_be_listed    | "the class's body looks up its own variables, which would include the helper"
   decorated_class    | "the helper would be called by the class's name, but the class is decorated"
   inner_class        | "the helper would be called by the class's name, but the class is inside another class"
   name_is_rebound    | "the helper would be called by the class's name, which the file also binds in another way"
@@ -29,6 +31,7 @@ pub table Objection  | reason: Str {
 pub fn bind(function: Function, graph: Graph) -> Binding {
   method = function.method else fail Refusal.method(:not_a_method)
   if method.is_called_by_class { fail Refusal.method(:called_by_class) }
+  if method.owner.lists_its_names { fail Refusal.method(:would_be_listed) }
 
   kind = kind_of(method)
   if kind == :static_method {
@@ -40,11 +43,18 @@ pub fn bind(function: Function, graph: Graph) -> Binding {
   if is_reassigned(graph, first_parameter) { fail Refusal.method(:first_is_changed) }
 
   receiver = function.variables[first_parameter]
-  if kind == :ordinary and not method.decorators.is_empty() and receiver != "self" {
-    fail Refusal.method(:may_get_class)
+  if kind == :ordinary { check_gets_object(method, receiver) }
+  Binding { kind, receiver }
+}
+
+// `m = wrap(m)` in the class's body does what a decorator would.
+fn check_gets_object(method: Method, receiver: Str) {
+  if method.wrappers.any(each => each is "staticmethod" | "classmethod") {
+    fail Refusal.method(:kind_is_changed)
   }
 
-  Binding { kind, receiver }
+  is_wrapped = not method.decorators.is_empty() or method.wrappers.any(each => each != "property")
+  if is_wrapped and receiver != "self" { fail Refusal.method(:may_get_class) }
 }
 
 // Inside the method, the name has to mean the class that has the helper.

@@ -112,6 +112,8 @@ test "it may name the method, or call something else of that name" {
     "@m.setter| def m(self, a): pass",
     "x = property(m)",
     "n = m",
+    "@wraps(m)| def n(self): pass",
+    "@retry(on_error=m)| def n(self): pass",
     "x = y.m()",
     "def n(self): m()",
     "x = lambda: m()",
@@ -149,4 +151,28 @@ test "a static helper needs a name that surely means its class" {
 test "no other helper does" {
   expect verdict("class B:| @g| class C:|  @classmethod|  def m(c):|>   pass|C = 1")
     == "class_method c"
+}
+
+test "nor may it call the method by another name, or have a built-in call it" {
+  use = each(
+    "n = m| o = [n]| x = o[0](1)",
+    "for n in a, m: n(1)",
+    "x = partial(m, 1)()",
+    "x = list(map(m, a))",
+    "x = sorted(a, key=m)",
+  )
+  expect verdict("class C:| def m(self):|>  pass| {use}") == "called_by_class"
+}
+
+test "a method that the class's body wraps is as good as decorated" {
+  wrap = each("m = staticmethod(m)", "n = m| x = classmethod(n)", "__class_getitem__ = m")
+  expect verdict("class C:| def m(self):|>  pass| {wrap}") == "kind_is_changed"
+  expect verdict("class C:| def m(a):|>  pass| x = classproperty(m)") == "may_get_class"
+  expect verdict("class C:| def m(a):|>  pass| x = property(m)") == "ordinary a"
+  expect verdict("class C:| def m(self):|>  pass| x = cache(m)") == "ordinary self"
+}
+
+test "the helper mustn't turn up in the class's `locals()`" {
+  expect verdict("class C:| def m(self):|>  pass| names = [*locals()]") == "would_be_listed"
+  expect verdict("class C:| def m(self):|>  pass| def n(self): locals()") == "ordinary self"
 }

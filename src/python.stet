@@ -108,13 +108,15 @@ pub data Class {
   is_decorated: Bool,
   is_in_class: Bool,      // directly, with no function between them
   is_name_rebound: Bool,  // by anything else in the file, in any scope
+  lists_its_names: Bool,  // in its body, as by `locals()`
 }
 
 pub data Method {
   name: Text,
-  decorators: List<Text>,          // the name of each, or "" for any other expression
+  decorators: List<Text>,  // the name of each, or "" for any other expression
   has_positional_parameter: Bool,  // If so, the first one is the first of the function's variables.
-  is_called_by_class: Bool,        // by its body, or as a decorator there
+  is_called_by_class: Bool,  // by its body, or as a decorator there
+  wrappers: List<Text>,  // the functions that the class's body hands it to, named as decorators are
   owner: Class,
 }
 

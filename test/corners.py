@@ -9,7 +9,7 @@ import os
 import subprocess
 import sys
 from concurrent.futures import ProcessPoolExecutor
-from itertools import product
+from itertools import product, repeat
 from pathlib import Path
 
 
@@ -162,13 +162,14 @@ def ending(path):
         return f"raised {error!r}"
 
 
-def verdict(sample):
+def verdict(sample, options):
     lines, path = sample.split("\n"), Path(f"corner{os.getpid()}.py")
     marked = [number for number, line in enumerate(lines, 1) if line.startswith(">")]
     path.write_bytes("".join(line.removeprefix(">") + "\n" for line in lines).encode())
     before = ending(path)
 
-    run = subprocess.run([os.environ["PROGRAM"], path, f"{marked[0]}-{marked[-1]}", "helper"], capture_output=True)
+    command = [os.environ["PROGRAM"], *options, path, f"{marked[0]}-{marked[-1]}", "helper"]
+    run = subprocess.run(command, capture_output=True)
     if run.returncode == 1 and not run.stdout:
         return "refused"
     if run.returncode != 0:
@@ -178,9 +179,9 @@ def verdict(sample):
     return "same" if before == after else f"{before} became {after}"
 
 
-def count_failures(family, pool):
+def count_failures(family, pool, options=()):
     samples = list(family())
-    verdicts = list(pool.map(verdict, samples))
+    verdicts = list(pool.map(verdict, samples, repeat(options)))
     failures = [f"{each}, in:\n{sample}" for sample, each in zip(samples, verdicts) if each not in ("same", "refused")]
     if "same" not in verdicts:
         failures.append("no range was extracted")
