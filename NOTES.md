@@ -69,7 +69,9 @@ None.
 - An ordinary method's helper has the method's first parameter as its own, and is called through it.
   So is that of a `@classmethod`, `__new__`, `__init_subclass__` or `__class_getitem__`, and it's a
   `@classmethod`. Any other `@staticmethod` gets a static helper, which is called by the class's name.
-- The range may use `super()`, `__class__` and private names.
+  That includes an `__init_subclass__` or `__class_getitem__` that's marked as static, since Python
+  doesn't give it the class.
+- The range may use `super()`, `__class__` and private names. Private variables keep their spelling.
 - The name may start with two underscores, if it doesn't end with two. It's also in use if anywhere in
   the file it follows a dot as an attribute, is bound in a class's body, or is the whole of a string.
   For a private name, so is its mangled form. `case Point(x=0)` uses the attribute `x`, and
@@ -86,6 +88,10 @@ None.
   - an otherwise ordinary method has a decorator, and its first parameter isn't named `self`. To
     hand it to anything but `property` in the class's body counts as decorating it.
   - the call would use the class's name, but the class is decorated, is directly inside another
-    class, or has a name that the file also binds in another way
+    class, or has a name that the file also binds in another way. A `global` or `nonlocal` statement
+    for the name counts. So does a loop around the class, if the method uses `super()` or `__class__`.
+  - the call would use the class's name, but that's private
+  - the file hides the built-in `classmethod` or `staticmethod` that the helper needs
+  - it has `super()` in a static method, whose first parameter the helper wouldn't be passed
 - A suggestion is the nearest range that can be extracted with `--method`.
 - Without the option, a refusal ends with a line that says so if `--method` would print a patch.

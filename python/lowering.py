@@ -19,6 +19,7 @@ class Lowering:
         self.steps = []
         self.variables = {}
         self.obstacles, self.await_lines, self.stop_lines, self.catchers = [], [], [], []
+        self.super_lines = []
         self.hidden = frozenset()  # the names that belong to a lambda or a comprehension
         self.is_deferred = False  # true in code that may run at any later time
         self.nothing = self.add(Step.sequence([]))
@@ -262,6 +263,7 @@ class Lowering:
                 read = self.access(Access.read, node.id)
                 return self.sequence(read, self.may_raise, self.access(Access.unset, node.id))
             case ast.Name() if self.scope.class_name and is_bare_super(self.scope, node):
+                self.super_lines.append(node.lineno)
                 first = [each.arg for each in parameters(self.scope.node.args)[:1]]  # super() reads it.
                 step = self.sequence(*[self.access(Access.read, name) for name in [node.id, *first]])
             case ast.Name():

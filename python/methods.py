@@ -4,7 +4,10 @@ import ast
 from class_body import ClassBody
 from scopes import binds, is_private, mangle, own_nodes
 from stet import Class, Method
-from surroundings import identifiers, inspects_frame, plain_name, walk
+from surroundings import identifiers, inspects_frame, own_statements, plain_name, walk
+
+DECORATORS = ["classmethod", "staticmethod"]
+LOOPS = (ast.For, ast.AsyncFor, ast.While)
 
 
 class Methods:
@@ -27,6 +30,7 @@ class Methods:
             name=node.name,
             decorators=[plain_name(each) for each in node.decorator_list],
             has_positional_parameter=bool(node.args.posonlyargs or node.args.args),
+            uses_class="__class__" in scope.names,
             is_called_by_class=body.is_called(node),
             wrappers=body.wrappers(node),
             owner=described,
@@ -39,6 +43,8 @@ class Methods:
             is_decorated=bool(node.decorator_list),
             is_in_class=isinstance(scope.parent.node, ast.ClassDef),
             is_name_rebound=scope.module.binding_counts[node.name] > 1,
+            is_in_loop=any(node in own_nodes([loop]) for loop in own_statements(scope.parent.node.body, LOOPS)),
+            hidden_decorators=[name for name in DECORATORS if scope.is_local(name) or scope.hides_builtin(name)],
             lists_its_names=any(inspects_frame(scope, each) for each in body.nodes),
         )
 

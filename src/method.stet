@@ -1,7 +1,9 @@
 // Decides what kind of method a helper is and what it's called through, or why it can't be one.
 import ./graph { Graph }
-import ./python { Class, Function, Method, Variable }
+import ./passage { Passage }
+import ./python { Function, Method, Variable }
 import ./refusal { Refusal }
+import ./source { is_private }
 
 const first_parameter: Variable = 0
 
@@ -23,9 +25,11 @@ pub table Objection  | reason: Str {
   called_by_class    | "the class's body calls the method, before the helper could be reached"
   kind_is_changed    | "the class's body makes the method a static or class method after defining it"
   would_be_listed    | "the class's body looks up its own variables, which would include the helper"
+  hidden_decorator   | "the file gives the helper's decorator another meaning"
   decorated_class    | "the helper would be called by the class's name, but the class is decorated"
   inner_class        | "the helper would be called by the class's name, but the class is inside another class"
   name_is_rebound    | "the helper would be called by the class's name, which the file also binds in another way"
+  private_class      | "the helper would be called by the class's name, which Python would mangle"
 }
 
 pub fn bind(function: Function, graph: Graph) -> Binding {
@@ -34,8 +38,12 @@ pub fn bind(function: Function, graph: Graph) -> Binding {
   if method.owner.lists_its_names { fail Refusal.method(:would_be_listed) }
 
   kind = kind_of(method)
+  if kind.decorator is some(word) and method.owner.hidden_decorators.has(word) {
+    fail Refusal.method(:hidden_decorator)
+  }
+
   if kind == :static_method {
-    check_class_name(method.owner)
+    check_class_name(method)
     return Binding { kind, receiver: method.owner.name }
   }
 
@@ -58,10 +66,25 @@ fn check_gets_object(method: Method, receiver: Str) {
 }
 
 // Inside the method, the name has to mean the class that has the helper.
-fn check_class_name(owner: Class) {
+fn check_class_name(method: Method) {
+  owner = method.owner
   if owner.is_decorated { fail Refusal.method(:decorated_class) }
   if owner.is_in_class { fail Refusal.method(:inner_class) }
-  if owner.is_name_rebound { fail Refusal.method(:name_is_rebound) }
+  if is_private(owner.name) { fail Refusal.method(:private_class) }
+
+  // A later copy of the class has the same helper, apart from its `__class__`.
+  if owner.is_name_rebound or (owner.is_in_loop and method.uses_class) {
+    fail Refusal.method(:name_is_rebound)
+  }
+}
+
+// `super()` reads the first parameter of the function that it's in. A static helper only has the
+// same one as its method if that's passed to it.
+pub fn keeps_super(function: Function, binding: Binding, passages: [Passage]) -> Bool {
+  binding.kind != :static_method
+    or (function.method is some(method)
+      and method.has_positional_parameter
+      and passages[first_parameter].is_parameter)
 }
 
 // The nodes that give the parameters their arguments are on no line.

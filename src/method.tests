@@ -176,3 +176,26 @@ test "the helper mustn't turn up in the class's `locals()`" {
   expect verdict("class C:| def m(self):|>  pass| names = [*locals()]") == "would_be_listed"
   expect verdict("class C:| def m(self):|>  pass| def n(self): locals()") == "ordinary self"
 }
+
+test "a private class can't name itself, and one in a loop may name a later copy" {
+  expect verdict("class __C:| @staticmethod| def m():|>  pass") == "private_class"
+
+  looped = "for i in x:| class C:|  @staticmethod|  def m():|>   "
+  expect verdict(looped + "g(__class__)") == "name_is_rebound"
+  expect verdict(looped + "g(i)") == "static_method C"
+}
+
+test "the helper's decorator has to be the built-in" {
+  hiding = each(" classmethod = g", "from x import classmethod")
+  expect verdict("class C:| def __new__(c):|>  pass|{hiding}") == "hidden_decorator"
+  expect verdict("class C:| def m(self):|>  pass|{hiding}") == "ordinary self"
+  expect verdict("from x import *|class C:| def __new__(c):|>  pass") == "class_method c"
+}
+
+test "in a static method, `super()` has to find the same first parameter" {
+  static = "class C:| @staticmethod| def m"
+  expect verdict(static + each("(a, b):|>  a = b|>  super()", "(*, a):|  pass|>  super()"))
+    == "`super()` on line 5 would find another first parameter in the helper"
+  expect verdict(static + each("(a, b):|>  b(super())", "():|>  def n(self): super()"))
+    == "static_method C"
+}

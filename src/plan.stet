@@ -70,6 +70,12 @@ pub fn plan(function: Function, region: Region, form: Form = :function) -> Plan 
     passages.push(found)
   }
 
+  if binding is some(bound) and not method.keeps_super(function, bound, passages) {
+    for line in function.super_lines {
+      if region.span.has(line) { fail Refusal.changes_super(line) }
+    }
+  }
+
   Plan {
     passages,
     exits: Exit.all.filter(exit => region.departures.has(exit)),

@@ -97,6 +97,7 @@ def describe(scope, layout, methods, described):
         obstacles=lowering.obstacles + obstacles,
         await_lines=lowering.await_lines,
         stop_lines=lowering.stop_lines,
+        super_lines=lowering.super_lines,
         catchers=lowering.catchers,
         group_reraises=surroundings.group_reraises(scope),
         declarations=surroundings.declarations(scope, spellings),

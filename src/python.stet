@@ -106,15 +106,18 @@ pub type Form = function | method
 pub data Class {
   name: Text,
   is_decorated: Bool,
-  is_in_class: Bool,      // directly, with no function between them
-  is_name_rebound: Bool,  // by anything else in the file, in any scope
-  lists_its_names: Bool,  // in its body, as by `locals()`
+  is_in_class: Bool,              // directly, with no function between them
+  is_name_rebound: Bool,          // by anything else in the file, in any scope
+  is_in_loop: Bool,               // so its name may be given to a later copy of it
+  hidden_decorators: List<Text>,  // `classmethod` and `staticmethod`, if the file hides them there
+  lists_its_names: Bool,          // in its body, as by `locals()`
 }
 
 pub data Method {
   name: Text,
   decorators: List<Text>,  // the name of each, or "" for any other expression
   has_positional_parameter: Bool,  // If so, the first one is the first of the function's variables.
+  uses_class: Bool,  // by `super()` or `__class__`
   is_called_by_class: Bool,  // by its body, or as a decorator there
   wrappers: List<Text>,  // the functions that the class's body hands it to, named as decorators are
   owner: Class,
@@ -135,7 +138,8 @@ pub data Function {
 
   obstacles: List<Obstacle>,
   await_lines: List<LineNumber>,
-  stop_lines: List<LineNumber>,  // where it plainly may raise StopIteration, as `next(items)` does
+  stop_lines: List<LineNumber>,   // where it plainly may raise StopIteration, as `next(items)` does
+  super_lines: List<LineNumber>,  // where `super()` would read its first parameter
   catchers: List<Catcher>,
   group_reraises: List<GroupReraise>,
   declarations: List<Declaration>,

@@ -12,6 +12,7 @@ pub type Refusal =
   | regroups_exception(line: Size)
   | obstacle(Obstacle)
   | method(Objection)
+  | changes_super(line: Size)
   | variable(name: Text, Hazard)
   | mixed_indentation(line: Size)
   | would_not_compile(message: Text)
@@ -28,6 +29,8 @@ pub fn Refusal.reason(self) -> Text {
     :regroups_exception(line) => "the `raise` on line {line} has to stay with its `except*`"
     :obstacle(obstacle) => "line {obstacle.line} {obstacle.kind.reason}"
     :method(objection) => objection.reason
+    :changes_super(line) =>
+      "`super()` on line {line} would find another first parameter in the helper"
     :variable(name, hazard) => "`{name}` {hazard.reason}"
     :mixed_indentation(line) => "line {line} mixes tabs and spaces differently from the first"
     :would_not_compile(message) => "the result wouldn't compile: {message}"

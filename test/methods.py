@@ -9,6 +9,18 @@ import corners
 KINDS = ["def m(a):", "@classmethod\n def m(a):", "@staticmethod\n def m(a=0):"]
 
 
+def class_lookups():
+    """Each way for each kind of method to find its class, on an object of a subclass."""
+    headers = ["def m(a, b=2):", "@classmethod\n def m(a, b=2):", "@staticmethod\n def m(a=Base(), b=2):",
+               "@staticmethod\n def m(*, a=Base, b=2):", "@staticmethod\n def m(*a, b=2):"]
+    lookups = ["super().who()", "super(C, a).who()", "__class__.__name__", "[super][0]().who()", "C.__x", "a.__x",
+               "(lambda a: super().who())(D)", "[__class__ for _ in [1]]"]
+    bodies = [">  return b, {}", ">  a = D\n>  return b, {}", "  a = D\n>  return b, {}", ">  __y = b\n  return __y, {}"]
+    for header, lookup, body in product(headers, lookups, bodies):
+        yield (f"class Base:\n @classmethod\n def who(cls): return cls.__name__\nclass C(Base):\n __x = 7\n {header}\n"
+               f"{body.format(lookup)}\nclass D(C): __x = 8\nf = D().m")
+
+
 def special_methods():
     """Each method that Python gives its class, however it's marked."""
     uses = {"__new__": "class D(C): pass\nD(1)", "__init_subclass__": "class D(C): pass", "__class_getitem__": "C[1]"}
@@ -27,7 +39,23 @@ def class_bodies():
                f">  return 5\n {use}\ndef f(): return C().m(1), type(C[1]), C.x if type(C.x) is list else 0")
 
 
-FAMILIES = [special_methods, class_bodies, corners.class_lookups]
+def class_names():
+    """Each way for the class's name, or the helper's decorator, to mean something else."""
+    classes = ["class C:\n {}\nx = C()", "class __C:\n {}\nx = __C()", "class _:\n {}\nx = _()",
+               "class C:\n {}\nx = C(); del C", "@(lambda c: c())\nclass C:\n {}\nx = C",
+               "made = []\nfor i in 0, 1:\n class C:\n  n = i\n  {}\n made.append(C())\nx = made[0]",
+               "def g(i):\n global C\n class C:\n  n = i\n  {}\n return C()\nx = g(0); g(1)",
+               "def g():\n class C:\n  {}\n return C()\nx = g()", "class B:\n class C:\n  {}\nx = B.C()"]
+    for form, header in product(classes, KINDS):
+        indent = form[: form.index("{")].rpartition("\n")[2]
+        method = header.replace("\n ", f"\n{indent}") + f"\n>{indent} return getattr(__class__, 'n', 5)"
+        yield form.format(method) + "\nf = x.m"
+    for outer, inner in [("classmethod = str", ""), ("", "classmethod = str"), ("staticmethod = str", "")]:
+        yield f"{outer}\nclass C:\n {inner}\n def __new__(a):\n>  return 5\nf = C"
+    yield "staticmethod = lambda m: m\nclass C:\n @staticmethod\n def m(a):\n>  return super().__sizeof__()\nf = C().m"
+
+
+FAMILIES = [class_lookups, special_methods, class_bodies, class_names, corners.class_lookups]
 
 if __name__ == "__main__":
     with ProcessPoolExecutor(4) as pool:
