@@ -2,7 +2,9 @@
 
 ## Open questions
 
-None.
+- **Should `--method` trust a class's `__getattribute__`?** It may send `self.helper` elsewhere, or
+  call itself forever, so rule 9 has the range refused. That also refuses a harmless one, which passes
+  unknown names on to `object`. The ticket doesn't list this refusal.
 
 ## Rules that must always hold
 
@@ -80,7 +82,7 @@ None.
   - its own function isn't a method
   - the class's body calls the method, or uses it as a decorator, after defining it. That includes a
     call by another name that it's given there, and one by `map`, `filter`, `reduce`, or the `key` of
-    a sort, `min` or `max`.
+    a sort, `min` or `max`. An enum's `_generate_next_value_` always counts.
   - the class's body calls `locals()` or the like. A function around the class may.
   - the class's body changes an ordinary method's kind, as in `m = staticmethod(m)`
   - the call would go through the first parameter, but there's no named positional one, or it's
@@ -90,7 +92,11 @@ None.
   - the call would use the class's name, but the class is decorated, is directly inside another
     class, or has a name that the file also binds in another way. A `global` or `nonlocal` statement
     for the name counts. So does a loop around the class, if the method uses `super()` or `__class__`.
-  - the call would use the class's name, but that's private
+  - the call would use the class's name, but that's private, or the method may run while the class is
+    being made. That's so if its name can be reached from a base's `__init_subclass__`, a metaclass's
+    `__new__` or `__init__`, any `__set_name__`, or an enum's `__new__` or `__init__`.
+  - a `__getattribute__` in the file may be asked for the helper, in the class, a subclass or any base
+    of those. For a class or static method, it's a metaclass's that counts.
   - the file hides the built-in `classmethod` or `staticmethod` that the helper needs
   - it has `super()` in a static method, whose first parameter the helper wouldn't be passed
 - A suggestion is the nearest range that can be extracted with `--method`.

@@ -62,6 +62,8 @@ class ClassBody:
         return self.has_loop or line > method.end_lineno
 
     def is_called(self, method):
+        if method.name == "_generate_next_value_":  # An enum's body calls it, by `auto()`.
+            return True
         return any(self.is_after(method, line) for name in self.names_of(method) for line in self.calls[name])
 
     def wrappers(self, method):

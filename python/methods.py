@@ -2,6 +2,7 @@
 import ast
 
 from class_body import ClassBody
+from hierarchy import Hierarchy
 from scopes import binds, is_private, mangle, own_nodes
 from stet import Class, Method
 from surroundings import identifiers, inspects_frame, own_statements, plain_name, walk
@@ -13,8 +14,8 @@ LOOPS = (ast.For, ast.AsyncFor, ast.While)
 class Methods:
     """Describes one file's methods, and reads each class only once."""
 
-    def __init__(self):
-        self.classes = {}
+    def __init__(self, tree):
+        self.hierarchy, self.classes = Hierarchy(tree), {}
 
     def describe(self, scope):
         """Returns None for a function that isn't a method."""
@@ -24,20 +25,22 @@ class Methods:
             return None
         if owner not in self.classes:
             body = ClassBody(owner)
-            self.classes[owner] = body, self.describe_class(owner, body)
-        body, described = self.classes[owner]
+            self.classes[owner] = body, self.hierarchy.used_in_creation(owner.node), self.describe_class(owner, body)
+        body, used_in_creation, described = self.classes[owner]
         return Method(
             name=node.name,
             decorators=[plain_name(each) for each in node.decorator_list],
             has_positional_parameter=bool(node.args.posonlyargs or node.args.args),
             uses_class="__class__" in scope.names,
             is_called_by_class=body.is_called(node),
+            is_used_in_creation=not used_in_creation.isdisjoint({node.name, *body.names_of(node)}),
             wrappers=body.wrappers(node),
             owner=described,
         )
 
     def describe_class(self, scope, body):
         node = scope.node
+        for_objects, for_classes = self.hierarchy.intercepted
         return Class(
             name=node.name,
             is_decorated=bool(node.decorator_list),
@@ -45,6 +48,8 @@ class Methods:
             is_name_rebound=scope.module.binding_counts[node.name] > 1,
             is_in_loop=any(node in own_nodes([loop]) for loop in own_statements(scope.parent.node.body, LOOPS)),
             hidden_decorators=[name for name in DECORATORS if scope.is_local(name) or scope.hides_builtin(name)],
+            intercepts_objects=node in for_objects,
+            intercepts_class=node in for_classes,
             lists_its_names=any(inspects_frame(scope, each) for each in body.nodes),
         )
 

@@ -26,10 +26,12 @@ pub table Objection  | reason: Str {
   kind_is_changed    | "the class's body makes the method a static or class method after defining it"
   would_be_listed    | "the class's body looks up its own variables, which would include the helper"
   hidden_decorator   | "the file gives the helper's decorator another meaning"
+  intercepted        | "a `__getattribute__` might keep the call from reaching the helper"
   decorated_class    | "the helper would be called by the class's name, but the class is decorated"
   inner_class        | "the helper would be called by the class's name, but the class is inside another class"
   name_is_rebound    | "the helper would be called by the class's name, which the file also binds in another way"
   private_class      | "the helper would be called by the class's name, which Python would mangle"
+  runs_too_early     | "the helper would be called by the class's name, but the method may run before that's bound"
 }
 
 pub fn bind(function: Function, graph: Graph) -> Binding {
@@ -41,6 +43,10 @@ pub fn bind(function: Function, graph: Graph) -> Binding {
   if kind.decorator is some(word) and method.owner.hidden_decorators.has(word) {
     fail Refusal.method(:hidden_decorator)
   }
+
+  owner = method.owner
+  is_intercepted = if kind == :ordinary { owner.intercepts_objects } else { owner.intercepts_class }
+  if is_intercepted { fail Refusal.method(:intercepted) }
 
   if kind == :static_method {
     check_class_name(method)
@@ -71,6 +77,7 @@ fn check_class_name(method: Method) {
   if owner.is_decorated { fail Refusal.method(:decorated_class) }
   if owner.is_in_class { fail Refusal.method(:inner_class) }
   if is_private(owner.name) { fail Refusal.method(:private_class) }
+  if method.is_used_in_creation { fail Refusal.method(:runs_too_early) }
 
   // A later copy of the class has the same helper, apart from its `__class__`.
   if owner.is_name_rebound or (owner.is_in_loop and method.uses_class) {

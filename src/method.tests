@@ -199,3 +199,38 @@ test "in a static method, `super()` has to find the same first parameter" {
   expect verdict(static + each("(a, b):|>  b(super())", "():|>  def n(self): super()"))
     == "static_method C"
 }
+
+test "no `__getattribute__` may stand between the call and the helper" {
+  (hook, method) = (" def __getattribute__(self, name): pass", " def m(self):|>  pass")
+  file = each(
+    "class C:|{hook}|{method}",
+    "class B:|{hook}|class C(B[T]):|{method}",
+    "class B:|{hook}|class C:|{method}|class D(C): pass|class E(D, B): pass",
+  )
+  expect verdict(file) == "intercepted"
+  expect verdict(file.replace("def m", "@classmethod| def m")) == "class_method self"
+  expect verdict("class A: pass|class B(A):|{hook}|class C(A):|{method}") == "ordinary self"
+
+  with_metaclass = "class M(type):|{hook}|class C(metaclass=M):|"
+  expect verdict("{with_metaclass} @classmethod|{method}") == "intercepted"
+  expect verdict("{with_metaclass}{method}") == "ordinary self"
+}
+
+test "a static method mustn't run while its class is being made" {
+  start = each(
+    "class B:| def __init_subclass__(c): c.USE()|class C(B):",
+    "class M(type):| def __init__(c, *a): super().__init__(*a); c.USE()|class C(metaclass=M):",
+    "class C(Enum):| def __new__(c): c.USE()",
+  )
+  file = start + "| def n(self): self.m()| @staticmethod| def m():|>  pass"
+  expect verdict(file.replace("USE", each("m", "n"))) == "runs_too_early"
+  expect verdict(file) == "static_method C"
+}
+
+test "it may run later, when an object or a subclass is made" {
+  later = each("__init__", "__init_subclass__")
+  metaclass = "class M(type):| def __init__(c, *a): super().__init__(*a)"
+  expect verdict(
+    "{metaclass}|class C(metaclass=M):| def {later}(a): a.m()| @staticmethod| def m():|>  pass"
+  ) == "static_method C"
+}

@@ -70,7 +70,7 @@ def describe_module(source, form):
     except SyntaxError as error:
         raise InvalidSource(error.lineno, error.msg) from None
     module = Scope.of_module(tree, source)
-    methods = Methods() if form == Form.method else None
+    methods = Methods(tree) if form == Form.method else None
     functions = {}
     for scope in module.functions():
         functions[scope] = describe(scope, layout, methods, functions)

@@ -111,6 +111,11 @@ pub data Class {
   is_in_loop: Bool,               // so its name may be given to a later copy of it
   hidden_decorators: List<Text>,  // `classmethod` and `staticmethod`, if the file hides them there
   lists_its_names: Bool,          // in its body, as by `locals()`
+
+  // A `__getattribute__` in the file may answer for its objects, or for the class itself. That goes
+  // for its subclasses too.
+  intercepts_objects: Bool,
+  intercepts_class: Bool,
 }
 
 pub data Method {
@@ -119,6 +124,7 @@ pub data Method {
   has_positional_parameter: Bool,  // If so, the first one is the first of the function's variables.
   uses_class: Bool,  // by `super()` or `__class__`
   is_called_by_class: Bool,  // by its body, or as a decorator there
+  is_used_in_creation: Bool,  // by a hook, such as a base's `__init_subclass__`
   wrappers: List<Text>,  // the functions that the class's body hands it to, named as decorators are
   owner: Class,
 }

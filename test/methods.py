@@ -55,7 +55,39 @@ def class_names():
     yield "staticmethod = lambda m: m\nclass C:\n @staticmethod\n def m(a):\n>  return super().__sizeof__()\nf = C().m"
 
 
-FAMILIES = [class_lookups, special_methods, class_bodies, class_names, corners.class_lookups]
+def interceptors():
+    """Each class whose `__getattribute__` may be asked for the helper."""
+    strict = " def __getattribute__(a, name): return {'m': lambda: super(Strict, a).__getattribute__('m')}[name]()"
+    families = ["class C(Strict):\n {}\nx = C()", "class C:\n {}\nclass D(C, Strict): pass\nx = D()",
+                "class C:\n {}\nclass D(C): pass\nclass E(Strict, D): pass\nx = E()", "class C:\n {}\nx = C()",
+                "B = Strict\nclass C(B):\n {}\nx = C()", "class C(metaclass=Meta):\n {}\nx = C()",
+                "class C:\n {}\nclass D(C, metaclass=Meta): pass\nx = D()"]
+    for family, header in product(families, KINDS):
+        method = f"{header}\n>  return 5"
+        yield f"class Strict:\n{strict}\nclass Meta(Strict, type): pass\n{family.format(method)}\nf = x.m"
+    yield "class C:\n def __getattribute__(a, name):\n>  return name\ndef f(): return C().x"
+
+
+def creation_hooks():
+    """Each way for a method to be called while its class is being made, and so has no name yet."""
+    hooks = ["class B:\n def __init_subclass__(c): {}\nclass C(B):",
+             "class A:\n def __init_subclass__(c): g(c)\ndef g(c): {}\nclass B(A): pass\nclass C(B):",
+             "class M(type):\n def __init__(c, *a): super().__init__(*a); {}\nclass C(metaclass=M):",
+             "class M(type):\n def __new__(m, *a): c = type.__new__(m, *a); {}; return c\nclass C(metaclass=M):",
+             "class F:\n def __set_name__(self, c, name): {}\nclass C:\n x = F()",
+             "class C:\n def __init_subclass__(c): {}"]
+    calls = ["pass", "c.m()", "getattr(c, 'm')()", "c.n()", "c()"]
+    rest = " @classmethod\n def n(c): c.m()\n def __init__(self): self.m()"
+    for hook, call, header in product(hooks, calls, KINDS[1:]):
+        yield f"{hook.format(call)}\n{rest}\n {header}\n>  return 5\nclass D(C): pass\nf = D.m"
+    for header in KINDS:
+        yield f"import enum\nclass C(enum.Enum):\n x = 1\n def __init__(self, _): self.m()\n {header}\n>  return 5\nf = C.x.m"
+    for mark in ["", "@staticmethod"]:
+        yield f"import enum\nclass C(enum.Enum):\n {mark}\n def _generate_next_value_(a, *b):\n>  return a\n x = enum.auto()\nf = C.x.__repr__"
+
+
+FAMILIES = [class_lookups, special_methods, class_bodies, class_names, interceptors, creation_hooks,
+            corners.class_lookups]
 
 if __name__ == "__main__":
     with ProcessPoolExecutor(4) as pool:
