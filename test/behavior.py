@@ -61,8 +61,8 @@ SHAPES = [
 ]
 
 
-def generate(rng):
-    shape = rng.choice(SHAPES)
+def generate(rng, shapes):
+    shape = rng.choice(shapes)
 
     def expand(template, depth, in_loop):
         def fill(match):
@@ -89,7 +89,7 @@ def generate(rng):
     try:
         compile(text.encode(), "generated", "exec")
     except SyntaxError:  # such as `:=` on a comprehension's own variable
-        return generate(rng)
+        return generate(rng, shapes)
     return text
 
 
@@ -158,8 +158,9 @@ def trace(code, seed):
     return log
 
 
-def extract(path, first, last):
-    result = subprocess.run([os.environ["PROGRAM"], path, f"{first}-{last}", "helper"], capture_output=True)
+def extract(path, first, last, as_method):
+    command = [os.environ["PROGRAM"], *["--method"] * as_method, path, f"{first}-{last}", "helper"]
+    result = subprocess.run(command, capture_output=True)
     return result.returncode, result.stdout, result.stderr.decode()
 
 
@@ -173,22 +174,27 @@ def choose_range(rng, file):
     return first - above, min(last + below, len(file.lines))
 
 
-def check(seed):
+def check(seed, shapes, as_method):
     """Returns the features that the case turned out to have."""
     rng = random.Random(seed)
-    before, path = generate(rng), Path(f"case{seed}.py")
+    before, path = generate(rng, shapes), Path(f"case{seed}.py")
     path.write_bytes(before.encode())
-    file = placement.File(before)
+    file = placement.File(before, as_method)
 
     first, last = choose_range(rng, file)
-    code, patch, messages = extract(path, first, last)
+    code, patch, messages = extract(path, first, last, as_method)
     is_whole, is_accepted = file.scopes_around(first, last) is not None, code == 0
     is_called_whole = not re.search("splits a statement|has no statements|isn't inside the body", messages)
     assert is_whole == is_called_whole, f"seed {seed}, lines {first}-{last} of:\n{before}\n{messages}"
     if code == 1:
         assert not patch, f"seed {seed} is refused, but has a patch"
+        would_fit = not as_method and extract(path, first, last, True)[0] == 0
+        assert messages.endswith(": it can be extracted with --method\n") == would_fit, f"seed {seed}: {messages}"
+        if as_method and "@staticmethod" in before and file.has_decorated_class("C"):
+            assert "no range in this file" in messages, f"seed {seed}: {messages}"
+            return ["in a decorated class"]
         first, last = map(int, re.search(r"extracted is (\d+)-(\d+)", messages).groups())
-        code, patch, messages = extract(path, first, last)
+        code, patch, messages = extract(path, first, last, as_method)
     context = f"seed {seed}, lines {first}-{last} of:\n{before}\n{patch.decode()}{messages}"
     assert code == 0 and file.scopes_around(first, last), context
 
@@ -208,6 +214,8 @@ def check(seed):
         "with several exits": "outcome" in after,
         "moving a comment": re.search(rb"\n-.*# note", patch),
         "placed above a comment": file.helper_place(file.scopes_around(first, last))[0] in file.comments,
+        "using its class": re.search(rb"\n-.*(super\(\)|__)", patch),
+        "static": "C.helper(" in after,
         "placed before a byte-order mark": placement.MARK + "def helper" in after,
     }
     return [name for name, is_present in features.items() if is_present]
@@ -215,13 +223,18 @@ def check(seed):
 
 # The least share of the cases that has to have each feature, or the test would pass without trying it.
 MINIMUM_SHARES = {"accepted as given": 0.25, "refused as not whole": 0.2, "with several exits": 0.05,
-                  "moving a comment": 0.1, "placed above a comment": 0.1, "placed before a byte-order mark": 0.005}
+                  "moving a comment": 0.1, "placed above a comment": 0.1}
 
-if __name__ == "__main__":
+
+def main(shapes, as_method, shares):
     first_seed, count = map(int, sys.argv[1:] or [0, 600])
     with ProcessPoolExecutor(4) as pool:
-        cases = pool.map(check, range(first_seed, first_seed + count))
+        cases = pool.map(check, range(first_seed, first_seed + count), [shapes] * count, [as_method] * count)
         tally = collections.Counter(feature for features in cases for feature in features)
-    print(f"{count} extractions behaved the same: {dict(tally)}")
-    for feature, share in MINIMUM_SHARES.items():
+    print(f"{count} cases passed: {dict(tally)}")
+    for feature, share in shares.items():
         assert tally[feature] > count * share, f"too few cases are {feature}"
+
+
+if __name__ == "__main__":
+    main(SHAPES, False, MINIMUM_SHARES | {"placed before a byte-order mark": 0.005})

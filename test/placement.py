@@ -14,7 +14,8 @@ LAYOUT_TOKENS = (tokenize.NL, tokenize.NEWLINE, tokenize.INDENT, tokenize.DEDENT
 
 
 class File:
-    def __init__(self, text):
+    def __init__(self, text, as_method):
+        self.as_method = as_method
         self.mark = MARK if text.startswith(MARK) else ""
         text = text.removeprefix(MARK)
         self.lines = io.StringIO(text, newline="\n").readlines()
@@ -52,13 +53,17 @@ class File:
         code = [line for line in range(first, last + 1) if line in self.code_lines]
         return self.runs.get((code[0], code[-1])) if code else None
 
+    def has_decorated_class(self, name):
+        classes = [node for node in ast.walk(self.tree) if isinstance(node, ast.ClassDef)]
+        return any(each.name == name and each.decorator_list for each in classes)
+
     def indent(self, line):
         return re.match(r"\f?([ \t]*)", self.lines[line - 1])[1]
 
     def helper_place(self, scopes):
         """Returns the line that the helper goes above, and its indentation."""
         *outer, definition = scopes
-        while outer and isinstance(outer[-1], ast.ClassDef):
+        while not self.as_method and outer and isinstance(outer[-1], ast.ClassDef):
             definition = outer.pop()
         top = first_line(definition)
         indent = self.indent(top)
@@ -68,11 +73,25 @@ class File:
             top -= 1
         return top, indent
 
+    def binding(self, scopes):
+        """Returns the helper's decorator, its first parameter if the call leaves that out, and the callee."""
+        if not self.as_method:
+            return None, None, "helper"
+        *_, owner, method = scopes
+        assert isinstance(owner, ast.ClassDef), "only a method's helper can be a method"
+        decorators = [ast.unparse(each) for each in method.decorator_list]
+        if "staticmethod" in decorators:
+            assert not owner.decorator_list, "a decorated class can't be called by its name"
+            return "@staticmethod", None, f"{owner.name}.helper"
+        first = method.args.args[0].arg
+        return "@classmethod" if "classmethod" in decorators else None, first, f"{first}.helper"
+
     def patched_pattern(self, first, last):
         """Matches the whole of the patched file. Only names and rewritten jumps are left open."""
         filled = [line for line in range(first, last + 1) if self.lines[line - 1].strip()]
         first, last = filled[0], filled[-1]
         top, indent = self.helper_place(self.scopes_around(first, last))
+        decorator, receiver, callee = self.binding(self.scopes_around(first, last))
         call_indent = self.indent(min(line for line in filled if line in self.code_lines))
         end = "\r\n" if self.lines[top - 1].endswith("\r\n") else "\n"
         deeper, names, declaration = r"[ \t]+", r"(\w+(, \w+)*)?", r"(global|nonlocal) \w+"
@@ -85,15 +104,17 @@ class File:
             else:
                 moved += r"[ \t\f]*" + re.escape(self.lines[line - 1].lstrip(" \t\f").rstrip("\r\n")) + end
 
+        leading = rf"{receiver}(, |(?=\)))(?![^)]*\b{receiver}\b)" if receiver else ""
         helper = (
-            rf"{indent}(async )?def helper\((?P<parameters>{names})\):{end}"
+            (f"{indent}{decorator}{end}" if decorator else "")
+            + rf"{indent}(async )?def helper\({leading}(?P<parameters>{names})\):{end}"
             rf"({indent}{deeper}{declaration}{end})*{moved}({indent}{deeper}return {names}{end})?"
             + end * (1 if indent else 2)
         )
         jump = rf"(return( value)?|break|continue){end}"
         call = (
             rf"({call_indent}{declaration}{end})*"
-            rf"{call_indent}(return |{names} = )?(await )?helper\((?P=parameters)\){end}"
+            rf"{call_indent}(return |{names} = )?(await )?{re.escape(callee)}\((?P=parameters)\){end}"
             rf'({call_indent}if outcome == "\w+":{end}{call_indent}{deeper}{jump})*({call_indent}{jump})?'
         )
         parts = self.lines[: top - 1], self.lines[top - 1 : first - 1], self.lines[last:]
