@@ -148,6 +148,23 @@ data Signature {
 
 // `inputs` are the variables that the helper needs.
 fn Signature.new(binding: Binding?, name: Str, inputs: [Text]) -> Signature {
+  claim result.callee == if binding is some(bound) { bound.receiver + "." + name } else { name }
+  claim match binding?.kind {
+    none | some(:ordinary) => result.decorators.size == 0
+    some(:class_method) => result.decorators == ["@classmethod"]
+    some(:static_method) => result.decorators == ["@staticmethod"]
+  }
+
+  // **Each parameter gets the variable of the same name,** counting the one that Python passes.
+  claim if binding is some(bound) and bound.kind != :static_method {
+    result.parameters == [bound.receiver] + result.arguments
+      and not result.arguments.has(bound.receiver)
+      and every input in inputs { result.parameters.has(input) }
+      and every argument in result.arguments { inputs.has(argument) }
+  } else {
+    result.parameters == inputs and result.arguments == inputs
+  }
+
   some(Binding { kind, receiver }) = binding
     else return Signature { decorators: [], parameters: inputs, callee: name, arguments: inputs }
 

@@ -82,6 +82,12 @@ fn patch_for(source: Source, range: Span, name: Str) -> Patch {
 }
 
 fn fits_as_method(source: Source, range: Span, name: Str) -> Bool {
+  claim if result {
+    any patch_for(tried, tried_range, tried_name) returned _ {
+      tried.form == :method and tried_range == range and tried_name == name
+    }
+  }
+
   // Outlining the file again takes time. Only a method's helper would stand beside something else.
   chosen = selection.select(source, range) catch _ { return false }
   function = source.outline.functions[chosen.function]
@@ -112,6 +118,7 @@ fn run(options: Options) {
         mark = if text.starts_with(patch.byte_order_mark) { patch.byte_order_mark } else { "" }
         parse_range(options.range) == range
           and name == options.name
+          and (source.form == :method) == options.method
           and text == mark + text_of(source.lines)
           and is_extraction(source, range, patch.after(changes))
           and any find_location(_) returned found {

@@ -1,4 +1,5 @@
 // Decides what kind of method a helper is and what it's called through, or why it can't be one.
+import ./facts { changes }
 import ./graph { Graph }
 import ./passage { Passage }
 import ./python { Function, Method, Variable }
@@ -34,23 +35,62 @@ pub table Objection  | reason: Str {
   runs_too_early     | "the helper would be called by the class's name, but the method may run before that's bound"
 }
 
+// **What the call goes through still means the object or the class that has the helper.**
+pub spec fn reaches_helper(function: Function, graph: Graph, binding: Binding) -> Bool {
+  method = function.method else return false
+  owner = method.owner
+  if method.is_called_by_class { return false }
+  if binding.kind == :static_method {
+    return binding.receiver == owner.name
+      and not (owner.is_decorated or owner.is_in_class or owner.is_name_rebound)
+      and not (owner.intercepts_class or method.is_used_in_creation)
+  }
+
+  method.has_positional_parameter
+    and function.variables.first() == binding.receiver
+    and every node in graph.nodes {
+      node.line == 0 or not (changes(node, 0) or node.action == :access(:capture_to_change, 0))
+    }
+    and if binding.kind == :ordinary {
+      not owner.intercepts_objects and (method.decorators.size == 0 or binding.receiver == "self")
+    } else {
+      not owner.intercepts_class
+    }
+}
+
+pub spec fn is_kind_of(method: Method, kind: Kind) -> Bool {
+  if method.name == "__new__" { return kind == :class_method }
+  if method.decorators.has("staticmethod") { return kind == :static_method }
+  if method.decorators.has("classmethod") { return kind == :class_method }
+  if method.name == "__init_subclass__" or method.name == "__class_getitem__" {
+    return kind == :class_method
+  }
+
+  kind == :ordinary
+}
+
 pub fn bind(function: Function, graph: Graph) -> Binding {
+  claim if succeeds { reaches_helper(function, graph, result) }
+  claim if succeeds {
+    function.method is some(method) and is_kind_of(method, result.kind)
+  }
+
   method = function.method else fail Refusal.method(:not_a_method)
   if method.is_called_by_class { fail Refusal.method(:called_by_class) }
-  if method.owner.lists_its_names { fail Refusal.method(:would_be_listed) }
+  owner = method.owner
+  if owner.lists_its_names { fail Refusal.method(:would_be_listed) }
 
   kind = kind_of(method)
-  if kind.decorator is some(word) and method.owner.hidden_decorators.has(word) {
+  if kind.decorator is some(word) and owner.hidden_decorators.has(word) {
     fail Refusal.method(:hidden_decorator)
   }
 
-  owner = method.owner
   is_intercepted = if kind == :ordinary { owner.intercepts_objects } else { owner.intercepts_class }
   if is_intercepted { fail Refusal.method(:intercepted) }
 
   if kind == :static_method {
     check_class_name(method)
-    return Binding { kind, receiver: method.owner.name }
+    return Binding { kind, receiver: owner.name }
   }
 
   if not method.has_positional_parameter { fail Refusal.method(:no_first_parameter) }

@@ -34,6 +34,18 @@ pub fn plan(function: Function, region: Region, form: Form = :function) -> Plan 
     }
   }
 
+  // The helper is a method just if that was asked for.
+  claim if succeeds {
+    if result.binding is some(binding) {
+      form == :method
+        and method.reaches_helper(function, region.graph, binding)
+        and function.method is some(own)
+        and method.is_kind_of(own, binding.kind)
+    } else {
+      form == :function
+    }
+  }
+
   // No way out of the range is overlooked.
   claim if succeeds {
     every node in 0..region.graph.nodes.size {

@@ -65,6 +65,13 @@ pub fn Source.is_taken(self, function: Function, name: Str) -> Bool {
 
 // The same for a helper's name. A method's could clash with an attribute too, and is mangled.
 pub fn Source.is_in_use(self, function: Function, name: Str) -> Bool {
+  // A helper that's given a free name doesn't become an attribute that the file uses.
+  claim result or not (@is_taken(function, name) or @outline.member_names.has(name))
+  claim if function.method is some(method)
+      and @outline.member_names.has(mangle(method.owner.name, name)) {
+    result
+  }
+
   if @is_taken(function, name) or @outline.member_names.has(name) { return true }
 
   method = function.method else return false
