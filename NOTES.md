@@ -83,7 +83,8 @@
   - the class's body calls the method, or uses it as a decorator, after defining it. That includes a
     call by another name that it's given there, and one by `map`, `filter`, `reduce`, or the `key` of
     a sort, `min` or `max`. An enum's `_generate_next_value_` always counts.
-  - the class's body calls `locals()` or the like. A function around the class may.
+  - the class's body lists its own names by `locals()`, `vars()` or `dir()`. It may index or update
+    them, and a function around the class may list its own.
   - the class's body changes an ordinary method's kind, as in `m = staticmethod(m)`
   - the call would go through the first parameter, but there's no named positional one, or it's
     assigned or deleted anywhere in the method, even by an inner function

@@ -3,7 +3,7 @@ import ast
 import collections
 
 from scopes import bound_names, own_nodes
-from surroundings import plain_name
+from surroundings import builtin_name, inspects_frame, plain_name
 
 # The functions that make a wrapper that calls its argument, and the attributes that lead back to that.
 WRAPPERS = "cache classmethod contextmanager lru_cache partial property staticmethod".split()
@@ -54,6 +54,12 @@ class ClassBody:
                     found += self.functions(*ast.iter_child_nodes(node))
         return found
 
+    def lists_its_names(self):
+        """`locals()[name]` and `locals().update(...)` only reach the names that they're given."""
+        keyed = {node.value.func for node in self.nodes if is_keyed(node) and isinstance(node.value, ast.Call)}
+        lookups = [node for node in self.nodes if builtin_name(self.scope, node) in ("locals", "vars", "dir")]
+        return any(inspects_frame(self.scope, node) and node not in keyed for node in lookups)
+
     def names_of(self, method):
         return reachable([self.scope.mangle(method.name)], self.holders.__getitem__)
 
@@ -71,6 +77,10 @@ class ClassBody:
         names = self.names_of(method)
         calls = [call for name in names for call in self.wraps[name] if self.is_after(method, call.lineno)]
         return sorted({plain_name(call.func) for call in calls}) + ["classmethod"] * bool(names & GIVEN_CLASS)
+
+
+def is_keyed(node):
+    return isinstance(node, ast.Subscript) or isinstance(node, ast.Attribute) and node.attr == "update"
 
 
 def callees(node):

@@ -5,7 +5,7 @@ from class_body import ClassBody
 from hierarchy import Hierarchy
 from scopes import binds, is_private, mangle, own_nodes
 from stet import Class, Method
-from surroundings import identifiers, inspects_frame, own_statements, plain_name, walk
+from surroundings import identifiers, own_statements, plain_name, walk
 
 DECORATORS = ["classmethod", "staticmethod"]
 LOOPS = (ast.For, ast.AsyncFor, ast.While)
@@ -50,7 +50,7 @@ class Methods:
             hidden_decorators=[name for name in DECORATORS if scope.is_local(name) or scope.hides_builtin(name)],
             intercepts_objects=node in for_objects,
             intercepts_class=node in for_classes,
-            lists_its_names=any(inspects_frame(scope, each) for each in body.nodes),
+            lists_its_names=body.lists_its_names(),
         )
 
 

@@ -25,7 +25,7 @@ pub table Objection  | reason: Str {
   may_get_class      | "the method is decorated, and its first parameter isn't `self`, so it may be a class"
   called_by_class    | "the class's body calls the method, before the helper could be reached"
   kind_is_changed    | "the class's body makes the method a static or class method after defining it"
-  would_be_listed    | "the class's body looks up its own variables, which would include the helper"
+  would_be_listed    | "the class's body lists its own names, which would include the helper"
   hidden_decorator   | "the file gives the helper's decorator another meaning"
   intercepted        | "a `__getattribute__` might keep the call from reaching the helper"
   decorated_class    | "the helper would be called by the class's name, but the class is decorated"

@@ -174,7 +174,9 @@ test "a method that the class's body wraps is as good as decorated" {
 
 test "the helper mustn't turn up in the class's `locals()`" {
   expect verdict("class C:| def m(self):|>  pass| names = [*locals()]") == "would_be_listed"
-  expect verdict("class C:| def m(self):|>  pass| def n(self): locals()") == "ordinary self"
+
+  harmless = each("def n(self): locals()", "locals()[a] = b", "vars().update(a)", "exec(a)")
+  expect verdict("class C:| def m(self):|>  pass| {harmless}") == "ordinary self"
 }
 
 test "a private class can't name itself, and one in a loop may name a later copy" {
