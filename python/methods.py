@@ -5,10 +5,9 @@ from class_body import ClassBody
 from hierarchy import Hierarchy
 from scopes import binds, is_private, mangle, own_nodes
 from stet import Class, Method
-from surroundings import identifiers, own_statements, plain_name, walk
+from surroundings import identifiers, plain_name, walk
 
 DECORATORS = ["classmethod", "staticmethod"]
-LOOPS = (ast.For, ast.AsyncFor, ast.While)
 
 
 class Methods:
@@ -46,7 +45,7 @@ class Methods:
             is_decorated=bool(node.decorator_list),
             is_in_class=isinstance(scope.parent.node, ast.ClassDef),
             is_name_rebound=scope.module.binding_counts[node.name] > 1,
-            is_in_loop=any(node in own_nodes([loop]) for loop in own_statements(scope.parent.node.body, LOOPS)),
+            is_in_loop=node in scope.parent.definitions_in_loops,
             hidden_decorators=[name for name in DECORATORS if scope.is_local(name) or scope.hides_builtin(name)],
             intercepts_objects=node in for_objects,
             intercepts_class=node in for_classes,

@@ -83,6 +83,11 @@ class Scope:
         return collections.Counter(name for node in ast.walk(self.node) for name in binds(node))
 
     @functools.cached_property
+    def definitions_in_loops(self):
+        loops = [node for node in own_nodes(self.node.body) if isinstance(node, (ast.For, ast.AsyncFor, ast.While))]
+        return set(definitions(loops))
+
+    @functools.cached_property
     def has_star_import(self):
         return any(isinstance(node, ast.alias) and node.name == "*" for node in ast.walk(self.node))
 

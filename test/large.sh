@@ -17,3 +17,14 @@ code=0
 "$PROGRAM" unset.py 3-403 part 2> err || code=$?
 test "$code" = 1
 grep -q 'can be extracted is 3-202$' err
+
+# With --method, a method that can't have a helper is passed over at once, however long it is.
+{ echo 'class C:'; echo '  def m(self, v0):'; echo '    self = 1'; chain 0 3000; echo '  def n(self):'; echo '    pass'; } > method.py
+code=0
+"$PROGRAM" --method method.py 4-1500 part 2> err || code=$?
+test "$code" = 1
+grep -q 'can be extracted is 3005-3005$' err
+
+awk 'BEGIN { for (i = 0; i < 2000; i++) printf "class C%d(B):\n  @staticmethod\n  def m(a):\n    a.x%d()\n", i, i }' > classes.py
+"$PROGRAM" --method classes.py 8000 part > out
+grep -qxF '+    C1999.part(a)' out
