@@ -88,11 +88,6 @@ fn fits_as_method(source: Source, range: Span, name: Str) -> Bool {
     }
   }
 
-  // Outlining the file again takes time. Only a method's helper would stand beside something else.
-  chosen = selection.select(source, range) catch _ { return false }
-  function = source.outline.functions[chosen.function]
-  if function.home == function.first_line { return false }
-
   for_methods = Source.parse(source.lines.join(""), :method) catch _ { return false }
   _ = patch_for(for_methods, range, name) catch _ { return false }
   true
@@ -164,7 +159,11 @@ fn run(options: Options) {
     }
 
     var advice: List<Text> = [suggestion]
-    if form == :function and fits_as_method(source, range, options.name) {
+
+    // Asking takes a second outline of the file, so it's only done if it might help.
+    if form == :function
+        and refusal.depends_on_place()
+        and fits_as_method(source, range, options.name) {
       advice.push("it can be extracted with --method")
     }
 

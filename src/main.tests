@@ -612,6 +612,17 @@ test "a refusal says if --method would print a patch" {
   expect Stdout.out == ""
 }
 
+test "it does for each thing that ties a range to its class" {
+  (statement, ending) = each(
+    ("self.__x", ""),
+    ("g(__class__)", ""),
+    ("nonlocal __class__", ""),
+    ("pass", " locals()\n"),
+  )
+  Fs.files["c.py"] = concat(["def f():\n class C:\n  def m(self):\n   {statement}\n{ending}"])
+  expect command("c.py 4 part").ends_with("|it can be extracted with --method")
+}
+
 test "it doesn't if --method would be turned down too" {
   Fs.files["c.py"] = concat([
     """

@@ -36,3 +36,14 @@ pub fn Refusal.reason(self) -> Text {
     :would_not_compile(message) => "the result wouldn't compile: {message}"
   }
 }
+
+// True if the range might be accepted with its helper somewhere else.
+pub fn Refusal.depends_on_place(self) -> Bool {
+  match self {
+    :obstacle(obstacle) => obstacle.kind is :uses_super | :private_name | :would_see_helper
+    :method(_) | :changes_super(_) | :would_not_compile(_) => true
+    :no_statements | :outside_function | :splits_statement | :never_runs => false
+    :hides_stop_iteration | :regroups_exception(_) | :variable(_, _) | :mixed_indentation(_) =>
+      false
+  }
+}
