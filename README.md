@@ -7,7 +7,7 @@ caller. It never writes a file, and never runs your code.
 Build it with `stet release -o out/extract-function`, which needs Python 3.11 or later, and keep all
 of out/ together.
 
-    extract-function FILE FIRST-LAST NAME
+    extract-function [--method] FILE FIRST-LAST NAME
 
 Given this orders.py:
 
@@ -73,7 +73,7 @@ A few rules decide what you get:
 - Any `with` but the built-in `open(...)` is taken to be able to swallow an exception. That refuses
   some harmless ranges, such as one that reads a variable first set inside an earlier `with lock:`.
 - A range in a method gives a plain function. So one that needs its class, for `super()` or a private
-  `__name`, is refused.
+  `__name`, is refused. If `--method` would print a patch, the refusal's last line says so.
 - A suggestion begins and ends with a statement, never with a comment or a blank line, and it's the
   nearest such range.
 
@@ -90,6 +90,49 @@ A few things can change that the source doesn't show, so read the patch:
 - If a function that an async helper calls raises `StopIteration`, the helper's caller gets a
   `RuntimeError`. A range isn't refused for a `StopIteration` that the source doesn't show.
 - Built-ins and `sys.exit` are taken to do what they usually do, even if they're patched at run time.
+
+## Making the helper a method
+
+With `--method`, the helper is a method of the same class, just above the one that it came from. The
+range may then use `super()`, `__class__` and private names, and the helper's name may be private.
+`extract-function --method account.py 10-11 __wording` gives:
+
+```python
+class Account(Base):
+    __limit = 100
+
+    def __wording(self):
+        text = super().describe()
+        text += f" up to {self.__limit}"
+        return text
+
+    def describe(self):
+        text = self.__wording()
+        return text.title()
+```
+
+| The method | Its helper | The call |
+|-|-|-|
+| an ordinary one | an ordinary one | `self.NAME(...)` |
+| a `@classmethod`, `__new__`, `__init_subclass__` or `__class_getitem__` | a `@classmethod` | `cls.NAME(...)` |
+| any other `@staticmethod` | a `@staticmethod` | `Parser.NAME(...)` |
+
+The name mustn't be one that the file uses for any attribute, binds in any class, or has as a whole
+string. A range is refused if its function isn't a method, or the call might not reach the helper, as
+when the method assigns `self`. NOTES.md lists those refusals.
+
+Some things can't be seen:
+
+- Classes in other files. A base or a subclass there may use the helper's name, or have a hook that
+  runs the method too early or diverts the call. **A private name guards against a subclass
+  elsewhere,** since Python mangles it with the class's name. Bases in your own file are found by
+  name, so one that a function returns isn't seen either.
+- Names that are computed at run time, as in `getattr(self, "on_" + event)`, `"{0.size}".format(x)` or
+  `self.__dict__.update(options)`. Code that lists the class's names sees the helper.
+- A method that's called on an object of an unrelated class, as in `Account.describe(other)`, or after
+  its `__class__` is changed. That object has no helper.
+- What a function of yours does with a method that the class's body hands it, or that it decorates.
+  If it runs the method at once, the helper can't be reached yet.
 
 ## What's proved
 
@@ -126,9 +169,24 @@ given. They say nothing about a run that crashes.
   other variables.
 - The call repeats each planned `return`, `break` or `continue`, and makes no jump if the range just
   ended. A range that ends its function only has its value passed on.
-- The helper's header and its call list just the planned parameters, in the same order.
+- The helper's header and its call list just the planned parameters, in the same order. An ordinary
+  or class method's header starts with the method's first parameter, and its call leaves that out.
 - The helper has the `return` for each planned jump, and the one for the range's end if it needs
   one.
+
+**A helper that's a method** (src/method.stet, src/plan.stet, src/helper.stet, src/main.stet)
+
+- The helper is a method if, and only if, `--method` is given, and then the range's function was
+  found to be one. Its kind and its decorator follow from the method's name and decorators.
+- If the call goes through the first parameter, that's a named positional one, and nothing in the
+  graph assigns or deletes it. A decorated ordinary method calls it `self`.
+- If the call uses the class's name, the class wasn't found to be decorated, directly inside another
+  class or bound in another way, nor the method to run while the class is being made.
+- No patch is made for a method that the class's body was found to call, or whose call a
+  `__getattribute__` was found to intercept.
+- No patch is made with a name that's among the attributes that were found, as it's typed or mangled.
+- The check behind the line about `--method` only passes after it has made such a patch, for the same
+  range and name.
 
 **The patch** (src/main.stet, src/patch.stet, src/location.stet)
 
@@ -155,7 +213,9 @@ distinct names.
 - That good ranges are accepted: a command that refused every plan would meet the claims about one.
   Also that a suggestion is whole statements, was tried on its own function's graph, and is the
   nearest.
-- Reading FIRST-LAST, and finding the names that are in use.
+- Reading FIRST-LAST, finding the names that are in use, and mangling a private one.
+- All that's found about a method and its class, that `super()` and private names mean what they did,
+  and that the line about `--method` is printed whenever it's true.
 - The rest of the helper's text: its indentation, the order of its parts, the code between its
   jumps, the expression that's taken from a `return`, `async`, and `global` and `nonlocal`
   statements.
@@ -168,8 +228,9 @@ So it's only tested that the patched program behaves the same. test/behavior.py 
 random functions, in files with comments, decorators, tabs and other code, and compares what each
 does before and after. It checks the patched text, and each refusal of a split statement, against
 test/placement.py, which shares no code with the command. test/corners.py compares behavior in the
-same way for rarer code, such as hidden built-ins, `eval`, `StopIteration` and temporary files. Some
-of python/ is only for Python 3.12 and later, so to test that, put such a version first on the PATH.
+same way for rarer code, such as hidden built-ins, `eval`, `StopIteration` and temporary files.
+test/method_behavior.py and test/method_corners.py do the same with `--method`. Some of python/ is only
+for Python 3.12 and later, so to test that, put such a version first on the PATH.
 
 Most calls take about a tenth of a second. The search for a suggestion never gives up, so it can be
 slow if a very long range is refused because of a variable, or can never run: up to 2 seconds for 300
