@@ -2,9 +2,11 @@
 
 ## Open questions
 
-- **Should `--method` trust a class's `__getattribute__`?** It may send `self.helper` elsewhere, or
-  call itself forever, so rule 9 has the range refused. That also refuses a harmless one, which passes
-  unknown names on to `object`. The ticket doesn't list this refusal.
+- **Is a type in quotes all right, where a plain copy could break the program?** The ticket asks for
+  a copy. But Python runs a header's annotations, and never those of a function's variables, so
+  `order: Order = ...` would raise a `NameError` in a header above `class Order`. Rule 1 has such a
+  type quoted, which a type checker reads the same way. One whose names would mean something else
+  beside the helper is left out, by rule 10.
 
 ## Rules that must always hold
 
@@ -22,6 +24,8 @@
 9. With `--method`, and within the limits in README.md, the call reaches the new helper, whichever
    subclass the object belongs to, and the helper neither hides nor overrides anything that my file
    uses. Rules 1 to 8 hold too.
+10. A helper's parameter never gets a type that I didn't give its variable.
+11. Giving the parameters their types never gets a range refused, and never changes its call.
 
 ## Other rules
 
@@ -64,6 +68,25 @@
 - A file is rejected if it has a lone carriage return, a statement that starts with a lone
   backslash, or a coding line by which it doesn't read the same as UTF-8.
 
+## Other rules, for a parameter's type
+
+- It's the first annotation in the text that the function itself gives the variable, as a parameter or
+  in a statement. If that one can't be used, the parameter stays bare. `*args` and `**kwargs` stay
+  bare even if a statement annotates them.
+- It's copied as it's written, even `Final`, but without parentheses around the whole of it. Those
+  don't count toward its lines either. It counts toward the header's length.
+- It's left out if a name in it, even in a string, would mean something else in the helper's header:
+  - a statement's annotation uses one of the function's own names, or with `--method`, one that the
+    class's body binds anywhere
+  - the helper is outside the class, and the annotation uses `Self` or a private name, or is a
+    parameter's and uses a name that the class's body binds anywhere
+- It's put in quotes unless it's known to be harmless to run where the helper is defined. That's so if:
+  - the file has `from __future__ import annotations`
+  - it's a parameter's, has no call or the like, and Python was about to run it anyway
+  - each name in it is sure to be set by then, and each `.`, `[]` and `|` is known to work. That's
+    known of built-ins, of `collections`, `collections.abc`, `datetime`, `decimal`, `fractions`,
+    `pathlib`, `re` and `typing`, and of `|` on the file's own plain classes and dataclasses.
+
 ## Other rules, with `--method`
 
 - The helper goes just above the method's comment and decorators, at the same indentation, and one
@@ -96,8 +119,8 @@
   - the call would use the class's name, but that's private, or the method may run while the class is
     being made. That's so if its name can be reached from a base's `__init_subclass__`, a metaclass's
     `__new__` or `__init__`, any `__set_name__`, or an enum's `__new__` or `__init__`.
-  - a `__getattribute__` in the file may be asked for the helper, in the class, a subclass or any base
-    of those. For a class or static method, it's a metaclass's that counts.
+  - a `__getattribute__` in the file, even a harmless one, may be asked for the helper, in the class,
+    a subclass or any base of those. For a class or static method, it's a metaclass's that counts.
   - the file hides the built-in `classmethod` or `staticmethod` that the helper needs
   - it has `super()` in a static method, whose first parameter the helper wouldn't be passed
 - A suggestion is the nearest range that can be extracted with `--method`.
