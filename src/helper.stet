@@ -1,4 +1,5 @@
 // Writes the text of a helper and of its call, in the file's own indentation and line endings.
+import ./annotation
 import ./method { Binding }
 import ./patch { Rewrite }
 import ./plan { Plan }
@@ -38,8 +39,9 @@ pub fn write(source: Source, selection: Selection, plan: Plan, name: Str) -> Rew
     call_indent = indentation(source.line(selection.code.first))
     (async_word, await_word) = if plan.is_async { ("async ", "await ") } else { ("", "") }
     signature = Signature.new(plan.binding, name, parameters)
+    declared = annotation.declare(function, signature.parameters)
     header = style.lines(def_indent, signature.decorators)
-      + style.bracketed(def_indent, "{async_word}def {name}", signature.parameters, ":")
+      + style.bracketed(def_indent, "{async_word}def {name}", declared, ":")
     head = "{protocol.call_prefix()}{await_word}{signature.callee}"
     call = style.bracketed(call_indent, head, signature.arguments, "")
     header.is_prefix_of(result.helper)
@@ -74,7 +76,8 @@ pub fn write(source: Source, selection: Selection, plan: Plan, name: Str) -> Rew
   (async_word, await_word) = if plan.is_async { ("async ", "await ") } else { ("", "") }
 
   var helper = style.lines(def_indent, signature.decorators)
-  helper.append(style.bracketed(def_indent, "{async_word}def {name}", signature.parameters, ":"))
+  declared = annotation.declare(function, signature.parameters)
+  helper.append(style.bracketed(def_indent, "{async_word}def {name}", declared, ":"))
   helper.append(style.lines(body_indent, for_helper))
   body = rewritten_range(source, selection.moved, plan.jumps, protocol).join("")
   helper.append(

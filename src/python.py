@@ -10,6 +10,7 @@ import unicodedata
 import warnings
 
 import surroundings
+from annotations import Annotations, starred_parameters
 from layout import Layout
 from lowering import Lowering
 from methods import Methods, member_names, private_spellings
@@ -71,14 +72,15 @@ def describe_module(source, form):
         raise InvalidSource(error.lineno, error.msg) from None
     module = Scope.of_module(tree, source)
     methods = Methods(tree) if form == Form.method else None
+    annotations = Annotations(layout)
     functions = {}
     for scope in module.functions():
-        functions[scope] = describe(scope, layout, methods, functions)
+        functions[scope] = describe(scope, layout, methods, annotations, functions)
     members = member_names(tree) if methods else []
     return Outline(layout.kinds, list(functions.values()), module.global_names(), members)
 
 
-def describe(scope, layout, methods, described):
+def describe(scope, layout, methods, annotations, described):
     """`described` maps the scopes of the functions above this one to their descriptions."""
     node, lowering = scope.node, Lowering(scope, layout)
     root = lowering.function()
@@ -92,6 +94,8 @@ def describe(scope, layout, methods, described):
         body=Span(layout.span(node.body[0]).first, layout.span(node).last),
         blocks=layout.blocks(node.body),
         variables=[spellings.get(name, name) for name in lowering.variables],
+        annotations=annotations.describe(scope, spellings),
+        starred_parameters=starred_parameters(scope, spellings),
         steps=lowering.steps,
         root=root,
         obstacles=lowering.obstacles + obstacles,

@@ -100,6 +100,12 @@ pub data Declaration { keyword: Text, name: Text, lines: List<LineNumber>, uses:
 
 pub type DistinctNames = List<Text> where every at, name in it { not it[..at].has(name) }
 
+// A type that a function gives one of its variables, as a parameter or in a statement.
+pub data Annotation {
+  variable: Text,
+  text: Text?,  // if it's all on one line
+}
+
 // What a helper is to be.
 pub type Form = function | method
 
@@ -138,7 +144,10 @@ pub data Function {
   // statements, and statements that share a line count as one.
   blocks: List<List<Span>>,
 
-  variables: DistinctNames,  // the local ones, in order of first use
+  variables: DistinctNames,        // the local ones, in order of first use
+  annotations: List<Annotation>,   // in the order of the text
+  starred_parameters: List<Text>,  // `*args` and `**kwargs`
+
   steps: List<Step>,
   root: StepId,
 

@@ -17,7 +17,7 @@ from pathlib import Path
 import dressing
 import placement
 
-# {v} is a variable, {e} an expression, {t} a test, {b} a block and {l} a loop's block.
+# {v} is a variable, {e} an expression, {t} a test, {y} a type, {b} a block and {l} a loop's block.
 EXPRESSIONS = ["{v}", "{v}", "1", "call()", "call({v})", "call({v}, {v})", "call({e}, {e})", "({v} := {e})",
                "({e} if {t} else {e})", "call([{v} for {v} in items()])", "sum(call({v}) for _ in items())",
                "call([({v} := i) for i in items()])", "({v} and {e})", "call({{{e}: {e}}} and 1)",
@@ -25,13 +25,16 @@ EXPRESSIONS = ["{v}", "{v}", "1", "call()", "call({v})", "call({v}, {v})", "call
                "call(f'{{{v}!r}}')", "max([1, 2], key=lambda i: call({v}))", "(lambda k={v}: k)()",
                "call({{i: {v} for i in items() if {t}}})", "call([j for i in items() for j in [{v}]])"]
 TESTS = ["flip()", "flip()", "flip()", "flip({e})", "not {t}", "({t} and {t})", "({t} or {t})", "({v} := flip())"]
-SIMPLE = ["{v} = {e}"] * 6 + ["call({v})"] * 2 + ["{v} += {e}", "{v}, {v} = {e}, {e}", "{v} = {e}; {v} = {e}"]
+TYPES = ["int", "str", "list[int]", "int | None", "'Oops'", "list[\n int]"]
+SIMPLE = ["{v} = {e}"] * 6 + ["call({v})"] * 2 + ["{v} += {e}", "{v}, {v} = {e}, {e}", "{v} = {e}; {v} = {e}",
+          "{v}: {y} = {e}"]
 RARE = ["del {v}", "return", "return {e}", "raise Oops", "assert {t}, {e}", "keep(lambda: {v})", "run_kept()",
         "run_kept()", "def inner():\n nonlocal a\n a = call({v})\nkeep(inner)", "{v} = call(len('''\n'''),\n  {e})",
-        "class Inner:\n def get(): return {v}\nkeep(Inner.get)", "keep(({v} for _ in [1]).__next__)", "{v}: int",
+        "class Inner:\n def get(): return {v}\nkeep(Inner.get)", "keep(({v} for _ in [1]).__next__)", "{v}: {y}",
         "{v}: int = {e}", "{v}, *_ = {e}, 1", "import math as {v}", "[0][{e} and 0] += {e}", "if {t}: {v} = {e}",
         "{v} = 1; {v} = call(\n {e})", "{v} = \\\n {e}", "if {t}: sys.exit({e})", "if {t}: raise",
-        "class Inner:\n size = call({v})", "def inner(k={e}): return k\nkeep(inner)"]
+        "class Inner:\n size = call({v})", "def inner(k={e}): return k\nkeep(inner)",
+        "class Inner:\n {v}: {y}", "def inner({v}: bytes): pass"]
 JUMPS = ["if {t}: return {e}", "if {t}: return {e}, {e}", "if {t}: return", "if {t}: call('é'); return ({e}), ({e})",
          "if {t}:\n return (\n  {e},\n )", "if {t}:\n return \\\n  *[{e}], 1"]
 LOOP_JUMPS = ["if {t}: break", "if {t}: continue", "break", "continue"]
@@ -48,10 +51,10 @@ COMPOUND = ["if {t}:\n{b}", "if {t}:\n{b}\nelse:\n{b}", "if {t}:\n{b}\nelif {t}:
 Shape = collections.namedtuple("Shape", "header indent footer extra")
 SHAPES = [
     Shape("def f(a, b):", 1, "", []),
-    Shape("def f(a, b):", 1, "", ["{v} = yield {e}"]),
+    Shape("def f(a: float, b):", 1, "", ["{v} = yield {e}"]),
     Shape("async def f(a, b):", 1, "", ["{v} = await pause({e})"]),
     Shape("async def f(a, b):", 1, "", ["async with Manager() as {v}: {v} = {e}", "async for {v} in stream(): {e}"]),
-    Shape("class C:\n def m(self, a, b):", 2, "f = C().m", []),
+    Shape("class C:\n def m(self, a, b: float):", 2, "f = C().m", []),
     Shape("d = 0\ndef f(a, b):\n global d", 1, "keep(lambda: d)", []),
     Shape("def outer(c):\n keep(lambda: c)\n def f(a, b):\n  nonlocal c", 2, " return f\nf = outer(0)", []),
     Shape("if True:\n def f(\n  a,\n  b,\n ):", 2, "else:\n f = None", []),
@@ -69,10 +72,10 @@ def generate(rng, shapes):
             indent, hole = match.groups()
             if hole in "bl":
                 return block(depth + 1, in_loop or hole == "l", indent + " ")
-            choices = {"v": "abcde", "e": EXPRESSIONS, "t": TESTS}[hole]
+            choices = {"v": "abcde", "e": EXPRESSIONS, "t": TESTS, "y": TYPES}[hole]
             return indent + expand(rng.choice(choices), depth, in_loop)
 
-        return re.sub(r"( *)\{([vetbl])\}", fill, template)
+        return re.sub(r"( *)\{([vetybl])\}", fill, template)
 
     def block(depth, in_loop, indent):
         statements = []
@@ -203,7 +206,7 @@ def check(seed, shapes, as_method):
     assert b"Hunk" not in applied.stdout, f"a hunk is misplaced: {context}"
     after = path.read_bytes().decode()
     path.unlink()
-    assert re.fullmatch(file.patched_pattern(first, last), after), f"the text is wrong: {context}"
+    assert file.is_patched(first, last, after), f"the text is wrong: {context}"
 
     old, new = compile(before.encode(), "before", "exec"), compile(after.encode(), "after", "exec")
     for run in range(150):
@@ -215,6 +218,7 @@ def check(seed, shapes, as_method):
         "moving a comment": re.search(rb"\n-.*# note", patch),
         "placed above a comment": file.helper_place(file.scopes_around(first, last))[0] in file.comments,
         "using its class": re.search(rb"\n-.*(super\(\)|__)", patch),
+        "with a type": re.search(r"def helper\(.*: ", after),
         "static": "C.helper(" in after,
         "placed before a byte-order mark": placement.MARK + "def helper" in after,
     }
@@ -223,7 +227,7 @@ def check(seed, shapes, as_method):
 
 # The least share of the cases that has to have each feature, or the test would pass without trying it.
 MINIMUM_SHARES = {"accepted as given": 0.25, "refused as not whole": 0.2, "with several exits": 0.05,
-                  "moving a comment": 0.1, "placed above a comment": 0.1}
+                  "moving a comment": 0.1, "placed above a comment": 0.1, "with a type": 0.1}
 
 
 def main(shapes, as_method, shares):

@@ -6,7 +6,8 @@ BASE = "class B:\n @classmethod\n def who(cls): return call(cls.__name__)\nclass
 SUBCLASS = "class D(C): __size = 2\nf = D().m"
 OWN_CLASS = ["{v} = call(__class__.__size)", "__p = {e}; {v} = call(__p)"]
 SHAPES = [
-    Shape(BASE + " def m(self, a, b):", 2, SUBCLASS, OWN_CLASS + ["{v} = super().who()", "keep(lambda: self.__size)"]),
+    Shape(BASE + " def m(self: 'C', a: float, b):", 2, SUBCLASS,
+          OWN_CLASS + ["{v} = super().who()", "keep(lambda: self.__size)"]),
     Shape(BASE + " async def m(self, a, b):", 2, SUBCLASS, ["{v} = await pause(super().who())"]),
     Shape(BASE + " @classmethod\n def m(cls, a, b):", 2, SUBCLASS, OWN_CLASS + ["{v} = super().who()"]),
     Shape(BASE + " @staticmethod\n def m(a, b):", 2, SUBCLASS, OWN_CLASS),

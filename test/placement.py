@@ -86,12 +86,31 @@ class File:
         first = method.args.args[0].arg
         return "@classmethod" if "classmethod" in decorators else None, first, f"{first}.helper"
 
+    def declared(self, function, name):
+        """Writes one of the function's variables as a helper's parameter."""
+        given = [each.annotation for each in function.args.args if each.arg == name and each.annotation]
+        inner = {node for each in ast.walk(function) if each is not function for node in scope_nodes(each)}
+        statements = [each for each in ast.walk(function) if isinstance(each, ast.AnnAssign) and each not in inner]
+        given += [each.annotation for each in statements if ast.unparse(each.target) == name]
+        first = min(given, key=lambda each: (each.lineno, each.col_offset), default=None)
+        return f"{name}: {ast.unparse(first)}" if first and first.lineno == first.end_lineno else name
+
+    def is_patched(self, first, last, text):
+        """True if the text has the right shape, and the helper's header declares just what its call passes."""
+        match = re.fullmatch(self.patched_pattern(first, last), text)
+        if not match:
+            return False
+        scopes, arguments = self.scopes_around(first, last), re.findall(r"\w+", match["arguments"])
+        _, receiver, _ = self.binding(scopes)
+        declared = [self.declared(scopes[-1], name) for name in [receiver, *arguments] if name]
+        return receiver not in arguments and match["parameters"] == ", ".join(declared)
+
     def patched_pattern(self, first, last):
-        """Matches the whole of the patched file. Only names and rewritten jumps are left open."""
+        """Matches the whole of the patched file. Only names, types and rewritten jumps are left open."""
         filled = [line for line in range(first, last + 1) if self.lines[line - 1].strip()]
         first, last = filled[0], filled[-1]
         top, indent = self.helper_place(self.scopes_around(first, last))
-        decorator, receiver, callee = self.binding(self.scopes_around(first, last))
+        decorator, _, callee = self.binding(self.scopes_around(first, last))
         call_indent = self.indent(min(line for line in filled if line in self.code_lines))
         end = "\r\n" if self.lines[top - 1].endswith("\r\n") else "\n"
         deeper, names, declaration = r"[ \t]+", r"(\w+(, \w+)*)?", r"(global|nonlocal) \w+"
@@ -104,22 +123,25 @@ class File:
             else:
                 moved += r"[ \t\f]*" + re.escape(self.lines[line - 1].lstrip(" \t\f").rstrip("\r\n")) + end
 
-        leading = rf"{receiver}(, |(?=\)))(?![^)]*\b{receiver}\b)" if receiver else ""
         helper = (
             (f"{indent}{decorator}{end}" if decorator else "")
-            + rf"{indent}(async )?def helper\({leading}(?P<parameters>{names})\):{end}"
+            + rf"{indent}(async )?def helper\((?P<parameters>.*)\):{end}"
             rf"({indent}{deeper}{declaration}{end})*{moved}({indent}{deeper}return {names}{end})?"
             + end * (1 if indent else 2)
         )
         jump = rf"(return( value)?|break|continue){end}"
         call = (
             rf"({call_indent}{declaration}{end})*"
-            rf"{call_indent}(return |{names} = )?(await )?{re.escape(callee)}\((?P=parameters)\){end}"
+            rf"{call_indent}(return |{names} = )?(await )?{re.escape(callee)}\((?P<arguments>{names})\){end}"
             rf'({call_indent}if outcome == "\w+":{end}{call_indent}{deeper}{jump})*({call_indent}{jump})?'
         )
         parts = self.lines[: top - 1], self.lines[top - 1 : first - 1], self.lines[last:]
         above, between, below = (re.escape("".join(part)) for part in parts)
         return self.mark + above + helper + between + call + below
+
+
+def scope_nodes(node):
+    return ast.walk(node) if isinstance(node, (*FUNCTIONS, ast.ClassDef)) else []
 
 
 def first_line(statement):
