@@ -1,10 +1,11 @@
-"""Finds the types that a function gives its variables."""
+"""Finds the types that a function gives its variables, and what each would do in a helper's header."""
 import ast
 
+from class_body import last_name
 from layout import end_of, start_of
-from scopes import parameters
+from scopes import is_private, parameters
 from stet import Annotation
-from surroundings import own_statements
+from surroundings import identifiers, own_statements
 
 
 class Annotations:
@@ -13,16 +14,48 @@ class Annotations:
     def __init__(self, layout):
         self.layout = layout
 
-    def describe(self, scope, spellings):
-        """Lists those of a function's parameters and of its own statements, in the order of the text."""
-        statements = own_statements(scope.node.body, ast.AnnAssign)
-        found = [(each.arg, each.annotation) for each in parameters(scope.node.args) if each.annotation]
-        found += [(each.target.id, each.annotation) for each in statements if isinstance(each.target, ast.Name)]
-        found.sort(key=lambda pair: (pair[1].lineno, pair[1].col_offset))
-        return [Annotation(spelled(scope, name, spellings), self.text(node)) for name, node in found]
+    def describe(self, scope, home, spellings):
+        """Lists those of a function's parameters and of its own statements, in the order of the text.
 
-    def text(self, node):
-        return self.layout.between(start_of(node), end_of(node)) if node.lineno == node.end_lineno else None
+        The helper is defined just above `home`. A parameter's annotation belongs to the scope around its function.
+        """
+        statements = own_statements(scope.node.body, ast.AnnAssign)
+        found = [(each.arg, each.annotation, scope.parent) for each in parameters(scope.node.args) if each.annotation]
+        found += [(each.target.id, each.annotation, scope) for each in statements if isinstance(each.target, ast.Name)]
+        found.sort(key=lambda each: (each[1].lineno, each[1].col_offset))
+        return [
+            Annotation(
+                variable=spelled(scope, name, spellings),
+                text=self.layout.between(start_of(node), end_of(node)) if node.lineno == node.end_lineno else None,
+                keeps_meaning=keeps_meaning(node, origin, home.parent, leaves_class=home is not scope),
+            )
+            for name, node, origin in found
+        ]
+
+
+def keeps_meaning(annotation, origin, place, leaves_class):
+    """True if each name in it means the same in the scope `place` as in the scope `origin`."""
+    nodes = parts(annotation)
+    names = [name for node in nodes for name in identifiers(node)]
+    if leaves_class and any(is_private(name) or name in ("Self", "__class__") for name in names):
+        return False
+    variables = [origin.mangle(node.id) for node in nodes if isinstance(node, ast.Name)]
+    return all(origin.owner_of(name) is place.owner_of(name) for name in variables)
+
+
+def parts(node):
+    """Lists an annotation's nodes, with those of each string that stands for a type."""
+    match node:
+        case ast.Constant(value=str()):
+            try:
+                return parts(ast.parse(f"({node.value}\n)", mode="eval").body)
+            except (SyntaxError, ValueError, RecursionError, MemoryError):  # It's prose, and names nothing.
+                return []
+        case ast.Subscript() if last_name(node.value) == "Literal":
+            return list(ast.walk(node))
+        case ast.Subscript(slice=ast.Tuple(elts=[first, *metadata])) if last_name(node.value) == "Annotated":
+            return parts(first) + [part for each in [node.value, *metadata] for part in ast.walk(each)]
+    return [node] + [part for child in ast.iter_child_nodes(node) for part in parts(child)]
 
 
 def starred_parameters(scope, spellings):

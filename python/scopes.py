@@ -49,6 +49,18 @@ class Scope:
     def is_local(self, mangled):
         return mangled in self.names and is_local(self.table.lookup(mangled))
 
+    def owner_of(self, mangled):
+        """Gives the scope whose variable this scope's own code means by a name. A built-in is the module's."""
+        scope = self
+        while scope.parent:
+            if (scope is self or isinstance(scope.node, FUNCTIONS)) and mangled in scope.names:
+                if scope.is_local(mangled):
+                    return scope
+                if scope.table.lookup(mangled).is_declared_global():
+                    break
+            scope = scope.parent
+        return self.module
+
     def is_builtin(self, name):
         """True if nothing in the file can hide the built-in with this name."""
         return not self.hides_builtin(name) and not self.module.has_star_import

@@ -10,5 +10,5 @@ fn type_of(function: Function, name: Str) -> Text? {
   if function.starred_parameters.has(name) { return none }
 
   first = try function.annotations.first_where(each => each.variable == name)
-  first.text
+  if first.keeps_meaning { first.text } else { none }
 }

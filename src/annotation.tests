@@ -57,3 +57,47 @@ test "a private variable has its type, by either spelling" {
   expect declared(file, :method, "__x") == "__x: int"
   expect declared(file, :function, "_C__x") == "_C__x: int"
 }
+
+test "a type that uses one of the function's own names is left out, though a global has that name" {
+  binding = each("class T: pass", "from m import T", "T = str", "def g(): pass| del T")
+  type_text = each("T", "T.Item", "list[T]", "'T'", "list[' T']", "Annotated['T', 1]", "Literal[T]")
+  expect declared("T = int|def f():| {binding}| x: {type_text} = 1| x: int|> x") == "x"
+}
+
+test "so is one that uses a global, where the helper would see another variable" {
+  expect declared("T = int|def g(T):| def f():|  global T|  x: T = 1|>  x") == "x"
+}
+
+test "a parameter's type doesn't see the function's own names" {
+  expect declared("T = int|def f(x: T, T):|> x") == "x: T"
+}
+
+test "a string that isn't a type names nothing" {
+  type_text = each("Literal['a']", "t.Annotated[int, 'a']", "'a b'", "'a\\0'")
+  expect declared("import typing as t|from typing import Literal|def f(a):| x: {type_text}|> x")
+    == "x: {type_text}"
+}
+
+test "the class's names go with a parameter's type only if the helper is a method" {
+  (name, type_text) = each(("T", "T"), ("T", "'T'"), ("__T", "__T"), ("list", "list[int]"))
+  file = "T = int|class C:| {name} = str| def m(self, x: {type_text}):|>  x"
+  expect declared(file) == "x"
+  expect declared(file, :method) == "x: {type_text}"
+}
+
+test "they hide the names in a statement's type only if the helper is a method" {
+  file = "T = int|class C:| def m(self):|  x: T = 1|>  x| T = str"
+  expect declared(file) == "x: T"
+  expect declared(file, :method) == "x"
+}
+
+test "`Self` and private names need their class" {
+  type_text = each("Self", "t.Self", "list['Self']", "__T", "t.__T", "'__class__'")
+  file = "class C:| def m(self, x: {type_text}):|>  x"
+  expect declared(file) == "x"
+  expect declared(file, :method) == "x: {type_text}"
+}
+
+test "a helper inside a function sees that function's names" {
+  expect declared("def g():| class T: pass| def f():|  x: T = 1|>  x") == "x: T"
+}

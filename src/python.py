@@ -94,7 +94,7 @@ def describe(scope, layout, methods, annotations, described):
         body=Span(layout.span(node.body[0]).first, layout.span(node).last),
         blocks=layout.blocks(node.body),
         variables=[spellings.get(name, name) for name in lowering.variables],
-        annotations=annotations.describe(scope, spellings),
+        annotations=annotations.describe(scope, home, spellings),
         starred_parameters=starred_parameters(scope, spellings),
         steps=lowering.steps,
         root=root,

@@ -103,7 +103,8 @@ pub type DistinctNames = List<Text> where every at, name in it { not it[..at].ha
 // A type that a function gives one of its variables, as a parameter or in a statement.
 pub data Annotation {
   variable: Text,
-  text: Text?,  // if it's all on one line
+  text: Text?,          // if it's all on one line
+  keeps_meaning: Bool,  // Its names mean the same in a helper's header.
 }
 
 // What a helper is to be.
