@@ -3,6 +3,7 @@ import ast
 
 from class_body import last_name
 from layout import end_of, start_of
+from rehearsal import Rehearsal
 from scopes import is_private, parameters
 from stet import Annotation
 from surroundings import identifiers, own_statements
@@ -11,8 +12,8 @@ from surroundings import identifiers, own_statements
 class Annotations:
     """Describes one file's annotations."""
 
-    def __init__(self, layout):
-        self.layout = layout
+    def __init__(self, module, layout):
+        self.layout, self.rehearsal = layout, Rehearsal(module)
 
     def describe(self, scope, home, spellings):
         """Lists those of a function's parameters and of its own statements, in the order of the text.
@@ -23,14 +24,19 @@ class Annotations:
         found = [(each.arg, each.annotation, scope.parent) for each in parameters(scope.node.args) if each.annotation]
         found += [(each.target.id, each.annotation, scope) for each in statements if isinstance(each.target, ast.Name)]
         found.sort(key=lambda each: (each[1].lineno, each[1].col_offset))
-        return [
-            Annotation(
-                variable=spelled(scope, name, spellings),
-                text=self.layout.between(start_of(node), end_of(node)) if node.lineno == node.end_lineno else None,
-                keeps_meaning=keeps_meaning(node, origin, home.parent, leaves_class=home is not scope),
-            )
-            for name, node, origin in found
-        ]
+        described = []
+        for name, node, origin in found:
+            text = self.layout.between(start_of(node), end_of(node)) if node.lineno == node.end_lineno else None
+            is_kept = keeps_meaning(node, origin, home.parent, leaves_class=home is not scope)
+            runs_anyway = origin is not scope and is_always_defined(scope, home)
+            is_harmless = bool(text) and is_kept and self.rehearsal.is_harmless(node, text, home, runs_anyway)
+            described.append(Annotation(spelled(scope, name, spellings), text, is_kept, is_harmless))
+        return described
+
+
+def is_always_defined(scope, home):
+    """False for a method that's under an `if` or the like, inside the class `home`."""
+    return scope is home or scope.node in scope.parent.node.body and is_always_defined(scope.parent, home)
 
 
 def keeps_meaning(annotation, origin, place, leaves_class):

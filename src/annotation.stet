@@ -10,5 +10,16 @@ fn type_of(function: Function, name: Str) -> Text? {
   if function.starred_parameters.has(name) { return none }
 
   first = try function.annotations.first_where(each => each.variable == name)
-  if first.keeps_meaning { first.text } else { none }
+  text = try first.text
+  if not first.keeps_meaning { return none }
+
+  // Python runs a header's annotations. A string does nothing, and a type checker reads it the
+  // same.
+  if first.is_harmless { text } else { quoted(text) }
+}
+
+// Writes a Python string whose value is this line of text.
+fn quoted(text: Str) -> Text {
+  escaped = text.replace("\\", "\\\\")
+  if text.has('"') { "'{escaped.replace("'", "\\'")}'" } else { "\"{escaped}\"" }
 }

@@ -2,9 +2,11 @@ import ./python { Form }
 import ./samples
 import ./selection
 
-// Declares x for the function that has the range. The file's lines are separated by `|`.
+// Declares x for the function that has the range. The file's lines are separated by `|`, apart from
+// Python's own, which has a space on each side.
 fn declared(file: Str, form: Form = :function, name: Str = "x") -> Text {
-  lines = file.split('|').map(line => if line.starts_with(">") { "{line}\n" } else { " {line}\n" })
+  text = file.replace("|", "\n").replace(" \n ", " | ")
+  lines = text.lines().map(line => if line.starts_with(">") { "{line}\n" } else { " {line}\n" })
   (source, span) = samples.parse(lines.join(""), form)
   declare(source.outline.functions[selection.select(source, span).function], [name])[0]
 }
@@ -74,7 +76,7 @@ test "a parameter's type doesn't see the function's own names" {
 
 test "a string that isn't a type names nothing" {
   type_text = each("Literal['a']", "t.Annotated[int, 'a']", "'a b'", "'a\\0'")
-  expect declared("import typing as t|from typing import Literal|def f(a):| x: {type_text}|> x")
+  expect declared("from __future__ import annotations|def f(a):| x: {type_text}|> x")
     == "x: {type_text}"
 }
 
@@ -100,4 +102,92 @@ test "`Self` and private names need their class" {
 
 test "a helper inside a function sees that function's names" {
   expect declared("def g():| class T: pass| def f():|  x: T = 1|>  x") == "x: T"
+}
+
+// Declares x, whose type comes from a statement of a function that follows these lines.
+fn after(above: Str, type_text: Str) -> Text {
+  declared("{above}|def f():| x: {type_text} = 1|> x")
+}
+
+test "a name that's sure to be set above the helper needs no quotes" {
+  above = each(
+    "class T: pass",
+    "from m import T",
+    "import T.u",
+    "a, T = g()",
+    "T: type = int|T = str",
+    "if a: T = int|else: from m import T",
+    "try: from m import T|except E: T = int",
+  )
+  expect after(above, "T") == "x: T"
+  expect declared("if a:| class T: pass| def f():|  x: T = 1|>  x") == "x: T"
+  expect declared("def g(T):| def f():|  x: T = 1|>  x") == "x: T"
+}
+
+test "any other is put in quotes, since a statement's annotation never ran" {
+  above = each(
+    "pass",
+    "T: type",
+    "from m import *",
+    "if TYPE_CHECKING: from m import T",
+    "try: from m import T|except E: T = int|except F: pass",
+    "with g(): from m import T",
+    "for T in a: pass",
+    "T = int|del T",
+    "T = int|try: g()|except E as T: pass",
+    "def g():| global T| T = int",
+  )
+  expect after(above, "T") == "x: \"T\""
+}
+
+test "so is one that's only set further down" {
+  name = each("T", "int")
+  expect declared("def f():| x: {name} = 1|> x|class {name}: pass") == "x: \"{name}\""
+  expect declared("{name} = str|def g():| def f():|  x: {name} = 1|>  x| {name} = bytes")
+    == "x: \"{name}\""
+}
+
+test "so is the method's own class" {
+  expect declared("class C:| def m(self):|  x: C = self|>  x", each(Form.all)) == "x: \"C\""
+}
+
+test "a parameter's type ran already, so it's copied unless it might have an effect" {
+  type_text = each("T", "u.T[a, -1]", "Literal[1 + 2]")
+  expect declared("class C:| def m(self, x: {type_text}):|>  x", each(Form.all)) == "x: {type_text}"
+  expect declared("def f(x: Annotated[int, g()]):|> x") == "x: \"Annotated[int, g()]\""
+}
+
+test "it's quoted if the method may never be defined, or its name may be set on the way there" {
+  file = "class C:| if a:|  def m(self, x: T):|>   x"
+  expect declared(file) == "x: \"T\"" and declared(file, :method) == "x: T"
+  expect declared("def f(a=(T := int), x: T = 1):|> x") == "x: \"T\""
+  expect declared("class C:| global T| T = int| def m(self, x: T):|>  x") == "x: \"T\""
+}
+
+test "nothing needs quotes in a file whose annotations never run" {
+  type_text = each("T", "m.T[g()]")
+  expect after("'''A module.'''|from __future__ import division, annotations", type_text)
+    == "x: {type_text}"
+}
+
+test "a type with strings in it is quoted so that it reads the same" {
+  expect after("pass", "T['a']") == `x: "T['a']"`
+  expect after("pass", `T["a"]`) == `x: 'T["a"]'`
+  expect after("pass", `T["a's\n"]`) == `x: 'T["a\'s\\n"]'`
+}
+
+test "a type that's nested too deeply for a header is quoted" {
+  deep = "T[".repeat(200) + "T" + "]".repeat(200)
+  expect after("from __future__ import annotations", deep) == "x: \"{deep}\""
+}
+
+test "`[]` and `|` need no quotes where they work on built-ins" {
+  type_text = each("None", "list[T]", "dict[str, tuple[T, ...]]", "type['U']", "list[T] | None")
+  expect after("from m import T", type_text) == "x: {type_text}"
+}
+
+test "they do where they fail, or might" {
+  type_text = each("T[int]", "T | None", "T.U", "map[int]", "'T' | None", "list[U]", "T()")
+  expect after("from m import T", type_text) == "x: \"{type_text}\""
+  expect after(each("list = 1", "from m import *"), "list[int]") == "x: \"list[int]\""
 }

@@ -72,7 +72,7 @@ def describe_module(source, form):
         raise InvalidSource(error.lineno, error.msg) from None
     module = Scope.of_module(tree, source)
     methods = Methods(tree) if form == Form.method else None
-    annotations = Annotations(layout)
+    annotations = Annotations(module, layout)
     functions = {}
     for scope in module.functions():
         functions[scope] = describe(scope, layout, methods, annotations, functions)

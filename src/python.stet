@@ -105,6 +105,7 @@ pub data Annotation {
   variable: Text,
   text: Text?,          // if it's all on one line
   keeps_meaning: Bool,  // Its names mean the same in a helper's header.
+  is_harmless: Bool,    // There it's sure to raise nothing and change nothing.
 }
 
 // What a helper is to be.
