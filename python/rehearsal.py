@@ -7,7 +7,7 @@ import functools
 
 from layout import DEFINITIONS, FUNCTIONS, bodies
 from scopes import binds, bound_names, is_private, mangle, parameters
-from stand_ins import FAILED, UNKNOWN, try_out
+from stand_ins import FAILED, builtin_stand_in, global_stand_ins, try_out
 
 # What a type is made of. Anything else, such as a call, might have an effect.
 PLAIN_NODES = (ast.Name, ast.Constant, ast.Attribute, ast.Subscript, ast.Slice, ast.Starred, ast.Tuple, ast.List,
@@ -39,7 +39,8 @@ class Rehearsal:
         return try_out(node, lambda name: self.stand_in(names[name], home)) is not FAILED
 
     def stand_in(self, name, home):
-        return getattr(builtins, name) if home.parent.is_builtin(name) else UNKNOWN
+        is_global = home.parent.owner_of(name) is self.module and name in self.module.bound_globals
+        return self.globals[name] if is_global and name in self.globals else builtin_stand_in(home.parent, name)
 
     def fits_in_header(self, text):
         """A header adds one more level of brackets, and Python has a limit."""
@@ -57,6 +58,10 @@ class Rehearsal:
         if owner not in self.set_spans:
             self.set_spans[owner] = set_spans(owner)
         return name not in self.deleted and any(home.node.lineno in span for span in self.set_spans[owner][name])
+
+    @functools.cached_property
+    def globals(self):
+        return global_stand_ins(self.module, self.set_in_passing)
 
     @functools.cached_property
     def set_in_passing(self):

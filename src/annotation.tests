@@ -191,3 +191,52 @@ test "they do where they fail, or might" {
   expect after("from m import T", type_text) == "x: \"{type_text}\""
   expect after(each("list = 1", "from m import *"), "list[int]") == "x: \"list[int]\""
 }
+
+const known = "import collections.abc, datetime, threading, typing as t|from decimal import Decimal"
+  + "|from collections.abc import Callable|from typing import Dict, Literal, Optional"
+  + "|class Plain(B): pass|@dataclass(frozen=True)|class Row: pass|@wrap|class Wrapped: pass"
+  + "|Rows = list[Row]|Pair = (int, int)|Other = make()"
+
+test "the usual standard types, and the file's own classes and aliases, need no quotes" {
+  type_text = each(
+    "Optional[Decimal]",
+    "t.List[Other]",
+    "Dict[str, 'Later']",
+    "Literal['a', -1]",
+    "Callable[[int], None]",
+    "collections.deque[Wrapped]",
+    "datetime.date | Decimal | None",
+    "Plain | Row",
+    "Rows | None",
+  )
+  expect after(known, type_text) == "x: {type_text}"
+}
+
+test "they do if they're misused, and so does what isn't known" {
+  type_text = each(
+    "Dict[str]",
+    "Optional[Pair]",
+    "Optional['a b']",
+    "Decimal[2]",
+    "Plain[int]",
+    "Plain.Inner",
+    "datetime.missing",
+    "collections.abc.Mapping",
+    "threading.Lock | None",
+    "Wrapped | None",
+    "Other | None",
+  )
+  expect after(known, type_text) == "x: \"{type_text}\""
+}
+
+test "a standard name isn't trusted if the file may give it another value" {
+  above = each(
+    "from .typing import List",
+    "from typing import List|from m import *",
+    "from typing import List|if a: List = 1",
+    "from typing import List|def g():| global List| List = 1",
+  )
+  expect after(above, "List[int]") == "x: \"List[int]\""
+  expect declared("from typing import List|def g(List):| def f():|  x: List[int] = 1|>  x")
+    == "x: \"List[int]\""
+}
