@@ -179,10 +179,10 @@ def verdict(sample, options):
     return "same" if before == after else f"{before} became {after}"
 
 
-def count_failures(family, pool, options=()):
+def count_failures(family, pool, options=(), allowed=("same", "refused")):
     samples = list(family())
     verdicts = list(pool.map(verdict, samples, repeat(options)))
-    failures = [f"{each}, in:\n{sample}" for sample, each in zip(samples, verdicts) if each not in ("same", "refused")]
+    failures = [f"{each}, in:\n{sample}" for sample, each in zip(samples, verdicts) if each not in allowed]
     if "same" not in verdicts:
         failures.append("no range was extracted")
     tally = f"{verdicts.count('same')} the same, {verdicts.count('refused')} refused, {len(failures)} wrong"

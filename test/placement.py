@@ -1,6 +1,7 @@
 """Says, from SPEC.md and NOTES.md alone, which ranges are whole and what a patched file looks like.
 
-It shares no code with the command. It's for behavior.py's programs, whose helper is named `helper`.
+It shares no code with the command. It's for behavior.py's programs, whose helper is named `helper`,
+and whose only undefined type is `Missing`.
 """
 import ast
 import io
@@ -93,7 +94,10 @@ class File:
         statements = [each for each in ast.walk(function) if isinstance(each, ast.AnnAssign) and each not in inner]
         given += [each.annotation for each in statements if ast.unparse(each.target) == name]
         first = min(given, key=lambda each: (each.lineno, each.col_offset), default=None)
-        return f"{name}: {ast.unparse(first)}" if first and first.lineno == first.end_lineno else name
+        if not first or first.lineno != first.end_lineno:
+            return name
+        text, is_postponed = ast.unparse(first), "from __future__ import annotations" in "".join(self.lines)
+        return f'{name}: "{text}"' if text == "Missing" and not is_postponed else f"{name}: {text}"
 
     def is_patched(self, first, last, text):
         """True if the text has the right shape, and the helper's header declares just what its call passes."""
