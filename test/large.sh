@@ -28,3 +28,13 @@ grep -q 'can be extracted is 3005-3005$' err
 awk 'BEGIN { for (i = 0; i < 2000; i++) printf "class C%d(B):\n  @staticmethod\n  def m(a):\n    a.x%d()\n", i, i }' > classes.py
 "$PROGRAM" --method classes.py 8000 part > out
 grep -qxF '+    C1999.part(a)' out
+
+# Every variable has a type, and each type is an alias that's defined at the top of the file.
+awk 'BEGIN {
+  for (i = 0; i < 3000; i++) printf "T%d = list[int]\n", i
+  print "def f():"
+  for (i = 0; i < 3000; i++) printf "    v%d: T%d | None = g()\n", i, i
+  printf "    g("; for (i = 0; i < 3000; i++) printf "v%d, ", i; print ")"
+}' > typed.py
+"$PROGRAM" typed.py 6002 part > out
+test "$(grep -c '^+    v\([0-9]*\): T\1 | None,$' out)" = 3000
