@@ -34,7 +34,7 @@ class Rehearsal:
 
     def is_sure_to_work(self, node, home):
         names = {part.id: home.parent.mangle(part.id) for part in ast.walk(node) if isinstance(part, ast.Name)}
-        if not all(self.is_set(name, home) for name in names.values()):
+        if not all(self.is_set(name, home) and not is_declared_below(name, home) for name in names.values()):
             return False
         return try_out(node, lambda name: self.stand_in(names[name], home)) is not FAILED
 
@@ -79,6 +79,11 @@ class Rehearsal:
         private = [name for name in names if is_private(name)]
         classes = [node for node in ast.walk(self.module.node) if isinstance(node, ast.ClassDef)] if private else []
         return names | {mangle(each.name, name) for each in classes for name in private}
+
+
+def is_declared_below(name, home):
+    """Python rejects a name that's used above its `global` or `nonlocal` statement."""
+    return home.parent.declaration_lines.get(name, 0) > home.node.lineno
 
 
 def set_spans(scope):

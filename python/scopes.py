@@ -95,6 +95,12 @@ class Scope:
         return collections.Counter(name for node in ast.walk(self.node) for name in binds(node))
 
     @functools.cached_property
+    def declaration_lines(self):
+        """Maps each name that this scope declares `global` or `nonlocal` to the last line that does."""
+        statements = [node for node in own_nodes(self.node.body) if isinstance(node, (ast.Global, ast.Nonlocal))]
+        return {self.mangle(name): statement.lineno for statement in statements for name in statement.names}
+
+    @functools.cached_property
     def definitions_in_loops(self):
         loops = [node for node in own_nodes(self.node.body) if isinstance(node, (ast.For, ast.AsyncFor, ast.While))]
         return set(definitions(loops))

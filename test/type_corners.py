@@ -45,6 +45,14 @@ def deep_types(places):
         yield future + START + places[0].replace("TYPE", "list[" * levels + "int" + "]" * levels)
 
 
+def later_declarations(places):
+    """Python rejects a name that's used above its `global` or `nonlocal` statement, as it could be in a header."""
+    futures = ["", "from __future__ import annotations\n"]
+    for place, future, statement in product(places, futures, ["global T", "global int", "nonlocal U"]):
+        inner = place.replace("TYPE", statement.split()[1]).replace("\n", "\n  ").replace("\n  >", "\n>  ")
+        yield f"{future}{START}T = int\ndef a(U):\n def b():\n  {inner}\n  {statement}\n  return f\n return b()\nf = a(int)"
+
+
 def meanings(_):
     """Each set of scopes with a T of their own. f() says if the running function has no type for x, or the right one."""
     start = (
@@ -69,6 +77,7 @@ def count_failures(family, pool, places, options):
 
 
 if __name__ == "__main__":
-    runs = product([unset_names, operators, deep_types, meanings], [(FUNCTIONS + METHODS, []), (METHODS, ["--method"])])
+    families = [unset_names, operators, deep_types, later_declarations, meanings]
+    runs = product(families, [(FUNCTIONS + METHODS, []), (METHODS, ["--method"])])
     with ProcessPoolExecutor(4) as pool:
         sys.exit(sum(count_failures(family, pool, *form) for family, form in runs) > 0)
