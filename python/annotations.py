@@ -36,7 +36,7 @@ class Annotations:
 
 def is_always_defined(scope, home):
     """False for a method that's under an `if` or the like, inside the class `home`."""
-    return scope is home or scope.node in scope.parent.node.body and is_always_defined(scope.parent, home)
+    return scope is home or scope.node in scope.parent.top_statements and is_always_defined(scope.parent, home)
 
 
 def keeps_meaning(annotation, origin, place, leaves_class):

@@ -29,8 +29,9 @@ class Rehearsal:
         return (self.is_postponed or self.is_sure_to_work(node, home)) and self.fits_in_header(text)
 
     def is_repeatable(self, node, home):
-        names = [home.parent.mangle(part.id) for part in ast.walk(node) if isinstance(part, ast.Name)]
-        return all(isinstance(part, PLAIN_NODES) for part in ast.walk(node)) and self.set_in_passing.isdisjoint(names)
+        parts = list(ast.walk(node))
+        names = [home.parent.mangle(part.id) for part in parts if isinstance(part, ast.Name)]
+        return all(isinstance(part, PLAIN_NODES) for part in parts) and self.set_in_passing.isdisjoint(names)
 
     def is_sure_to_work(self, node, home):
         names = {part.id: home.parent.mangle(part.id) for part in ast.walk(node) if isinstance(part, ast.Name)}
@@ -72,12 +73,16 @@ class Rehearsal:
     def deleted(self):
         return self.names_in((ast.Delete, ast.ExceptHandler))
 
+    @functools.cached_property
+    def all_nodes(self):
+        return list(ast.walk(self.module.node))
+
     def names_in(self, kinds):
         """Lists the names that nodes of these kinds bind or unbind anywhere in the file, as any class may mangle them."""
-        nodes = [node for node in ast.walk(self.module.node) if isinstance(node, kinds)]
+        nodes = [node for node in self.all_nodes if isinstance(node, kinds)]
         names = {name for node in nodes for name in target_names(node) + binds(node)}
         private = [name for name in names if is_private(name)]
-        classes = [node for node in ast.walk(self.module.node) if isinstance(node, ast.ClassDef)] if private else []
+        classes = [node for node in self.all_nodes if isinstance(node, ast.ClassDef)] if private else []
         return names | {mangle(each.name, name) for each in classes for name in private}
 
 

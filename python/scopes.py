@@ -95,6 +95,10 @@ class Scope:
         return collections.Counter(name for node in ast.walk(self.node) for name in binds(node))
 
     @functools.cached_property
+    def top_statements(self):
+        return set(self.node.body)
+
+    @functools.cached_property
     def declaration_lines(self):
         """Maps each name that this scope declares `global` or `nonlocal` to the last line that does."""
         statements = [node for node in own_nodes(self.node.body) if isinstance(node, (ast.Global, ast.Nonlocal))]
