@@ -78,14 +78,17 @@
 - It's left out if a name in it, even in a string, would mean something else in the helper's header:
   - a statement's annotation uses one of the function's own names, or with `--method`, one that the
     class's body binds anywhere
-  - the helper is outside the class, and the annotation uses `Self` or a private name, or is a
-    parameter's and uses a name that the class's body binds anywhere
+  - the helper is outside the class, and the annotation uses `Self`, `__class__` or a private name,
+    or is a parameter's and uses a name that the class's body binds anywhere
 - It's put in quotes unless it's known to be harmless to run where the helper is defined. That's so if:
   - the file has `from __future__ import annotations`
   - it's a parameter's, has no call or the like, and Python was about to run it anyway
   - each name in it is sure to be set by then, and each `.`, `[]` and `|` is known to work. That's
     known of built-ins, of `collections`, `collections.abc`, `datetime`, `decimal`, `fractions`,
-    `pathlib`, `re` and `typing`, and of `|` on the file's own plain classes and dataclasses.
+    `pathlib`, `re` and `typing`, of `|` on the file's own plain classes and dataclasses, and of its
+    aliases for those. After an `import *`, it's known of nothing.
+- It's also quoted if Python wouldn't compile it in the header: it has 200 levels of brackets, or a
+  name that the helper's scope declares `global` or `nonlocal` further down.
 
 ## Other rules, with `--method`
 

@@ -91,6 +91,24 @@ A few things can change that the source doesn't show, so read the patch:
   `RuntimeError`. A range isn't refused for a `StopIteration` that the source doesn't show.
 - Built-ins and `sys.exit` are taken to do what they usually do, even if they're patched at run time.
 
+## The helper's types
+
+Each parameter gets the type that your function gives its variable, as in
+`def add_order(limit: int, order):`. That's the first annotation in the text, on a parameter or in a
+statement such as `total: float = 0`. `*args`, `**kwargs` and a variable whose annotation takes more
+than one line stay bare. Defaults aren't copied, and there's no return annotation.
+
+Python runs a header's annotations, so two kinds aren't copied as they are. NOTES.md has the rules.
+
+- One that might fail or have an effect there is put in quotes, as in `order: "Order"` for a class
+  that's defined further down or imported under `TYPE_CHECKING`.
+- One whose names would mean something else there, such as a class that's local to your function, is
+  left out.
+
+Whether a type works is judged by the Python that the command was built with. An imported name inside
+brackets is taken to be a type, and a `.`, `[]` or `|` in your own header to be harmless to repeat.
+Code that reads annotations at run time sees the helper's too.
+
 ## Making the helper a method
 
 With `--method`, the helper is a method of the same class, just above the one that it came from. The
@@ -174,6 +192,13 @@ given. They say nothing about a run that crashes.
 - The helper has the `return` for each planned jump, and the one for the range's end if it needs
   one.
 
+**The helper's types** (src/annotation.stet, src/helper.stet)
+
+- A parameter's type is one that was found for its own variable, and found to mean the same in the
+  header. It's only written without quotes if it was found to be harmless there.
+- The variable's first annotation decides. If that's on one line and means the same, the parameter
+  gets it, and otherwise it stays bare. So do `*args` and `**kwargs`, as they were found.
+
 **A helper that's a method** (src/method.stet, src/plan.stet, src/helper.stet, src/main.stet)
 
 - The helper is a method if, and only if, `--method` is given, and then the range's function was
@@ -216,6 +241,8 @@ distinct names.
 - Reading FIRST-LAST, finding the names that are in use, and mangling a private one.
 - All that's found about a method and its class, that `super()` and private names mean what they did,
   and that the line about `--method` is printed whenever it's true.
+- Finding the annotations and their order, what they mean and whether they're harmless in a header,
+  how one is quoted, and that a type never gets a range refused.
 - The rest of the helper's text: its indentation, the order of its parts, the code between its
   jumps, the expression that's taken from a `return`, `async`, and `global` and `nonlocal`
   statements.
@@ -229,8 +256,9 @@ random functions, in files with comments, decorators, tabs and other code, and c
 does before and after. It checks the patched text, and each refusal of a split statement, against
 test/placement.py, which shares no code with the command. test/corners.py compares behavior in the
 same way for rarer code, such as hidden built-ins, `eval`, `StopIteration` and temporary files.
-test/method_behavior.py and test/method_corners.py do the same with `--method`. Some of python/ is only
-for Python 3.12 and later, so to test that, put such a version first on the PATH.
+test/method_behavior.py and test/method_corners.py do the same with `--method`, and
+test/type_corners.py for types. Some of python/ is only for Python 3.12 and later, so to test that,
+put such a version first on the PATH.
 
 Most calls take about a tenth of a second. The search for a suggestion never gives up, so it can be
 slow if a very long range is refused because of a variable, or can never run: up to 2 seconds for 300
