@@ -156,7 +156,8 @@ Some things can't be seen:
 
 Python's `ast` and `symtable` describe each function (src/python.py and python/), and Stet builds a
 flow graph from that and makes the decisions. The proofs take that description and that graph as
-given. They say nothing about a run that crashes.
+given, so wherever something below is "found", finding it is only tested. They don't show that the
+patched program behaves the same, and they say nothing about a run that crashes.
 
 **The range** (src/selection.stet, src/plan.stet, src/suggest.stet)
 
@@ -169,12 +170,15 @@ given. They say nothing about a run that crashes.
 
 **The plan** (src/passage.stet, src/plan.stet), for every path through the graph
 
+A result is a variable that the helper hands back. An exit is the range's end, or a `return`, `break`
+or `continue` that leaves it.
+
 - A variable that the range doesn't change is never a result.
-- A variable that the range changes, and that may be read after the range ends or jumps, is among
-  the results for that exit.
-- So is a variable that the range changes and was found to give a temporary file or folder, for each
-  end or jump after which the function may go on, whether or not it's read.
-- No change in the range is needed after an exception that leaves the range.
+- A variable that the range changes is handed back on each exit after which it may be read.
+- One that the range was found to set to a temporary file or folder is handed back on each exit after
+  which the function may go on, whether or not it's read.
+- A range is refused if an exception could leave it after it has changed a variable, and the function
+  may then need that variable.
 - A variable is a parameter if the helper may read, or hand back, the value that it had before. The
   exception is one that nothing can have set yet, and that's local to the helper too.
 - No parameter can be unset where the range begins, and no result where it's handed back.
@@ -183,10 +187,11 @@ given. They say nothing about a run that crashes.
 **The helper and its call** (src/protocol.stet, src/helper.stet)
 
 - Each result is in the helper's `return` for each exit that needs it, in the place where the call
-  unpacks it. So are the outcome and the returned value. The call assigns none of the function's
-  other variables.
+  unpacks it. So are the outcome and the returned value. On any other exit, the call may overwrite
+  that result, even if the range hadn't changed it yet. It assigns none of the function's other
+  variables.
 - The call repeats each planned `return`, `break` or `continue`, and makes no jump if the range just
-  ended. A range that ends its function only has its value passed on.
+  ended. If the range ends its function, the call may just pass on the returned value.
 - The helper's header and its call list just the planned parameters, in the same order. An ordinary
   or class method's header starts with the method's first parameter, and its call leaves that out.
 - The helper has the `return` for each planned jump, and the one for the range's end if it needs
@@ -196,8 +201,9 @@ given. They say nothing about a run that crashes.
 
 - A parameter's type is one that was found for its own variable, and found to mean the same in the
   header. It's only written without quotes if it was found to be harmless there.
-- The variable's first annotation decides. If that's on one line and means the same, the parameter
-  gets it, and otherwise it stays bare. So do `*args` and `**kwargs`, as they were found.
+- The variable's first annotation decides. If that was found to be on one line and to mean the same,
+  the parameter gets it. Otherwise the parameter stays bare.
+- A parameter that was found to be the function's `*args` or `**kwargs` stays bare.
 
 **A helper that's a method** (src/method.stet, src/plan.stet, src/helper.stet, src/main.stet)
 
@@ -210,8 +216,8 @@ given. They say nothing about a run that crashes.
 - No patch is made for a method that the class's body was found to call, or whose call a
   `__getattribute__` was found to intercept.
 - No patch is made with a name that's among the attributes that were found, as it's typed or mangled.
-- The check behind the line about `--method` only passes after it has made such a patch, for the same
-  range and name.
+- Before a refusal suggests `--method`, the command checks that it would work. That check only passes
+  once it has made a patch with `--method`, for the same range and name.
 
 **The patch** (src/main.stet, src/patch.stet, src/location.stet)
 
@@ -240,7 +246,7 @@ distinct names.
   nearest.
 - Reading FIRST-LAST, finding the names that are in use, and mangling a private one.
 - All that's found about a method and its class, that `super()` and private names mean what they did,
-  and that the line about `--method` is printed whenever it's true.
+  and that a refusal suggests `--method` just when it would work.
 - Finding the annotations and their order, what they mean and whether they're harmless in a header,
   how one is quoted, and that a type never gets a range refused.
 - The rest of the helper's text: its indentation, the order of its parts, the code between its
