@@ -116,3 +116,150 @@ give no warning.
   and the types are there for a type checker.
 - **A suggestion can be slow.** It took 15 seconds for a 600-line range that sets 300 variables, each
   under an `if`.
+
+## 2027-01-07, a second review, of a233378, with Python 3.11.7
+
+The code is the same as in the review above, whose findings aren't repeated here.
+
+Tried:
+
+- About 25 programs by hand, run before and after: signals, closed coroutines, a package's
+  `__init__.py`, star imports, metaclasses, pydantic models, locks, and a string that holds a diff.
+- About 2,900 random ranges in real functions that have `nonlocal`, `:=`, `del`, `finally`, `await` and
+  the like. None crashed. In the 2,181 patches I looked for a variable that had become a global, and
+  for a changed literal. The only find was the annotation under the gaps below.
+- Odd arguments, a full disk, 5,000 `case`s, 20,000 `or`s, 2,500 `elif`s, 1,500 inner functions, a
+  100,000-line table and 1,000 levels of inheritance. All gave the right exit code within 8 seconds.
+
+I ran no type checker, and no other version of Python.
+
+### Bugs, worst first
+
+**1. What runs after Ctrl-C ends a `while True: pass` is taken never to run, so it loses its
+variables.**
+
+```python
+def main(record):
+    log = None
+    if record:
+        log = ["started"]
+    try:
+        while True:
+            pass
+    except KeyboardInterrupt:
+        if log:
+            print("saving", log)
+main(True)
+```
+
+- Run: `extract-function m.py 3-4 start | patch -p1`, and then `timeout -s INT 1 python3 m.py`.
+- Right: `log` is handed back, and the program still prints `saving ['started']` (SPEC.md, and rules 1
+  and 2 in NOTES.md). That's what happens with `time.sleep(1)` for the `pass`. Scripts that work in
+  callbacks or threads often wait like this.
+- Got: exit 0 and no warning. The call is a bare `start(record)`, and the patched program **silently
+  saves nothing**. So it does with a `finally` for the `except`.
+- With 5-10 as the range, the helper isn't passed `log`, and Ctrl-C gives a `NameError`.
+- 9-10 is refused because "it can never run", and the suggestion is 5-10, which breaks the program.
+
+**2. In a package's `__init__.py`, the helper may take the name of a submodule that the file
+imports.**
+
+```sh
+mkdir pkg
+echo 'def split(text): return text.split()' > pkg/parse.py
+cat > pkg/__init__.py <<'END'
+def load(text):
+    from .parse import split
+    words = split(text)
+    return len(words)
+END
+extract-function pkg/__init__.py 3 parse | patch -p1
+python3 -c 'import pkg; print(pkg.load("a b"))'
+```
+
+- Right: "the name `parse` is already in use", or a program that still prints 2 (rule 1, and "The name
+  can't ... clash with a name that's in use"). The import sets `parse` in this very module, and the
+  file shows it. README.md only warns of an `import *`.
+- Got: exit 0, and then `TypeError: 'module' object is not callable`.
+- With the import at the top of the file, the helper replaces the submodule instead. Then
+  `import pkg.parse; pkg.parse.split("a b")` raises an `AttributeError` in other files.
+
+**3. If an async range catches the closing of its coroutine, the rest of the function is skipped.**
+
+```python
+import asyncio
+async def serve(log):
+    try:
+        await asyncio.sleep(0)
+    except:
+        log.append("stopped")
+    log.append("saved")
+log = []
+job = serve(log)
+job.send(None)
+job.close()
+print(log)
+```
+
+- Run: `extract-function m.py 3-6 wait | patch -p1`, and then `python3 m.py`.
+- Right: a refusal, or a program that still prints `['stopped', 'saved']` (rule 1). README.md's limits
+  don't cover it.
+- Got: exit 0, and the program prints `['stopped']`, with no error. So it does with
+  `except GeneratorExit:`. This is rare, as it takes a coroutine that's closed while it waits.
+
+**4. The helper may hide a name from an `import *` that a class's body reads as a global.**
+
+```python
+from os.path import *
+def f(a):
+    print(a)
+class Paths:
+    basename = staticmethod(basename)
+print("is", Paths.basename("a/b"))
+```
+
+- Run: `extract-function m.py 3 basename | patch -p1`, and then `python3 m.py`.
+- Right: "the name `basename` is already in use". NOTES.md says that such names aren't known "unless
+  the file reads them as globals", and line 5 does. This is rare too.
+- Got: exit 0, and the program prints `a/b` and `is None`, where it printed `is b`.
+
+**5. `--method` misses a `__getattribute__` that the file gives the class after its body.**
+
+```python
+class A:
+    def m(self):
+        return 1
+def guard(self, name):
+    if name != "m": raise AttributeError(name)
+    return object.__getattribute__(self, name)
+A.__getattribute__ = guard
+print(A().m())
+```
+
+- Run: `extract-function --method m.py 3 g | patch -p1`, and then `python3 m.py`.
+- Right: a refusal, since "a `__getattribute__` in the file ... may be asked for the helper" (NOTES.md).
+  This is the rarest.
+- Got: exit 0, and then `AttributeError: g`, where the program printed 1.
+
+### Known gaps that could hurt, for the owner to decide
+
+README.md or NOTES.md names each, or the kind of thing that it is. All but the last exit with 0 and
+give no warning.
+
+- **A file lock is silently let go.** With `lock = open("job.lock", "w")` and
+  `fcntl.flock(lock, fcntl.LOCK_EX)` as the range, `lock` isn't handed back, so the file closes and a
+  second copy of the program gets in. `take_lock` is a natural helper to ask for. In the same way,
+  `src = open(path)` and `fd = src.fileno()` give a closed descriptor, and a listener that's only in a
+  `WeakSet` disappears.
+- **A library that reads its caller's variables loses them.** A `query("limit > 1")` that looks in the
+  calling frame raises a `NameError`, since `limit` isn't passed. I saw it with a stand-in for the
+  `df.query("n > @limit")` of pandas, which isn't installed here.
+- **An annotation in the helper's body can name a type that stays behind.** After a local
+  `from decimal import Decimal`, the range `total: Decimal = 0` gives a helper in which `Decimal` is
+  undefined. It runs, but the types are there for a type checker.
+- **The helper lands between a function's `@overload` stubs and its implementation,** and with
+  `--method`, between a property's getter and its setter. It runs, but a type checker may want those
+  to be adjacent.
+- **A name that the file's coding line can't hold is slow to refuse.** With `# coding: latin-1` above
+  CPython's `_pydecimal.py`, the name `größe` took 56 seconds to get "no range in this file can be
+  extracted". `groesse` gets its patch in under a second.
