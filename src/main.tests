@@ -902,3 +902,68 @@ test "a type of several lines isn't copied" {
 
     """
 }
+
+const save_py = """
+  import asyncio
+  def rollback():
+      raise OSError("connection lost")
+  async def save(row):
+      try:
+          int(row)
+      except ValueError:
+          try:
+              await asyncio.to_thread(rollback)
+          except OSError:
+              print("rollback failed")
+          raise
+  try:
+      asyncio.run(save("x"))
+  except ValueError:
+      print("bad row")
+
+  """
+
+test "a range that awaits while an exception is being handled is refused" {
+  Fs.files["save.py"] = copy save_py.bytes
+  messages = command("save.py 8-12 clean_up")
+  expect messages.starts_with("1 can't extract lines 8-12: ") and Stdout.out == ""
+  expect messages.ends_with("|the nearest range that can be extracted is 5-12")
+}
+
+test "one that has the whole `try` isn't" {
+  Fs.files["save.py"] = copy save_py.bytes
+  expect command("save.py 5-12 check") == "0"
+  expect Stdout.out == """
+    --- a/save.py
+    +++ b/save.py
+    @@ -1,15 +1,19 @@
+     import asyncio
+     def rollback():
+         raise OSError("connection lost")
+    +async def check(row):
+    +    try:
+    +        int(row)
+    +    except ValueError:
+    +        try:
+    +            await asyncio.to_thread(rollback)
+    +        except OSError:
+    +            print("rollback failed")
+    +        raise
+    +
+    +
+     async def save(row):
+    -    try:
+    -        int(row)
+    -    except ValueError:
+    -        try:
+    -            await asyncio.to_thread(rollback)
+    -        except OSError:
+    -            print("rollback failed")
+    -        raise
+    +    await check(row)
+     try:
+         asyncio.run(save("x"))
+     except ValueError:
+
+    """
+}
