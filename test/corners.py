@@ -80,6 +80,28 @@ def stopped_iterators():
         yield start + catcher.format(f">  {first}\n>  {source}")
 
 
+def handled_exceptions():
+    """Each way to wait for something that fails, in each part of a `try`, and then look at what's being handled."""
+    start = (
+        "import contextlib, sys, types\nseen = []\n@types.coroutine\ndef fail(): yield\n"
+        "async def catch():\n try: await fail()\n except OSError: pass\n"
+        "async def stream():\n await catch()\n yield\n"
+        "class Manager:\n async def __aenter__(self): await catch()\n async def __aexit__(self, *_): pass\n"
+        "def f():\n job = g()\n job.send(None)\n try: job.throw(OSError)\n"
+        " except BaseException as error: return seen, error, error.__context__\nasync def g():\n"
+    )
+    places = [" try: 1 / 0\n except ArithmeticError:\n{}", " try: 1 / 0\n except:\n{}", " try: 1 / 0\n finally:\n{}",
+              " try: 1 / 0\n except* ArithmeticError:\n{}", " try: 1 / 0\n except KeyError: pass\n except:\n{}",
+              " try: 1 / 0\n except:\n  for _ in [1]:\n{}", " try: 1 / 0\n except:\n  try:\n{}\n  except KeyError: pass",
+              " try: 1 / 0\n finally:\n  try: pass\n  except: pass\n  else:\n{}", " try:\n{}\n except KeyError: pass",
+              " try: 1 / 0\n except:\n  async def h():\n{}\n  await h()", "> try: 1 / 0\n> except:\n{}"]
+    waits = ["await catch()", "with contextlib.suppress(OSError): await fail()", "async with Manager(): pass",
+             "async for _ in stream(): pass", "[_ async for _ in stream()]"]
+    looks = ["raise", "raise KeyError", "seen.append(sys.exc_info()[1])"]
+    for place, wait, look in product(places, waits, looks):
+        yield start + place.format(f">   {wait}\n>   {look}")
+
+
 def bindings():
     """Each statement that may make x local, inside the range or out of it, where there's a global x too."""
     forms = ["pass", "x = 1", "x += 1", "del x", "x: int", "(x): int", "(x): int = 1", "x.y: int", "y: (x := 1)",
@@ -149,8 +171,8 @@ def temporaries():
         yield start + place.format("\n".join(f">  {line}" for line in code.split("\n")))
 
 
-FAMILIES = [hidden_names, frame_lookups, class_lookups, stopped_iterators, bindings, returned_tuples,
-            comprehension_scopes, long_strings, temporaries]
+FAMILIES = [hidden_names, frame_lookups, class_lookups, stopped_iterators, handled_exceptions, bindings,
+            returned_tuples, comprehension_scopes, long_strings, temporaries]
 
 
 def ending(path):
