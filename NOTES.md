@@ -10,7 +10,7 @@
 
 ## Rules that must always hold
 
-1. The patched program does what mine did.
+1. The patched program does what mine did, also while it handles an exception.
 2. Every value that the range changes, and that's needed later, is handed back.
 3. The helper is never passed a variable that might be unset.
 4. My text outside the range is unchanged, apart from the inserted helper.

@@ -72,6 +72,9 @@ A few rules decide what you get:
   count.
 - Any `with` but the built-in `open(...)` is taken to be able to swallow an exception. That refuses
   some harmless ranges, such as one that reads a variable first set inside an earlier `with lock:`.
+- A range that awaits is refused if it's anywhere inside an `except`, `except*` or `finally` block of
+  its own function, since an async helper can lose the exception that's being handled. That refuses
+  harmless ranges too. Extract the whole `try` instead. `async for` and `async with` count as awaiting.
 - A range in a method gives a plain function. So one that needs its class, for `super()` or a private
   `__name`, is refused. If `--method` would print a patch, the refusal's last line says so.
 - A suggestion begins and ends with a statement, never with a comment or a blank line, and it's the
@@ -182,6 +185,7 @@ or `continue` that leaves it.
 - A variable is a parameter if the helper may read, or hand back, the value that it had before. The
   exception is one that nothing can have set yet, and that's local to the helper too.
 - No parameter can be unset where the range begins, and no result where it's handed back.
+- No async helper is planned for a range in what was found to be an `except` or `finally` block.
 - The plan has every jump out of the range, and every way that the helper can return.
 
 **The helper and its call** (src/protocol.stet, src/helper.stet)
@@ -237,8 +241,8 @@ distinct names.
 ## What's only tested
 
 - That the description and the graph are true to Python. That includes where statements begin and
-  end, finding the yields and the temporaries, where the function goes on, and which definition the
-  helper stands beside.
+  end, finding the yields, the awaits, the `except` and `finally` blocks and the temporaries, where
+  the function goes on, and which definition the helper stands beside.
 - That results are final when the helper returns, that closures see what they did, and the other
   refusals in NOTES.md.
 - That good ranges are accepted: a command that refused every plan would meet the claims about one.

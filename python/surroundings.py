@@ -4,7 +4,7 @@ import itertools
 
 from layout import DEFINITIONS, bodies
 from scopes import is_private
-from stet import Declaration, GroupReraise, Obstacle, ObstacleKind
+from stet import Declaration, GroupReraise, Obstacle, ObstacleKind, Span
 
 
 def obstacles(scope, as_method):
@@ -54,6 +54,12 @@ def group_reraises(scope):
         for statement in own_statements(clause.body, ast.Raise)
         if not statement.exc
     ]
+
+
+def handling_blocks(scope, layout):
+    attempts = own_statements(scope.node.body, (ast.Try, ast.TryStar))
+    blocks = [clause.body for each in attempts for clause in each.handlers] + [each.finalbody for each in attempts]
+    return [Span(layout.span(block[0]).first, block[-1].end_lineno) for block in blocks if layout.is_indented_block(block)]
 
 
 def own_statements(statements, kinds):

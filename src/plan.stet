@@ -1,7 +1,7 @@
 // Works out a helper's parameters, results and exits, or why the range can't have one.
 import ./method { Binding }
 import ./passage { Passage }
-import ./python { Exit, Form, Function, Jump, Span }
+import ./python { Exit, Form, Function, Jump, Span, is_within }
 import ./refusal { Refusal }
 import ./region { Region, departure, jump_out }
 
@@ -22,6 +22,13 @@ pub fn check_obstacles(function: Function, span: Span) {
         or obstacle.kind is :passes_super_on | :inspects_frame | :would_see_helper {
       fail Refusal.obstacle(obstacle)
     }
+  }
+}
+
+// When a failure resumes an async helper, Python doesn't show it what its caller is handling.
+pub fn check_keeps_exception(function: Function, span: Span) {
+  if awaits(function, span) and function.handling_blocks.any(block => block.has(span.first)) {
+    fail Refusal.loses_exception
   }
 }
 
@@ -46,6 +53,11 @@ pub fn plan(function: Function, region: Region, form: Form = :function) -> Plan 
     }
   }
 
+  // An async helper is never called while its function is handling an exception.
+  claim if succeeds and result.is_async {
+    every block in function.handling_blocks { not is_within(region.span, block) }
+  }
+
   // No way out of the range is overlooked.
   claim if succeeds {
     every node in 0..region.graph.nodes.size {
@@ -64,7 +76,7 @@ pub fn plan(function: Function, region: Region, form: Form = :function) -> Plan 
   if region.entries.is_empty() { fail Refusal.never_runs }
 
   // Python turns a StopIteration that leaves a coroutine into a RuntimeError.
-  is_async = function.await_lines.any(line => region.span.has(line))
+  is_async = awaits(function, region.span)
   if is_async and expects_stop_iteration(function, region.span) {
     fail Refusal.hides_stop_iteration
   }
@@ -88,6 +100,7 @@ pub fn plan(function: Function, region: Region, form: Form = :function) -> Plan 
     }
   }
 
+  check_keeps_exception(function, region.span)
   Plan {
     passages,
     exits: Exit.all.filter(exit => region.departures.has(exit)),
@@ -95,6 +108,10 @@ pub fn plan(function: Function, region: Region, form: Form = :function) -> Plan 
     is_async,
     binding,
   }
+}
+
+fn awaits(function: Function, span: Span) -> Bool {
+  function.await_lines.any(line => span.has(line))
 }
 
 // True if there's a sign that a StopIteration may leave the range, and be seen by the function.

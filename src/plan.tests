@@ -114,6 +114,29 @@ test "nor can it if the handler doesn't name it, but the range plainly raises it
   expect verdict("{above}   next(p)\n>  await p\n{below}") == "ok"
 }
 
+// The same for the body of `async def f(p)`.
+fn async_verdict(body: Str) -> Text { verdict(" async" + samples.function(body)) }
+
+test "a range that awaits is refused at any depth in an `except` or a `finally`" {
+  clause = each("except:", "except E as e:", "except* E:", "except E: pass|except F:", "finally:")
+  body = each("> await p", " g()|> async with p: pass", " try:|>  await p| except E: pass")
+  expect async_verdict("try: g()|{clause}|{body}")
+    == "it awaits in an `except` or `finally` block, which might lose the exception"
+}
+
+test "it isn't if it's elsewhere in the `try`, has all of it, or doesn't await itself" {
+  body = each(
+    "try:|> await p|except E: await p|finally: await p",
+    "try: g()|except E: pass|else:|> await p",
+    "try: g()|finally:| pass|>await p",
+    ">try: g()|>except E:|> await p|>finally: await p",
+    "try: g()|except E:| await p|> raise",
+    "try: g()|except E:|> async def h(): await p",
+  )
+  expect async_verdict(body) == "ok"
+  expect verdict(samples.function("try: g()|except E:| async def h():|>  await p")) == "ok"
+}
+
 test "a bare `raise` stays with its `except*`" {
   expect verdict(samples.function("try: g()|except* E:|> if p: raise"))
     == "the `raise` on line 4 has to stay with its `except*`"

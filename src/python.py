@@ -103,6 +103,7 @@ def describe(scope, layout, methods, annotations, described):
         stop_lines=lowering.stop_lines,
         super_lines=lowering.super_lines,
         catchers=lowering.catchers,
+        handling_blocks=surroundings.handling_blocks(scope, layout),
         group_reraises=surroundings.group_reraises(scope),
         declarations=surroundings.declarations(scope, spellings),
         nearby_names=scope.nearby_names,

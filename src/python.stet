@@ -158,6 +158,7 @@ pub data Function {
   stop_lines: List<LineNumber>,   // where it plainly may raise StopIteration, as `next(items)` does
   super_lines: List<LineNumber>,  // where `super()` would read its first parameter
   catchers: List<Catcher>,
+  handling_blocks: List<Span>,  // its own `except`, `except*` and `finally` blocks
   group_reraises: List<GroupReraise>,
   declarations: List<Declaration>,
 

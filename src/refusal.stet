@@ -9,6 +9,7 @@ pub type Refusal =
   | splits_statement
   | never_runs
   | hides_stop_iteration
+  | loses_exception
   | regroups_exception(line: Size)
   | obstacle(Obstacle)
   | method(Objection)
@@ -26,6 +27,8 @@ pub fn Refusal.reason(self) -> Text {
     :never_runs => "it can never run"
     :hides_stop_iteration =>
       "an async helper couldn't pass StopIteration to the code that catches it"
+    :loses_exception =>
+      "it awaits in an `except` or `finally` block, which might lose the exception"
     :regroups_exception(line) => "the `raise` on line {line} has to stay with its `except*`"
     :obstacle(obstacle) => "line {obstacle.line} {obstacle.kind.reason}"
     :method(objection) => objection.reason
@@ -43,7 +46,7 @@ pub fn Refusal.depends_on_place(self) -> Bool {
     :obstacle(obstacle) => obstacle.kind is :uses_super | :private_name | :would_see_helper
     :method(_) | :changes_super(_) | :would_not_compile(_) => true
     :no_statements | :outside_function | :splits_statement | :never_runs => false
-    :hides_stop_iteration | :regroups_exception(_) | :variable(_, _) | :mixed_indentation(_) =>
-      false
+    :hides_stop_iteration | :loses_exception | :regroups_exception(_) => false
+    :variable(_, _) | :mixed_indentation(_) => false
   }
 }

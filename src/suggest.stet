@@ -85,6 +85,7 @@ fn Search.can_extract(edit self, source: Source, candidate: Selection, name: Str
 
   function = source.outline.functions[candidate.function]
   plan.check_obstacles(function, candidate.code) catch _ { return false }
+  plan.check_keeps_exception(function, candidate.code) catch _ { return false }
   if source.is_in_use(function, name) {
     @ruled_out.add(candidate.function)
     return false
