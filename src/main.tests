@@ -967,3 +967,81 @@ test "one that has the whole `try` isn't" {
 
     """
 }
+
+const wait_py = """
+  def main(record):
+      log = None
+      if record:
+          log = ["started"]
+      try:
+          while True:
+              pass
+      except KeyboardInterrupt:
+          if log:
+              print("saving", log)
+  main(True)
+
+  """
+
+test "a variable that's needed after Ctrl-C is handed back" {
+  Fs.files["wait.py"] = copy wait_py.bytes
+  expect command("wait.py 3-4 start") == "0"
+  expect Stdout.out == """
+    --- a/wait.py
+    +++ b/wait.py
+    @@ -1,7 +1,12 @@
+    +def start(record, log):
+    +    if record:
+    +        log = ["started"]
+    +    return log
+    +
+    +
+     def main(record):
+         log = None
+    -    if record:
+    -        log = ["started"]
+    +    log = start(record, log)
+         try:
+             while True:
+                 pass
+
+    """
+}
+
+test "a variable that's needed after Ctrl-C is passed" {
+  Fs.files["wait.py"] = copy wait_py.bytes
+  expect command("wait.py 5-10 idle") == "0"
+  expect Stdout.out == """
+    --- a/wait.py
+    +++ b/wait.py
+    @@ -1,11 +1,15 @@
+    +def idle(log):
+    +    try:
+    +        while True:
+    +            pass
+    +    except KeyboardInterrupt:
+    +        if log:
+    +            print("saving", log)
+    +
+    +
+     def main(record):
+         log = None
+         if record:
+             log = ["started"]
+    -    try:
+    -        while True:
+    -            pass
+    -    except KeyboardInterrupt:
+    -        if log:
+    -            print("saving", log)
+    +    idle(log)
+     main(True)
+
+    """
+}
+
+test "what runs after Ctrl-C can be extracted" {
+  clause = each("except KeyboardInterrupt", "finally")
+  Fs.files["wait.py"] = concat([wait_py.replace("except KeyboardInterrupt", clause)])
+  expect command("wait.py 9-10 save") == "0" and Stdout.out.contains("+        save(log)\n")
+}
