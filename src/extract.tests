@@ -226,3 +226,29 @@ test "an attribute doesn't take the name of `outcome` or `value`" {
   sample = " class C:\n  def m(self):\n>  if self.outcome: return self.value\n   g()\n"
   expect patched(sample, :method).contains("outcome, value = self.part()")
 }
+
+// Gives the patched text, or the reason why there's none.
+fn answer(text: Str, range: Span) -> Text {
+  source = Source.parse(text)
+  {
+    chosen = selection.select(source, range)
+    extract(source, Graph.of(source.outline.functions[chosen.function]), chosen, "part")
+      .patched_text()
+  } catch Refusal(refusal) {
+    refusal.reason()
+  }
+}
+
+test "every range gets the same answer whether a loop is idle or sleeps" {
+  turn = each("WAIT", "x = 2|WAIT", "WAIT|continue", "try: y = 1|except: pass|WAIT")
+  ending = each("except KeyboardInterrupt:", "except* KeyboardInterrupt:", "finally:")
+  body = "x = 0|if p: x = 1|try:| while True:|  {turn.replace("|", "|  ")}|{ending}| g(x)|g(x)"
+  text = "def f(p):\n {body.replace("|", "\n ")}\n"
+  (idle, asleep) = (text.replace("WAIT", "pass  # idle"), text.replace("WAIT", "time.sleep(1)"))
+  for first in 2..=text.count("\n") {
+    for last in first..=text.count("\n") {
+      range = Span { first, last }
+      expect answer(idle, range) == answer(asleep, range).replace("time.sleep(1)", "pass  # idle")
+    }
+  }
+}

@@ -102,6 +102,25 @@ def handled_exceptions():
         yield start + place.format(f">   {wait}\n>   {look}")
 
 
+def interrupts():
+    """Each way to wait for Ctrl-C with no call, under each thing that goes on after it, with each part as the range."""
+    start = (
+        "import contextlib, signal\nseen = []\ndef f():\n signal.signal(signal.SIGVTALRM, signal.default_int_handler)\n"
+        " signal.setitimer(signal.ITIMER_VIRTUAL, 0.02)\n try: g()\n except KeyboardInterrupt: pass\n return seen\n"
+        "def g(x=0):\n"
+    )
+    loops = ["while True: pass", "while 1: ...", "while not 0: y = []", "while True: x = 2", "while True:\n if 0: break",
+             "while True:\n while True: break", "while True:\n try: pass\n except: pass",
+             "while True:\n try: continue\n finally: y = 1", "for _ in [1]:\n while True: pass"]
+    # Python 3.11 may blame the instruction above a loop, so that has to be inside the `try` too.
+    catchers = ["A x = 1\nB try:\nB  y = 0\n{}\nB except KeyboardInterrupt:\nD  seen.append(x)",
+                "A x = 1\nB try:\nB  y = 0\n{}\nB finally:\nD  seen.append(x)",
+                "B with contextlib.suppress(KeyboardInterrupt):\nA  x = 1\n{}\nD seen.append(x)"]
+    for loop, catcher, chosen in product(loops, catchers, ["A", "C", "D", "BCD"]):
+        lines = catcher.format("\n".join(f"C  {line}" for line in loop.split("\n"))).split("\n")
+        yield start + "\n".join(">" * (line[0] in chosen) + line[1:] for line in lines)
+
+
 def bindings():
     """Each statement that may make x local, inside the range or out of it, where there's a global x too."""
     forms = ["pass", "x = 1", "x += 1", "del x", "x: int", "(x): int", "(x): int = 1", "x.y: int", "y: (x := 1)",
@@ -171,8 +190,8 @@ def temporaries():
         yield start + place.format("\n".join(f">  {line}" for line in code.split("\n")))
 
 
-FAMILIES = [hidden_names, frame_lookups, class_lookups, stopped_iterators, handled_exceptions, bindings,
-            returned_tuples, comprehension_scopes, long_strings, temporaries]
+FAMILIES = [hidden_names, frame_lookups, class_lookups, stopped_iterators, handled_exceptions, interrupts,
+            bindings, returned_tuples, comprehension_scopes, long_strings, temporaries]
 
 
 def ending(path):
