@@ -10,7 +10,7 @@
 
 ## Rules that must always hold
 
-1. The patched program does what mine did, also while it handles an exception.
+1. The patched program does what mine did, also while it handles an exception or Ctrl-C.
 2. Every value that the range changes, and that's needed later, is handed back.
 3. The helper is never passed a variable that might be unset.
 4. My text outside the range is unchanged, apart from the inserted helper.
@@ -47,6 +47,7 @@
   to close. An exception that only passes out through `with open(...)` doesn't count.
 - A statement that calls `sys.exit(...)` is taken never to finish, unless the file gives the name
   `sys` another meaning anywhere. An `assert` may be skipped.
+- Any loop may raise each time that it goes round, as Ctrl-C makes it do, even `while True: pass`.
 - A lambda or a generator expression may run at any later time, unless it goes straight to a
   built-in that uses it up, such as `sum` or `sorted`, or to a string literal's `join`.
 - A range is also refused if:

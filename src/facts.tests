@@ -67,6 +67,12 @@ test "a handler may see what the `try` didn't get to set" {
   expect needed_here("a = 1\ntry:\n pass # here\n a = g()\nexcept E: print(a)") == "a"
 }
 
+test "Ctrl-C may end a loop as it goes round, but not before its first turn" {
+  expect unset_here("try:\n while True: a = 1\nfinally:\n pass # here") == ""
+  turn = each("pass", "continue")
+  expect needed_here("try:\n while True:\n  a = 1\n  {turn} # here\nfinally: g(a)") == "a"
+}
+
 test "`finally` runs on every way out, and doesn't mix them up" {
   expect unset_here("try: a = g()\nfinally: b = 1\npass # here") == ""
   expect unset_here("try: a = g()\nfinally:\n pass # here") == "a"

@@ -72,17 +72,20 @@ fn Graph.add_before(edit self, to: Size, action: Action, line: Size, exit: Exit 
   from
 }
 
+fn Graph.add_raising(edit self, next: Size, action: Action, context: Context) -> Size {
+  from = @add_before(next, action, context.line)
+  @edges.push(Edge { from, to: context.on_raise, exit: :raises })
+  from
+}
+
 // Adds a step that goes on to `next`, and returns its first node. The graph is built from the end,
 // which is also the order of edges that `reach.spread` is quickest with.
 fn Graph.add(edit self, steps: [Step], step: StepId, next: Size, context: Context) -> Size {
   line = context.line
   match steps[step] {
     :access(access, variable) => @add_before(next, :access(access, variable), line)
-    :may_raise | :close => {
-      from = @add_before(next, if steps[step] is :close { :proceed } else { :nothing }, line)
-      @edges.push(Edge { from, to: context.on_raise, exit: :raises })
-      from
-    }
+    :may_raise => @add_raising(next, :nothing, context)
+    :close => @add_raising(next, :proceed, context)
     :always_raises => @add_before(context.on_raise, :nothing, line, :raises)
     :may_be_false => {
       from = @add_before(next, :nothing, line)
@@ -112,8 +115,11 @@ fn Graph.add(edit self, steps: [Step], step: StepId, next: Size, context: Contex
     :repeat(condition, body, otherwise) => {
       head = @add_node(:nothing, line)
       on_false = @add(steps, otherwise, next, context)
-      innermost_loop = Loop { line, on_break: next, on_continue: head }
-      on_true = @add(steps, body, head, Context { ..context, innermost_loop })
+
+      // Ctrl-C may raise each time that a loop goes round, even if nothing in it can.
+      again = @add_raising(head, :nothing, context)
+      innermost_loop = Loop { line, on_break: next, on_continue: again }
+      on_true = @add(steps, body, again, Context { ..context, innermost_loop })
       first = @add(steps, condition, on_true, Context { ..context, on_false })
       @edges.push(Edge { from: head, to: first })
       head
