@@ -1045,3 +1045,12 @@ test "what runs after Ctrl-C can be extracted" {
   Fs.files["wait.py"] = concat([wait_py.replace("except KeyboardInterrupt", clause)])
   expect command("wait.py 9-10 save") == "0" and Stdout.out.contains("+        save(log)\n")
 }
+
+const load_py =
+  "def load(text):\n    from .parse import split\n    words = split(text)\n    return len(words)\n"
+
+test "in a package's `__init__.py`, the name of a module that it imports is in use" {
+  Fs.files["pkg/__init__.py"] = copy load_py.bytes
+  expect command("pkg/__init__.py 3 parse") == "2 the name `parse` is already in use"
+  expect Stdout.out == ""
+}
