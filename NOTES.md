@@ -2,11 +2,10 @@
 
 ## Open questions
 
-- **Is a type in quotes all right, where a plain copy could break the program?** The ticket asks for
-  a copy. But Python runs a header's annotations, and never those of a function's variables, so
-  `order: Order = ...` would raise a `NameError` in a header above `class Order`. Rule 1 has such a
-  type quoted, which a type checker reads the same way. One whose names would mean something else
-  beside the helper is left out, by rule 10.
+- **In a package's `__init__.py`, should every name after `from ... import` be in use?** The file
+  doesn't show whether `c` in `from a.b import c as d` is a module, and the command reads no other. So
+  `c` only counts where it could be the package's own submodule, which is the only kind that can
+  clash with a helper. Other such names stay free, as they were.
 
 ## Rules that must always hold
 
@@ -37,6 +36,9 @@
 - A `global` or `nonlocal` statement is repeated on whichever side needs it.
 - The name can't be a built-in's, start with two underscores, or clash with a name that's in use.
   Names that only an `import *` brings in aren't known, unless the file reads them as globals.
+- Without `--method`, in a file that's named `__init__.py` as it's typed or once links are followed, each
+  part of the dotted name of each module that it imports, anywhere, is in use. So is `x` in
+  `from . import x` or `from .. import x`, and in `from pkg import x` if the file's folder is pkg.
 - The nearest range is the one whose first and last lines move least in total. A tie goes to the
   longer range, and then the earlier. It may be in another function, but not one that uses the name.
 - A variable that nothing can have set yet isn't passed, so the range may read it as it did before.

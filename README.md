@@ -77,6 +77,8 @@ A few rules decide what you get:
   harmless ranges too. Extract the whole `try` instead. `async for` and `async with` count as awaiting.
 - A range in a method gives a plain function. So one that needs its class, for `super()` or a private
   `__name`, is refused. If `--method` would print a patch, the refusal's last line says so.
+- The helper's name mustn't be in use. In a package's `__init__.py`, that includes each part of the
+  name of a module that the file imports, such as `parse` after `from .parse import split`.
 - A suggestion begins and ends with a statement, never with a comment or a blank line, and it's the
   nearest such range.
 

@@ -9,6 +9,7 @@ import symtable
 import sys
 
 from layout import DEFINITIONS, FUNCTIONS, bodies, end_of, start_of
+from stet import Import
 
 # The `site` module adds these to an ordinary Python, but isn't loaded in ours.
 SITE_BUILTINS = "copyright credits exit help license quit".split()
@@ -194,6 +195,20 @@ def definitions(statements):
         else:
             for body in bodies(statement):
                 found += definitions(body)
+    return found
+
+
+def imports(statements):
+    found = []
+    for statement in statements:
+        match statement:
+            case ast.Import():
+                found += [Import(0, alias.name.split("."), []) for alias in statement.names]
+            case ast.ImportFrom(module=module):
+                parts = module.split(".") if module else []
+                found.append(Import(statement.level, parts, [alias.name for alias in statement.names]))
+        for body in bodies(statement):
+            found += imports(body)
     return found
 
 

@@ -1,7 +1,11 @@
 // Decides which folder a patch is for, and what the file is called from there.
 
 // `name` leads to the file from the working folder, or from the root if the file is outside that.
-pub data Location { name: Text, is_outside: Bool }
+pub data Location {
+  name: Text,
+  is_outside: Bool,
+  packages: List<Text> = [],  // those that it's the `__init__.py` of
+}
 
 // Both paths are real: they're absolute, with no link, `.` or `..`. Only the root ends in a slash.
 pub fn locate(file: Str, working_folder: Str?) -> Location {

@@ -16,6 +16,7 @@ import ./refusal { Refusal }
 import ./region { Region }
 import ./selection { Selection }
 import ./source { Source, is_private, text_of }
+import ./submodule
 import ./suggest
 
 // Prints a patch that turns some lines of a Python function into a helper function.
@@ -96,14 +97,22 @@ fn fits_as_method(source: Source, range: Span, name: Str) -> Bool {
 fn find_location(file: cli.File) -> Location {
   real_file = io.real_path(file.path()) catch e {
     // A pipe, such as /dev/stdin, can be read but isn't in any folder.
-    if e.reason is :missing { return Location { name: file.text(), is_outside: false } }
+    if e.reason is :missing {
+      return Location { name: file.text(), is_outside: false, packages: packages_of([file.text()]) }
+    }
+
     fail Failure.bad_input("{e}")
   }
 
   // If the working folder has no path, as when it's been removed, a file that has one isn't in it.
-  working_folder = io.real_path(".") catch _ { return location.locate(real_file, none) }
-  location.locate(real_file, working_folder)
+  working_folder: Text? = io.real_path(".") catch _ { none }
+
+  // A link may lead to an `__init__.py`, or be one. Only the end of each path matters here.
+  packages = packages_of([real_file, "{working_folder else ""}/{file.text()}"])
+  Location { ..location.locate(real_file, working_folder), packages }
 }
+
+fn packages_of(paths: [Text]) -> List<Text> { paths.filter_map(path => submodule.package_of(path)) }
 
 fn run(options: Options) {
   // **What's printed fits the file that was read, and changes only the range that was asked for.**
@@ -137,10 +146,11 @@ fn run(options: Options) {
   }
 
   text = io.read_text(options.file.path()) catch e { fail Failure.bad_input("{e}") }
+  found = find_location(options.file)
   source = {
     // A byte-order mark may clash with a coding line.
     if text.starts_with(patch.byte_order_mark) { Python.check_syntax(text) }
-    Source.parse(text.trim_prefix(patch.byte_order_mark), form)
+    Source.parse(text.trim_prefix(patch.byte_order_mark), form, found.packages)
   } catch InvalidSource(e) {
     place = if e.line is some(line) { ":{line}" } else { "" }
     fail Failure.bad_input("{options.file.text()}{place}: {e.message}")
@@ -171,7 +181,6 @@ fn run(options: Options) {
   }
 
   if text.starts_with(patch.byte_order_mark) { changes.keep_byte_order_mark() }
-  found = find_location(options.file)
   io.write_stdout(patch.header(found.name) + changes.hunks()) catch e {
     fail Failure.lost_output("the patch is incomplete: {e}")
   }

@@ -1054,3 +1054,22 @@ test "in a package's `__init__.py`, the name of a module that it imports is in u
   expect command("pkg/__init__.py 3 parse") == "2 the name `parse` is already in use"
   expect Stdout.out == ""
 }
+
+test "it's in use even if the range would be refused" {
+  Fs.files["pkg/__init__.py"] = copy load_py.bytes
+  expect command("pkg/__init__.py 1 parse") == "2 the name `parse` is already in use"
+}
+
+test "it's free in any other file, and with --method" {
+  (option, path) =
+    each(("", "pkg/m.py"), ("", "pkg/my__init__.py"), ("--method", "pkg/__init__.py"))
+  Fs.files[path] = concat([load_py, "class C:\n def m(self):\n  pass\n"])
+  expect command("{option} {path} 7 parse") == "0"
+}
+
+test "a module's name doesn't change those of the call's own variables" {
+  Fs.files["pkg/__init__.py"] =
+    concat(["from .outcome.value import a\ndef f(p):\n if p: return 1\n p()\n"])
+
+  expect command("pkg/__init__.py 3 g") == "0" and Stdout.out.contains("+ outcome, value = g(p)\n")
+}

@@ -14,7 +14,7 @@ from annotations import Annotations, starred_parameters
 from layout import Layout
 from lowering import Lowering
 from methods import Methods, member_names, private_spellings
-from scopes import Scope
+from scopes import Scope, imports
 from stet import Form, Function, InvalidSource, Outline, Span
 
 # The recursion limit is shared by all threads, and decides how deep a program the compiler accepts.
@@ -77,7 +77,7 @@ def describe_module(source, form):
     for scope in module.functions():
         functions[scope] = describe(scope, layout, methods, annotations, functions)
     members = member_names(tree) if methods else []
-    return Outline(layout.kinds, list(functions.values()), module.global_names(), members)
+    return Outline(layout.kinds, list(functions.values()), module.global_names(), members, imports(tree.body))
 
 
 def describe(scope, layout, methods, annotations, described):

@@ -168,6 +168,9 @@ pub data Function {
   method: Method?,  // if it's a method, and its helpers are to be methods too
 }
 
+// `from ..a.b import c` has two dots, the parts a and b, and the member c. `import a, b` is two.
+pub data Import { dots: Size, parts: List<Text>, members: List<Text> }
+
 pub data Outline {
   line_kinds: List<LineKind>,
   functions: List<Function>,
@@ -175,6 +178,8 @@ pub data Outline {
 
   // If helpers are to be methods, the names that the file may use for an attribute of any object.
   member_names: List<Text>,
+
+  imports: List<Import>,  // anywhere in the file
 }
 
 // Statements nest as a tree does. Those of one block don't overlap, and any other statement is

@@ -2,11 +2,13 @@
 import ./python {
   Form, Function, InvalidSource, LineKind, LineNumber, Outline, Position, Python, Span,
 }
+import ./submodule
 
 pub type Source {
   pub readonly lines: List<Text>,
   pub readonly form: Form,  // of the helpers that it's outlined for
   pub readonly outline: Outline,
+  pub readonly module_names: List<Text>,  // those that an import may set beside a helper
 }
   claim are_lines(@lines)
 
@@ -20,7 +22,8 @@ pub spec fn is_line(text: [u8]) -> Bool { text.size > 0 and not text[..text.size
 
 pub spec fn text_of(lines: [Text]) -> [u8] { lines.flat_map(line => line.bytes) }
 
-pub fn Source.parse(text: Str, form: Form = :function) -> Source {
+// `packages` are those that the file is the `__init__.py` of.
+pub fn Source.parse(text: Str, form: Form = :function, packages: [Text] = []) -> Source {
   claim if succeeds { text_of(result.lines) == text and result.form == form }
 
   // Python ends a line there and `patch` doesn't, so they'd disagree about line numbers.
@@ -28,7 +31,14 @@ pub fn Source.parse(text: Str, form: Form = :function) -> Source {
     fail InvalidSource { line: none, message: "a carriage return isn't followed by a line feed" }
   }
 
-  Source { lines: split_lines(text), form, outline: Python.outline(text, form) }
+  outline = Python.outline(text, form)
+  module_names: List<Text> = if form == :function {
+    submodule.names(outline.imports, packages)
+  } else {
+    []
+  }
+
+  Source { lines: split_lines(text), form, outline, module_names }
 }
 
 // std doesn't claim that the parts from `split_inclusive` add up to the text.
@@ -72,7 +82,10 @@ pub fn Source.is_in_use(self, function: Function, name: Str) -> Bool {
     result
   }
 
-  if @is_taken(function, name) or @outline.member_names.has(name) { return true }
+  // Nor does it replace a submodule, or get replaced by one.
+  claim if @module_names.has(name) { result }
+
+  if @is_taken(function, name) or @is_in_use_everywhere(name) { return true }
 
   method = function.method else return false
   mangled = mangle(method.owner.name, name)
@@ -81,12 +94,16 @@ pub fn Source.is_in_use(self, function: Function, name: Str) -> Bool {
 
 // The same for every function that has a statement in the range, even in part.
 pub fn Source.is_in_use_around(self, range: Span, name: Str) -> Bool {
-  if @outline.global_names.has(name) or @outline.member_names.has(name) { return true }
+  if @is_in_use_everywhere(name) { return true }
 
   @outline.functions.any(function => {
     function.blocks.any(block => block.any(statement => statement.overlaps(range)))
       and @is_in_use(function, name)
   })
+}
+
+fn Source.is_in_use_everywhere(self, name: Str) -> Bool {
+  @outline.global_names.has(name) or @outline.member_names.has(name) or @module_names.has(name)
 }
 
 pub fn is_private(name: Str) -> Bool { name.starts_with("__") and not name.ends_with("__") }
