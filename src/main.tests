@@ -1073,3 +1073,22 @@ test "a module's name doesn't change those of the call's own variables" {
 
   expect command("pkg/__init__.py 3 g") == "0" and Stdout.out.contains("+ outcome, value = g(p)\n")
 }
+
+const color_py = """
+  import enum
+
+  class Color(enum.Enum):
+      RED = 1
+
+      def show(self):
+          text = self.name.title()
+          return text
+
+  """
+
+test "a method's name can't have exactly one underscore at each end" {
+  Fs.files["color.py"] = copy color_py.bytes
+  expect command("--method color.py 7 _label_")
+    == "2 `_label_` can't be a method's name: enums reserve names with one underscore at each end"
+  expect Stdout.out == ""
+}
