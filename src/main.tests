@@ -1092,3 +1092,15 @@ test "a method's name can't have exactly one underscore at each end" {
     == "2 `_label_` can't be a method's name: enums reserve names with one underscore at each end"
   expect Stdout.out == ""
 }
+
+test "a refusal only suggests --method for a name that a method can have" {
+  Fs.files["c.py"] = concat(["class C(B):\n def m(self):\n  super().m()\n"])
+  (name, fits) = each(("_g_", false), ("_g", true), ("g_", true), ("_g__", true), ("_", true))
+  messages = command("c.py 3 {name}")
+  expect messages.starts_with("1 ") and messages.ends_with("with --method") == fits
+}
+
+test "a function's name may have an underscore at each end" {
+  Fs.files["color.py"] = copy color_py.bytes
+  expect command("color.py 7 _label_") == "0"
+}

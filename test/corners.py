@@ -203,13 +203,13 @@ def ending(path):
         return f"raised {error!r}"
 
 
-def verdict(sample, options):
+def verdict(sample, options, name="helper"):
     lines, path = sample.split("\n"), Path(f"corner{os.getpid()}.py")
     marked = [number for number, line in enumerate(lines, 1) if line.startswith(">")]
     path.write_bytes("".join(line.removeprefix(">") + "\n" for line in lines).encode())
     before = ending(path)
 
-    command = [os.environ["PROGRAM"], *options, path, f"{marked[0]}-{marked[-1]}", "helper"]
+    command = [os.environ["PROGRAM"], *options, path, f"{marked[0]}-{marked[-1]}", name]
     run = subprocess.run(command, capture_output=True)
     if run.returncode == 1 and not run.stdout:
         return "refused"
