@@ -107,6 +107,7 @@
   the file it follows a dot as an attribute, is bound in a class's body, or is the whole of a string.
   For a private name, so is its mangled form. `case Point(x=0)` uses the attribute `x`, and
   `self.__x` in class C uses `_C__x` too.
+- The rule against one underscore at each end goes by the name as it's typed, and allows `_` alone.
 - A range is also refused if:
   - its own function isn't a method
   - the class's body calls the method, or uses it as a decorator, after defining it. That includes a

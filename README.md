@@ -141,8 +141,9 @@ class Account(Base):
 | any other `@staticmethod` | a `@staticmethod` | `Parser.NAME(...)` |
 
 The name mustn't be one that the file uses for any attribute, binds in any class, or has as a whole
-string. A range is refused if its function isn't a method, or the call might not reach the helper, as
-when the method assigns `self`. NOTES.md lists those refusals.
+string. In any class, it mustn't have exactly one underscore at each end, as `_label_` does, since
+enums reserve such names. A range is refused if its function isn't a method, or the call might not
+reach the helper, as when the method assigns `self`. NOTES.md lists those refusals.
 
 Some things can't be seen:
 

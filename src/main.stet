@@ -44,6 +44,14 @@ fn is_helper_name(name: Str, form: Form) -> Bool {
     and (not name.starts_with("__") or (form == :method and is_private(name)))
 }
 
+// An enum can't have a method such as `_label_`, and any class might be one through its bases.
+fn is_reserved_in_classes(name: Str) -> Bool {
+  name.bytes is ['_', second, ..]
+    and second != '_'
+    and name.ends_with("_")
+    and not name.ends_with("__")
+}
+
 // The range is whole statements of a function, with no yield, and the text around it is kept.
 spec fn is_extraction(source: Source, range: Span, new_lines: [Text]) -> Bool {
   any chosen: Selection {
@@ -70,6 +78,12 @@ fn patch_for(source: Source, range: Span, name: Str) -> Patch {
     planned = plan.plan(function, Region.new(Graph.of(function), chosen.code), source.form)
     patch.after(result)
       == patch.rewritten(source.lines, helper.write(source, chosen, planned, name))
+  }
+
+  if source.form == :method and is_reserved_in_classes(name) {
+    fail Failure.bad_input(
+      "`{name}` can't be a method's name: enums reserve names with one underscore at each end"
+    )
   }
 
   // This comes first, or a bad range would get a suggestion that steers clear of its function.
