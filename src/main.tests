@@ -1104,3 +1104,33 @@ test "a function's name may have an underscore at each end" {
   Fs.files["color.py"] = copy color_py.bytes
   expect command("color.py 7 _label_") == "0"
 }
+
+test "a file with no final newline may end in a string whose last line starts with `#`" {
+  Fs.files["banner.py"] = concat([
+    "def f(a):\n    print(a)\n\ndef banner():\n    return \"\"\"\n#####\n# Hi\n#####\"\"\"",
+  ])
+
+  expect command("banner.py 2 show") == "0"
+  expect Stdout.out == """
+    --- a/banner.py
+    +++ b/banner.py
+    @@ -1,5 +1,9 @@
+    +def show(a):
+    +    print(a)
+    +
+    +
+     def f(a):
+    -    print(a)
+    +    show(a)
+    \x20
+     def banner():
+         return \"""
+
+    """
+}
+
+// Python can import such a file, though it can't run it.
+test "a file that ends in a backslash and a CR LF is rejected" {
+  Fs.files["cut.py"] = concat(["def f(a):\r\n a\r\nx = 1\\\r\n"])
+  expect command("cut.py 2 g") == "2 cut.py: it ends in the middle of a statement"
+}
