@@ -258,3 +258,28 @@ test "every range gets the same answer whether a loop is idle or sleeps" {
     }
   }
 }
+
+// Each is the last statement of a file, without its line ending.
+const last_statements: List<Text> = [
+  "a",
+  "a # note",
+  "a\n # note",
+  "a;",
+  "a \\\n # note",
+  "(a\n # note\n)",
+  "'''\n#'''",
+  "f'''\{a}\n  # '''  # note",
+  "'\\\n#'",
+  "a\n\x0c",
+]
+
+test "a final newline changes nothing but the end of the file" {
+  header = each("def g(a):\n ", "class C:\n def m(a):\n  ", "def g(a): ", "")
+  (statement, ending) = (last_statements[each(0..last_statements.size)], each("\n", "\r\n"))
+  text = "def f(a):\n a()\n{header}{statement}".replace("\n", ending)
+  lines = text.lines().size
+  for first in 2..=lines {
+    range = Span { first, last: if first == 2 { 2 } else { lines } }
+    expect answer(text, range).trim_end() == answer(text + ending, range).trim_end()
+  }
+}

@@ -88,3 +88,19 @@ test "a name is in use however it comes to be mangled" {
 }
 
 expect mangle("_", "__x") == "__x"
+
+test "any way to end a file is outlined or rejected, and none panics" {
+  pieces = ["", "\n", "\r\n", "\\\n", "\\\r\n", " ", "#", "'''", "'"]
+  for opening in ["a", "'''\n", "'\\\n"] {
+    for first in pieces {
+      for second in pieces {
+        for third in pieces {
+          text = "def f(a):\n {opening}{first}{second}{third}"
+          source = Source.parse(text) catch InvalidSource(_) { continue }
+          expect source.outline.functions.size == 1
+          expect source.outline.line_kinds.size == source.lines.size
+        }
+      }
+    }
+  }
+}
