@@ -25,6 +25,7 @@
    uses. Rules 1 to 8 hold too.
 10. A helper's parameter never gets a type that I didn't give its variable.
 11. Giving the parameters their types never gets a range refused, and never changes its call.
+12. A valid file gets a patch, a refusal or an error message, never a crash.
 
 ## Other rules
 
@@ -69,7 +70,8 @@
 - A pipe, such as /dev/stdin, is in no folder, so its patch names it as it was typed. Every file is
   outside a working folder that has no path, as when it's been removed.
 - A file is rejected if it has a lone carriage return, a statement that starts with a lone
-  backslash, or a coding line by which it doesn't read the same as UTF-8.
+  backslash, a last line that a backslash continues, or a coding line by which it doesn't read the
+  same as UTF-8. It needs no final newline.
 
 ## Other rules, for a parameter's type
 

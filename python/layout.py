@@ -19,15 +19,19 @@ class Layout:
         self.statement_starts = set()
         try:
             self.read_tokens()
-        except IndentationError as error:  # tokenize and the compiler differ only over a lone backslash.
+        except IndentationError as error:  # tokenize and the compiler indent a lone backslash differently.
             raise InvalidSource(error.lineno, LONE_BACKSLASH) from None
+        except tokenize.TokenError:  # The compiler overlooks a last backslash, if a CR LF follows it.
+            raise InvalidSource(None, "it ends in the middle of a statement") from None
         for number, kind in enumerate(self.kinds, 1):
             if kind == LineKind.continuation and number not in self.logical_lines:
                 raise InvalidSource(number, LONE_BACKSLASH)
 
     def read_tokens(self):
         first, open_strings = None, []
-        for token in tokenize.generate_tokens(iter(self.lines).__next__):
+        # Without a final newline, tokenize may not end the last statement.
+        ended = [line if line.endswith("\n") else line + "\n" for line in self.lines]
+        for token in tokenize.generate_tokens(iter(ended).__next__):
             line = token.start[0]
             if token.type == tokenize.COMMENT:
                 if first is None:
