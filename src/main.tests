@@ -1134,3 +1134,40 @@ test "a file that ends in a backslash and a CR LF is rejected" {
   Fs.files["cut.py"] = concat(["def f(a):\r\n a\r\nx = 1\\\r\n"])
   expect command("cut.py 2 g") == "2 cut.py: it ends in the middle of a statement"
 }
+
+test "a parameter gets the type inside `Final`, or none" {
+  Fs.files["page.py"] = concat([
+    """
+      import typing
+      from typing import Final
+
+      def page(rows: list):
+          limit: Final[int] = 4
+          step: Final = 2
+          mark: typing.Final[str | None] = None
+          print(rows[:limit:step], mark)
+
+      """,
+  ])
+
+  expect command("page.py 8 pick") == "0"
+  expect Stdout.out == """
+    --- a/page.py
+    +++ b/page.py
+    @@ -1,8 +1,12 @@
+     import typing
+     from typing import Final
+    \x20
+    +def pick(rows: list, limit: int, step, mark: str | None):
+    +    print(rows[:limit:step], mark)
+    +
+    +
+     def page(rows: list):
+         limit: Final[int] = 4
+         step: Final = 2
+         mark: typing.Final[str | None] = None
+    -    print(rows[:limit:step], mark)
+    +    pick(rows, limit, step, mark)
+
+    """
+}
