@@ -240,3 +240,29 @@ test "a standard name isn't trusted if the file may give it another value" {
   expect declared("from typing import List|def g(List):| def f():|  x: List[int] = 1|>  x")
     == "x: \"List[int]\""
 }
+
+test "any type inside any spelling of `Final` gets what it would without it" {
+  above = each("{known}|class C:", "from __future__ import annotations|class C:")
+  for form in Form.all {
+    for final in [
+      "Final[T]",
+      "t.Final[T]",
+      "\"Final[T]\"",
+      "''' a.b.Final[ T ]'''",
+      "Final[Final[T]]",
+    ] {
+      for type_text in ["int", "Row | None", "list['é']", "'Row'", "Later", "Own", "Self", "g()"] {
+        file = "{above}| def m(self, Own):|  x: TYPE = 1|>  x"
+        wrapped = final.replace("T", type_text)
+        expect declared(file.replace("TYPE", wrapped), form)
+          == declared(file.replace("TYPE", type_text), form)
+      }
+    }
+  }
+}
+
+test "a `Final` that doesn't hold one type leaves the parameter bare, even if a later one does" {
+  name = each("Final", "t.Final")
+  final = name + each("", "[int, str]", "[int,]", "[()]", "[*T]", "[1:2]")
+  expect declared("def f():| x: {each(final, "'{final}'")} = 1| x: int|> x") == "x"
+}

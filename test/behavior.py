@@ -25,7 +25,8 @@ EXPRESSIONS = ["{v}", "{v}", "1", "call()", "call({v})", "call({v}, {v})", "call
                "call(f'{{{v}!r}}')", "max([1, 2], key=lambda i: call({v}))", "(lambda k={v}: k)()",
                "call({{i: {v} for i in items() if {t}}})", "call([j for i in items() for j in [{v}]])"]
 TESTS = ["flip()", "flip()", "flip()", "flip({e})", "not {t}", "({t} and {t})", "({t} or {t})", "({v} := flip())"]
-TYPES = ["int", "str", "list[int]", "int | None", "'Oops'", "list[\n int]", "Missing"]
+TYPES = ["int", "str", "list[int]", "int | None", "'Oops'", "list[\n int]", "Missing",
+         "Final", "Final[int]", "'typing.Final[Missing]'"]
 SIMPLE = ["{v} = {e}"] * 6 + ["call({v})"] * 2 + ["{v} += {e}", "{v}, {v} = {e}, {e}", "{v} = {e}; {v} = {e}",
           "{v}: {y} = {e}"]
 RARE = ["del {v}", "return", "return {e}", "raise Oops", "assert {t}, {e}", "keep(lambda: {v})", "run_kept()",

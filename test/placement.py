@@ -1,7 +1,7 @@
 """Says, from SPEC.md and NOTES.md alone, which ranges are whole and what a patched file looks like.
 
 It shares no code with the command. It's for behavior.py's programs, whose helper is named `helper`,
-and whose only undefined type is `Missing`.
+and whose only undefined type, apart from `Final`, is `Missing`.
 """
 import ast
 import io
@@ -97,6 +97,10 @@ class File:
         if not first or first.lineno != first.end_lineno:
             return name
         text, is_postponed = ast.unparse(first), "from __future__ import annotations" in "".join(self.lines)
+        if final := re.fullmatch(r"'?(\w+\.)*Final(\[(?P<type>.*)\])?'?", text):
+            text = final["type"]
+        if not text:
+            return name
         return f'{name}: "{text}"' if text == "Missing" and not is_postponed else f"{name}: {text}"
 
     def is_patched(self, first, last, text):
