@@ -78,8 +78,12 @@
 - It's the first annotation in the text that the function itself gives the variable, as a parameter or
   in a statement. If that one can't be used, the parameter stays bare. `*args` and `**kwargs` stay
   bare even if a statement annotates them.
-- It's copied as it's written, even `Final`, but without parentheses around the whole of it. Those
-  don't count toward its lines either. It counts toward the header's length.
+- For `Final[T]`, it's `T`, and the rules below apply to `T` alone. `Final` goes by its spelling, so
+  one that's imported under another name is copied. It's also found as the type in an `Annotated`,
+  whose metadata is then dropped. A `Final` that doesn't hold just one type leaves the parameter bare.
+  So does one in quotes that's all ASCII, but has an escape for a character that isn't.
+- It's copied as it's written, but without parentheses around the whole of it. Those don't count
+  toward its lines either. It counts toward the header's length.
 - It's left out if a name in it, even in a string, would mean something else in the helper's header:
   - a statement's annotation uses one of the function's own names, or with `--method`, one that the
     class's body binds anywhere
@@ -93,7 +97,8 @@
     `pathlib`, `re` and `typing`, of `|` on the file's own plain classes and dataclasses, and of its
     aliases for those. After an `import *`, it's known of nothing.
 - It's also quoted if Python wouldn't compile it in the header: it has 200 levels of brackets, or a
-  name that the helper's scope declares `global` or `nonlocal` further down.
+  name that the helper's scope declares `global` or `nonlocal` further down. So is one from a quoted
+  `Final` that has hundreds of parts.
 
 ## Other rules, with `--method`
 

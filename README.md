@@ -100,8 +100,11 @@ A few things can change that the source doesn't show, so read the patch:
 
 Each parameter gets the type that your function gives its variable, as in
 `def add_order(limit: int, order):`. That's the first annotation in the text, on a parameter or in a
-statement such as `total: float = 0`. `*args`, `**kwargs` and a variable whose annotation takes more
-than one line stay bare. Defaults aren't copied, and there's no return annotation.
+statement such as `total: float = 0`. `*args`, `**kwargs` and a variable whose type takes more than
+one line stay bare. Defaults aren't copied, and there's no return annotation.
+
+A parameter can't be `Final`, so `Final[int]` gives `int`, and a plain `Final` leaves it bare. So do
+`typing.Final` and the like, in quotes or not.
 
 Python runs a header's annotations, so two kinds aren't copied as they are. NOTES.md has the rules.
 
@@ -208,8 +211,8 @@ or `continue` that leaves it.
 
 - A parameter's type is one that was found for its own variable, and found to mean the same in the
   header. It's only written without quotes if it was found to be harmless there.
-- The variable's first annotation decides. If that was found to be on one line and to mean the same,
-  the parameter gets it. Otherwise the parameter stays bare.
+- The variable's first annotation decides. If that was found to have a type that's on one line and
+  means the same, the parameter gets it. Otherwise the parameter stays bare.
 - A parameter that was found to be the function's `*args` or `**kwargs` stays bare.
 
 **A helper that's a method** (src/method.stet, src/plan.stet, src/helper.stet, src/main.stet)
@@ -254,8 +257,8 @@ distinct names.
 - Reading FIRST-LAST, finding the names that are in use, and mangling a private one.
 - All that's found about a method and its class, that `super()` and private names mean what they did,
   and that a refusal suggests `--method` just when it would work.
-- Finding the annotations and their order, what they mean and whether they're harmless in a header,
-  how one is quoted, and that a type never gets a range refused.
+- Finding the annotations and their order, taking `Final` off, what they mean and whether they're
+  harmless in a header, how one is quoted, and that a type never gets a range refused.
 - The rest of the helper's text: its indentation, the order of its parts, the code between its
   jumps, the expression that's taken from a `return`, `async`, and `global` and `nonlocal`
   statements.

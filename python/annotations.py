@@ -8,6 +8,9 @@ from scopes import is_private, parameters
 from stet import Annotation
 from surroundings import identifiers, own_statements
 
+# Python never compiled what was in a string, and it gives up at about 3,000 levels. This many nodes are safe.
+SURE_TO_COMPILE = 1_000
+
 
 class Annotations:
     """Describes one file's annotations."""
@@ -25,13 +28,50 @@ class Annotations:
         found += [(each.target.id, each.annotation, scope) for each in statements if isinstance(each.target, ast.Name)]
         found.sort(key=lambda each: (each[1].lineno, each[1].col_offset))
         described = []
-        for name, node, origin in found:
-            text = self.layout.between(start_of(node), end_of(node)) if node.lineno == node.end_lineno else None
-            is_kept = keeps_meaning(node, origin, home.parent, leaves_class=home is not scope)
-            runs_anyway = origin is not scope and is_always_defined(scope, home)
-            is_harmless = bool(text) and is_kept and self.rehearsal.is_harmless(node, text, home, runs_anyway)
+        for name, annotation, origin in found:
+            node, string = without_final(annotation, None)
+            text = self.text_of(node, string, annotation) if node and node.lineno == node.end_lineno else None
+            is_kept = bool(node) and keeps_meaning(node, origin, home.parent, leaves_class=home is not scope)
+            runs_anyway = not string and origin is not scope and is_always_defined(scope, home)
+            can_compile = bool(text) and (not string or len(parts(node)) <= SURE_TO_COMPILE)
+            is_harmless = can_compile and is_kept and self.rehearsal.is_harmless(node, text, home, runs_anyway)
             described.append(Annotation(spelled(scope, name, spellings), text, is_kept, is_harmless))
         return described
+
+    def text_of(self, node, string, annotation):
+        if not string:
+            return self.written(node)
+        # An escape in the string may stand for a character that the file's encoding can't hold.
+        text = ast.get_source_segment(string, node)
+        return text if text.isascii() or not self.written(annotation).isascii() else None
+
+    def written(self, node):
+        return self.layout.between(start_of(node), end_of(node))
+
+
+def without_final(node, string):
+    """Gives the type inside a `Final`, None if that doesn't hold just one, or else the node itself.
+
+    With it comes the text that it was parsed from, if that's a string's and not the file's.
+    """
+    match node:
+        case ast.Name(id="Final") | ast.Attribute(attr="Final"):
+            return None, string
+        case ast.Subscript(slice=inner) if last_name(node.value) == "Final":
+            return (None, string) if isinstance(inner, (ast.Tuple, ast.Slice)) else without_final(inner, string)
+        case ast.Subscript(slice=ast.Tuple(elts=[inner, *_])) if last_name(node.value) == "Annotated":
+            found = without_final(inner, string)
+        case ast.Constant(value=str()) if "Final" in node.value and parts(node):  # Prose has no parts.
+            code = as_code(node)
+            inner = ast.parse(code, mode="eval").body
+            found = without_final(inner, code)
+        case _:
+            return node, string
+    return (node, string) if found[0] is inner else found
+
+
+def as_code(string):
+    return f"({string.value}\n)"
 
 
 def is_always_defined(scope, home):
@@ -54,7 +94,7 @@ def parts(node):
     match node:
         case ast.Constant(value=str()):
             try:
-                return parts(ast.parse(f"({node.value}\n)", mode="eval").body)
+                return parts(ast.parse(as_code(node), mode="eval").body)
             except (SyntaxError, ValueError, RecursionError, MemoryError):  # It's prose, and names nothing.
                 return []
         case ast.Subscript() if last_name(node.value) == "Literal":

@@ -266,3 +266,40 @@ test "a `Final` that doesn't hold one type leaves the parameter bare, even if a 
   final = name + each("", "[int, str]", "[int,]", "[()]", "[*T]", "[1:2]")
   expect declared("def f():| x: {each(final, "'{final}'")} = 1| x: int|> x") == "x"
 }
+
+test "`Final` comes off a parameter's type too, and what was in quotes never ran" {
+  expect declared("def f(x: Final[T]):|> x") == "x: T"
+  expect declared("def f(x: 'Final[T]'):|> x") == "x: \"T\""
+}
+
+test "only the type inside `Final` has to be on one line, and to mean the same" {
+  expect declared("def f():| from typing import Final| x: Final[|int|] = 1|> x") == "x: int"
+  expect declared("def f():| x: Final[list[|int]] = 1|> x") == "x"
+}
+
+test "`Final` is found inside `Annotated`" {
+  expect after(known, each("t.Annotated[t.Final[int], 1]", "'Annotated[Final[int], 1]'"))
+    == "x: int"
+}
+
+test "a type that only mentions `Final` is copied" {
+  type_text = each(
+    "Finals[int]",
+    "Final.T",
+    "Literal['Final']",
+    "Annotated[int, Final]",
+    "'Final score'",
+    "'Finals'",
+  )
+  expect after("from __future__ import annotations", type_text) == "x: {type_text}"
+}
+
+test "a quoted `Final` brings in no character that the file's encoding may lack" {
+  expect after("# coding: ascii", `"Final[list['\xe9']]"`) == "x"
+  expect after("# coding: ascii", `"Final[list[\"a\"]]"`) == `x: list["a"]`
+}
+
+test "a type from a quoted `Final` stays in quotes if it may be too deep for Python" {
+  deep = "int" + " | int".repeat(5_000)
+  expect after("pass", "'Final[{deep}]'") == "x: \"{deep}\""
+}

@@ -100,10 +100,11 @@ pub data Declaration { keyword: Text, name: Text, lines: List<LineNumber>, uses:
 
 pub type DistinctNames = List<Text> where every at, name in it { not it[..at].has(name) }
 
-// A type that a function gives one of its variables, as a parameter or in a statement.
+// A type that a function gives one of its variables, as a parameter or in a statement. `Final`
+// isn't part of it, since a parameter can't have that.
 pub data Annotation {
   variable: Text,
-  text: Text?,          // if it's all on one line
+  text: Text?,          // if there is one, and it's all on one line
   keeps_meaning: Bool,  // Its names mean the same in a helper's header.
   is_harmless: Bool,    // There it's sure to raise nothing and change nothing.
 }
