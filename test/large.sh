@@ -18,6 +18,13 @@ code=0
 test "$code" = 1
 grep -q 'can be extracted is 3-202$' err
 
+# No part of this handler can be extracted, so the search has to go out to the whole `try`.
+{ echo 'async def f(v0):'; echo '  try: g()'; echo '  except E:'; chain 0 1000 | sed 's/= /= await /'; } > handler.py
+code=0
+"$PROGRAM" handler.py 300-700 part 2> err || code=$?
+test "$code" = 1
+grep -q 'can be extracted is 2-1003$' err
+
 # With --method, a method that can't have a helper is passed over at once, however long it is.
 { echo 'class C:'; echo '  def m(self, v0):'; echo '    self = 1'; chain 0 3000; echo '  def n(self):'; echo '    pass'; } > method.py
 code=0
