@@ -9,6 +9,8 @@
 
 ## Rules that must always hold
 
+README.md's limits list the known cases in which a patch still breaks rule 1, 2 or 9.
+
 1. The patched program does what mine did, also while it handles an exception or Ctrl-C.
 2. Every value that the range changes, and that's needed later, is handed back.
 3. The helper is never passed a variable that might be unset.
@@ -36,7 +38,8 @@
 - Parameters and results are in the order that the function first uses them.
 - A `global` or `nonlocal` statement is repeated on whichever side needs it.
 - The name can't be a built-in's, start with two underscores, or clash with a name that's in use.
-  Names that only an `import *` brings in aren't known, unless the file reads them as globals.
+  Names that only an `import *` brings in aren't known, unless the file reads them as globals. A
+  class's body that reads such a name and also binds it doesn't count.
 - Without `--method`, in a file that's named `__init__.py` as it's typed or once links are followed, each
   part of the dotted name of each module that it imports, anywhere, is in use. So is `x` in
   `from . import x` or `from .. import x`, and in `from pkg import x` if the file's folder is pkg.
@@ -52,7 +55,8 @@
   `sys` another meaning anywhere. An `assert` may be skipped.
 - Any loop may raise each time that it goes round, as Ctrl-C makes it do, even `while True: pass`.
 - A lambda or a generator expression may run at any later time, unless it goes straight to a
-  built-in that uses it up, such as `sum` or `sorted`, or to a string literal's `join`.
+  built-in that uses it up, such as `sum` or `sorted`, or to a string literal's `join`, and that call
+  has just one positional argument.
 - A range is also refused if:
   - it isn't inside a function, can never run, or has the function's docstring
   - a value that it would hand back might be unset, be lost in an exception, or be changed by a
@@ -88,7 +92,8 @@
   - a statement's annotation uses one of the function's own names, or with `--method`, one that the
     class's body binds anywhere
   - the helper is outside the class, and the annotation uses `Self`, `__class__` or a private name,
-    or is a parameter's and uses a name that the class's body binds anywhere
+    or is a parameter's and uses a name that the class's body binds anywhere. `__qualname__`,
+    `__module__` and names that are set through `locals()` are missed.
 - It's put in quotes unless it's known to be harmless to run where the helper is defined. That's so if:
   - the file has `from __future__ import annotations`
   - it's a parameter's, has no call or the like, and Python was about to run it anyway
@@ -133,8 +138,9 @@
   - the call would use the class's name, but that's private, or the method may run while the class is
     being made. That's so if its name can be reached from a base's `__init_subclass__`, a metaclass's
     `__new__` or `__init__`, any `__set_name__`, or an enum's `__new__` or `__init__`.
-  - a `__getattribute__` in the file, even a harmless one, may be asked for the helper, in the class,
-    a subclass or any base of those. For a class or static method, it's a metaclass's that counts.
+  - a `__getattribute__` that a class's body defines in the file, even a harmless one, may be asked for
+    the helper, in the class, a subclass or any base of those. For a class or static method, it's a
+    metaclass's that counts. One that's assigned after the body is missed.
   - the file hides the built-in `classmethod` or `staticmethod` that the helper needs
   - it has `super()` in a static method, whose first parameter the helper wouldn't be passed
 - A suggestion is the nearest range that can be extracted with `--method`.

@@ -75,6 +75,8 @@ A few rules decide what you get:
 - A range that awaits is refused if it's anywhere inside an `except`, `except*` or `finally` block of
   its own function, since an async helper can lose the exception that's being handled. That refuses
   harmless ranges too. Extract the whole `try` instead. `async for` and `async with` count as awaiting.
+- A generator expression that shares a variable may get a harmless range refused, even if it goes
+  straight to a built-in, when that has a second argument, as in `sum((...), 0.0)`.
 - A range in a method gives a plain function. So one that needs its class, for `super()` or a private
   `__name`, is refused. If `--method` would print a patch, the refusal's last line says so.
 - The helper's name mustn't be in use. In a package's `__init__.py`, that includes each part of the
@@ -82,16 +84,26 @@ A few rules decide what you get:
 - A suggestion begins and ends with a statement, never with a comment or a blank line, and it's the
   nearest such range.
 
-A few things can change that the source doesn't show, so read the patch:
+A few things can change without a warning, so read the patch:
 
 - Any other object that only the range's variables refer to is now released when the helper returns.
-  That includes a temporary that's made under another name or by your own function, or that's kept
-  only by `box.file = ...` or `files.append(...)`. One that the range lets go of, as in `log = None`,
-  may live longer.
+  **So a file lock is let go:** if the range is `lock = open(...)` and `fcntl.flock(lock, ...)`, and
+  nothing reads `lock` later, the file closes. The same goes for a file that's only used by its
+  descriptor, an object that's only in a `WeakSet`, and a temporary that's made under another name or
+  by your own function, or that's kept only by `box.file = ...` or `files.append(...)`.
+- An object that the range lets go of, as in `log = None`, may live longer. One from above the range
+  may be released sooner, even a temporary folder, if the range can assign its variable: on an exit
+  after which that isn't read, the call may set it to None.
 - Code that looks at the call stack sees one more frame, and each has only some of the variables. So
-  does an `eval` whose namespace turns out to be None, or that's called by another name.
+  does an `eval` whose namespace turns out to be None, or that's called by another name, and a library
+  that reads its caller's variables, as in `df.query("n > @limit")`. Recursion through the range
+  reaches half as deep.
 - Code that lists the module's names sees the helper, and an `import *` may bring in the same name.
+  The helper can hide such a name from a class's body, as in `basename = staticmethod(basename)`. In
+  an `__init__.py`, it can clash with a submodule that's only imported by other files, or at run time.
   A function or class that's defined in the range has the helper in its `__qualname__`.
+- If an async range catches the closing of its coroutine, by `except:` or `except GeneratorExit:`, the
+  rest of the function is skipped.
 - If a function that an async helper calls raises `StopIteration`, the helper's caller gets a
   `RuntimeError`. A range isn't refused for a `StopIteration` that the source doesn't show.
 - Built-ins and `sys.exit` are taken to do what they usually do, even if they're patched at run time.
@@ -116,6 +128,12 @@ Python runs a header's annotations, so two kinds aren't copied as they are. NOTE
 Whether a type works is judged by the Python that the command was built with. An imported name inside
 brackets is taken to be a type, and a `.`, `[]` or `|` in your own header to be harmless to repeat.
 Code that reads annotations at run time sees the helper's too.
+
+A method's parameter whose type is `__qualname__`, `__module__` or a name that the class's body sets
+through `locals()` is copied even outside the class, where it may stop the module from loading. A type
+checker may also object to two things that run. An annotation in the helper's body may name a type that
+stays behind in your function. And the helper may land between `@overload` stubs and their function,
+or with `--method`, between a property's getter and its setter.
 
 ## Making the helper a method
 
@@ -148,16 +166,20 @@ string. In any class, it mustn't have exactly one underscore at each end, as `_l
 enums reserve such names. A range is refused if its function isn't a method, or the call might not
 reach the helper, as when the method assigns `self`. NOTES.md lists those refusals.
 
-Some things can't be seen:
+Some things aren't seen:
 
 - Classes in other files. A base or a subclass there may use the helper's name, or have a hook that
   runs the method too early or diverts the call. **A private name guards against a subclass
   elsewhere,** since Python mangles it with the class's name. Bases in your own file are found by
   name, so one that a function returns isn't seen either.
+- A built-in base's methods. A helper named `items` in a subclass of `dict` overrides that one.
+- A `__getattribute__` that a class is given after its body, as in `A.__getattribute__ = guard`.
 - Names that are computed at run time, as in `getattr(self, "on_" + event)`, `"{0.size}".format(x)` or
-  `self.__dict__.update(options)`. Code that lists the class's names sees the helper.
-- A method that's called on an object of an unrelated class, as in `Account.describe(other)`, or after
-  its `__class__` is changed. That object has no helper.
+  `self.__dict__.update(options)`. Code that lists the class's names sees the helper. So a `Protocol`
+  gains a member, which can make an `isinstance` false. And an enum whose own name starts with an
+  underscore won't load with a private helper that ends in one, such as `__label_`.
+- A method that's called on an object of an unrelated class, as in `Account.describe(other)` or after
+  `m = A.m` in another class, or after its `__class__` is changed. That object has no helper.
 - What a function of yours does with a method that the class's body hands it, or that it decorates.
   If it runs the method at once, the helper can't be reached yet.
 
@@ -254,7 +276,9 @@ distinct names.
 - That good ranges are accepted: a command that refused every plan would meet the claims about one.
   Also that a suggestion is whole statements, was tried on its own function's graph, and is the
   nearest.
-- Reading FIRST-LAST, finding the names that are in use, and mangling a private one.
+- Reading FIRST-LAST, finding the names that are in use, telling a package's `__init__.py`, rejecting
+  a name that enums reserve, and mangling a private one.
+- That a valid file never causes a crash.
 - All that's found about a method and its class, that `super()` and private names mean what they did,
   and that a refusal suggests `--method` just when it would work.
 - Finding the annotations and their order, taking `Final` off, what they mean and whether they're
@@ -271,11 +295,12 @@ So it's only tested that the patched program behaves the same. test/behavior.py 
 random functions, in files with comments, decorators, tabs and other code, and compares what each
 does before and after. It checks the patched text, and each refusal of a split statement, against
 test/placement.py, which shares no code with the command. test/corners.py compares behavior in the
-same way for rarer code, such as hidden built-ins, `eval`, `StopIteration` and temporary files.
-test/method_behavior.py and test/method_corners.py do the same with `--method`, and
-test/type_corners.py for types. Some of python/ is only for Python 3.12 and later, so to test that,
-put such a version first on the PATH.
+same way for rarer code, such as hidden built-ins, `eval`, `StopIteration`, temporary files, awaits
+that fail and Ctrl-C. test/method_behavior.py and test/method_corners.py do the same with `--method`,
+test/type_corners.py for types, and test/packages.py for a package's `__init__.py`. Some of python/ is
+only for Python 3.12 and later, so to test that, put such a version first on the PATH.
 
 Most calls take about a tenth of a second. The search for a suggestion never gives up, so it can be
-slow if a very long range is refused because of a variable, or can never run: up to 2 seconds for 300
-statements, and a minute for 1,000.
+slow if a very long range is refused because of a variable, or can never run: from 2 to 15 seconds
+for 300 statements, and a minute or more for 1,000. It's slowest if the file's coding line can't hold
+the helper's name, since every range is then tried. That took a minute for 6,000 lines.

@@ -1,5 +1,8 @@
 # Reviews
 
+Each review describes the commit that it names. Bugs 1 and 2 of both have since been fixed, as have the
+gaps on `Final` and on `_h_` in an enum. The other findings are among README.md's limits.
+
 ## 2027-01-07, of 8e366ac, with Python 3.11.7
 
 Tried:
