@@ -1,54 +1,62 @@
 # Notes
 
-## Open questions
-
-- **In a package's `__init__.py`, should every name after `from ... import` be in use?** The file
-  doesn't show whether `c` in `from a.b import c as d` is a module, and the command reads no other. So
-  `c` only counts where it could be the package's own submodule, which is the only kind that can
-  clash with a helper. Other such names stay free, as they were.
-
 ## Rules that must always hold
 
-README.md's limits list the known cases in which a patch still breaks rule 1, 2 or 9.
+README.md's limits list the known cases in which a patch still breaks rule 1, 2 or 8.
 
 1. The patched program does what mine did, also while it handles an exception or Ctrl-C.
-2. Every value that the range changes, and that's needed later, is handed back.
+2. Every value that the range changes, and that's needed later, is handed back, or else the range is
+   refused. A temporary file or folder that it gives a variable is needed whenever my function goes on.
 3. The helper is never passed a variable that might be unset.
 4. My text outside the range is unchanged, apart from the inserted helper.
 5. A range that splits a statement or yields is refused.
-6. A range that's suggested can be extracted, and begins and ends with a statement. It's the nearest
-   of those that do.
-7. A variable that the range gives a temporary file or folder, by the rule in README.md, is handed
-   back whenever my function goes on, or else the range is refused.
-8. A patch for a file inside the working folder applies there, by `patch -p1` and by `git apply -p1`,
+6. A range that's suggested can be extracted with the same name and options, and begins and ends with
+   a statement. It's the nearest of those that do.
+7. A patch for a file inside the working folder applies there, by `patch -p1` and by `git apply -p1`,
    to the file that was read, however I spelled its path.
-9. With `--method`, and within the limits in README.md, the call reaches the new helper, whichever
-   subclass the object belongs to, and the helper neither hides nor overrides anything that my file
-   uses. Rules 1 to 8 hold too.
-10. A helper's parameter never gets a type that I didn't give its variable.
-11. Giving the parameters their types never gets a range refused, and never changes its call.
-12. A valid file gets a patch, a refusal or an error message, never a crash.
+8. With `--method`, the call reaches the new helper, whichever subclass the object belongs to, and the
+   helper neither hides nor overrides anything that my file uses.
+9. A helper's parameter never gets a type that I didn't give its variable. A type never gets a range
+   refused, and never changes its call.
+10. A valid file gets a patch, a refusal or an error message, never a crash.
 
 ## Other rules
 
-- The helper goes just above the function and its comment, in the same scope. For a method, it goes
-  above the class, unless `--method` is given. It's `async` if the range awaits. A `#!` or coding line
-  stays at the top.
+### The helper and its call
+
+- The helper goes just above the function, its decorators and its comment, in the same scope. For a
+  method, it goes above the class. With `--method`, it goes above the method, at the same indentation,
+  and one blank line follows it. A `#!` or coding line stays at the top.
+- It's `async` if the range awaits.
 - Comments at the ends of the range move with it, and blank lines there stay.
-- Parameters and results are in the order that the function first uses them.
-- A `global` or `nonlocal` statement is repeated on whichever side needs it.
-- The name can't be a built-in's, start with two underscores, or clash with a name that's in use.
-  Names that only an `import *` brings in aren't known, unless the file reads them as globals. A
-  class's body that reads such a name and also binds it doesn't count.
-- Without `--method`, in a file that's named `__init__.py` as it's typed or once links are followed, each
-  part of the dotted name of each module that it imports, anywhere, is in use. So is `x` in
-  `from . import x` or `from .. import x`, and in `from pkg import x` if the file's folder is pkg.
-- The nearest range is the one whose first and last lines move least in total. A tie goes to the
-  longer range, and then the earlier. It may be in another function, but not one that uses the name.
+- Parameters and results are in the order that the function first uses them. Private variables keep
+  their spelling.
 - A variable that nothing can have set yet isn't passed, so the range may read it as it did before.
-- Every name that's assigned from an expression that makes a temporary counts: by `=`, `+=`, `:=`,
-  unpacking, a `for` or a `case`, or by an inner function through `nonlocal`. A call in a lambda counts
-  too, unless that lambda is the whole expression.
+- A `global` or `nonlocal` statement is repeated on whichever side needs it.
+
+### The helper's name
+
+- It can't start with two underscores, unless `--method` is given and it doesn't end with two. With
+  `--method`, it can't have exactly one at each end as it's typed, though `_` alone is allowed.
+- It can't be in use. It's in use if it's:
+  - a built-in's, or a global that the file defines or reads. One that only an `import *` brings in
+    isn't known unless the file reads it, and a class's body that reads it and also binds it doesn't
+    count.
+  - any name in the range's function, in the functions around that, or in the functions inside those
+  - without `--method`, a module's, in a file that's named `__init__.py` as it's typed or once links
+    are followed. That's each part of the dotted name of each module that it imports, anywhere. A name
+    after `from ... import` counts only where it could be the package's own submodule: in
+    `from . import x` or `from .. import x`, and in `from pkg import x` if the file's folder is pkg.
+  - with `--method`, an attribute's: anywhere in the file, it follows a dot, is bound in a class's
+    body, or is the whole of a string. `case Point(x=0)` uses the attribute `x`, and `self.__x` in
+    class C uses `_C__x` too.
+  - with `--method`, a private name whose mangled form is in use
+
+### What may run, and what's needed
+
+- A variable is given a temporary if it's assigned from an expression that makes one: by `=`, `+=`,
+  `:=`, unpacking, a `for` or a `case`, or by an inner function through `nonlocal`. A call in a lambda
+  counts too, unless that lambda is the whole expression.
 - The function goes on if any statement can run, even `pass`, or if a `with` around the range has yet
   to close. An exception that only passes out through `with open(...)` doesn't count.
 - A statement that calls `sys.exit(...)` is taken never to finish, unless the file gives the name
@@ -57,6 +65,9 @@ README.md's limits list the known cases in which a patch still breaks rule 1, 2 
 - A lambda or a generator expression may run at any later time, unless it goes straight to a
   built-in that uses it up, such as `sum` or `sorted`, or to a string literal's `join`, and that call
   has just one positional argument.
+
+### Refusals
+
 - A range is also refused if:
   - it isn't inside a function, can never run, or has the function's docstring
   - a value that it would hand back might be unset, be lost in an exception, or be changed by a
@@ -71,29 +82,32 @@ README.md's limits list the known cases in which a patch still breaks rule 1, 2 
     no argument, calls `eval` or `exec` with no namespace, passes on `locals`, `eval`, `exec` or a
     method's `super`, or reads `f_locals` straight from `currentframe()` or `_getframe()`
   - its lines mix tabs and spaces in ways that can't be indented together
+- The nearest range is the one whose first and last lines move least in total. A tie goes to the
+  longer range, and then the earlier. It may be in another function.
+
+### Files
+
 - A pipe, such as /dev/stdin, is in no folder, so its patch names it as it was typed. Every file is
   outside a working folder that has no path, as when it's been removed.
 - A file is rejected if it has a lone carriage return, a statement that starts with a lone
   backslash, a last line that a backslash continues, or a coding line by which it doesn't read the
   same as UTF-8. It needs no final newline.
 
-## Other rules, for a parameter's type
+### A parameter's type
 
-- It's the first annotation in the text that the function itself gives the variable, as a parameter or
-  in a statement. If that one can't be used, the parameter stays bare. `*args` and `**kwargs` stay
-  bare even if a statement annotates them.
-- For `Final[T]`, it's `T`, and the rules below apply to `T` alone. `Final` goes by its spelling, so
-  one that's imported under another name is copied. It's also found as the type in an `Annotated`,
-  whose metadata is then dropped. A `Final` that doesn't hold just one type leaves the parameter bare.
-  So does one in quotes that's all ASCII, but has an escape for a character that isn't.
+- If the variable's first annotation can't be used, the parameter stays bare. `*args` and `**kwargs`
+  stay bare even if a statement annotates them.
+- For `Final[T]`, the rules below apply to `T` alone. `Final` goes by its spelling, so one that's
+  imported under another name is copied. It's also found as the type in an `Annotated`, whose metadata
+  is then dropped. A `Final` that doesn't hold just one type leaves the parameter bare. So does one in
+  quotes that's all ASCII, but has an escape for a character that isn't.
 - It's copied as it's written, but without parentheses around the whole of it. Those don't count
   toward its lines either. It counts toward the header's length.
 - It's left out if a name in it, even in a string, would mean something else in the helper's header:
   - a statement's annotation uses one of the function's own names, or with `--method`, one that the
     class's body binds anywhere
   - the helper is outside the class, and the annotation uses `Self`, `__class__` or a private name,
-    or is a parameter's and uses a name that the class's body binds anywhere. `__qualname__`,
-    `__module__` and names that are set through `locals()` are missed.
+    or is a parameter's and uses a name that the class's body binds anywhere
 - It's put in quotes unless it's known to be harmless to run where the helper is defined. That's so if:
   - the file has `from __future__ import annotations`
   - it's a parameter's, has no call or the like, and Python was about to run it anyway
@@ -105,21 +119,12 @@ README.md's limits list the known cases in which a patch still breaks rule 1, 2 
   name that the helper's scope declares `global` or `nonlocal` further down. So is one from a quoted
   `Final` that has hundreds of parts.
 
-## Other rules, with `--method`
+### With `--method`
 
-- The helper goes just above the method's comment and decorators, at the same indentation, and one
-  blank line follows it. A method under an `if` or a `try` in the class's body is still a method.
-- An ordinary method's helper has the method's first parameter as its own, and is called through it.
-  So is that of a `@classmethod`, `__new__`, `__init_subclass__` or `__class_getitem__`, and it's a
-  `@classmethod`. Any other `@staticmethod` gets a static helper, which is called by the class's name.
-  That includes an `__init_subclass__` or `__class_getitem__` that's marked as static, since Python
-  doesn't give it the class.
-- The range may use `super()`, `__class__` and private names. Private variables keep their spelling.
-- The name may start with two underscores, if it doesn't end with two. It's also in use if anywhere in
-  the file it follows a dot as an attribute, is bound in a class's body, or is the whole of a string.
-  For a private name, so is its mangled form. `case Point(x=0)` uses the attribute `x`, and
-  `self.__x` in class C uses `_C__x` too.
-- The rule against one underscore at each end goes by the name as it's typed, and allows `_` alone.
+- A method under an `if` or a `try` in the class's body is still a method.
+- An ordinary or class method's helper has the method's first parameter as its own, whatever that's
+  named, and is called through it. An `__init_subclass__` or `__class_getitem__` that's marked as
+  static gets a static helper, since Python doesn't give it the class.
 - A range is also refused if:
   - its own function isn't a method
   - the class's body calls the method, or uses it as a decorator, after defining it. That includes a
@@ -140,8 +145,6 @@ README.md's limits list the known cases in which a patch still breaks rule 1, 2 
     `__new__` or `__init__`, any `__set_name__`, or an enum's `__new__` or `__init__`.
   - a `__getattribute__` that a class's body defines in the file, even a harmless one, may be asked for
     the helper, in the class, a subclass or any base of those. For a class or static method, it's a
-    metaclass's that counts. One that's assigned after the body is missed.
+    metaclass's that counts.
   - the file hides the built-in `classmethod` or `staticmethod` that the helper needs
   - it has `super()` in a static method, whose first parameter the helper wouldn't be passed
-- A suggestion is the nearest range that can be extracted with `--method`.
-- Without the option, a refusal ends with a line that says so if `--method` would print a patch.
