@@ -1,30 +1,6 @@
 import file_details
-import system { FakeDisk, FakeEnv, FakeLog, FakeStdout }
 
-const sample = "def f(a):\n    b = a + 1\n    yield b\n    if a:\n        c = b\n    print(c)\n"
-
-fn files() -> FakeDisk {
-  var disk = FakeDisk.new()
-  disk.files["f.py"] = copy sample.bytes
-  disk.files["marked.py"] = concat([patch.byte_order_mark, sample])
-  disk.files["flat.py"] = copy "x = 1\n".bytes
-  disk.files["broken.py"] = copy "x = 1\ndef f(:\n".bytes
-  disk.files["latin.py"] = concat(["# ", [0xe9], "\n"])
-  disk.files["both.py"] = concat([patch.byte_order_mark, "# coding: latin-1\n", sample])
-  disk
-}
-
-with Env = FakeEnv.new(),
-  Fs, Disk, FileInfo, FileControl = files(),
-  Log = FakeLog.new(),
-  Stdout, Console = FakeStdout.new()
-
-// Returns the exit code and the messages.
-fn command(arguments: Str) -> Text {
-  Env.arguments = arguments.words().map(word => copy word)
-  code = main()
-  "{code} {Log.lines.join("|").replace("extract-function: ", "")}".trim()
-}
+with main
 
 test "it prints a patch" {
   expect command("f.py 2 add_one") == "0"
@@ -72,17 +48,6 @@ test "a refusal says if there's nothing to suggest" {
 test "a bad range exits with 2" {
   range = each("0", "3-2", "2-", "x", "1-2-3", "99999999999999999999")
   expect command("f.py {range} g") == "2 `{range}` isn't a range of lines, such as 120-134"
-}
-
-test "so does a name that Python wouldn't take as it is" {
-  name = each("2x", "a.b", "class", "__g", "\u{fb01}nd")
-  expect command("f.py 2 {name}") == "2 `{name}` can't be a helper's name"
-}
-
-test "so does a name that's in use" {
-  name = each("f", "b", "print", "len", "exit")
-  range = each("2", "4", "1-2")  // The last two would be refused, whatever the name.
-  expect command("f.py {range} {name}") == "2 the name `{name}` is already in use"
 }
 
 test "so does a file that can't be used" {
@@ -549,44 +514,6 @@ test "a private helper keeps the range's `super()` and private names" {
     """
 }
 
-test "a method's name is in use if a subclass has such an attribute" {
-  Fs.files["shapes.py"] = concat([
-    """
-      class Shape:
-          def area(self, side):
-              size = side * side
-              return size
-
-
-      class Square(Shape):
-          def __init__(self):
-              self.scaled = False
-
-      """,
-  ])
-
-  expect command("--method shapes.py {each("3-3", "1")} scaled")
-    == "2 the name `scaled` is already in use"
-  expect Stdout.out == ""
-}
-
-test "a method's name may be private, but not special" {
-  name = each("__g__", "__", "___", "2x")
-  expect command("--method f.py 2 {name}") == "2 `{name}` can't be a helper's name"
-}
-
-test "a private name is only in use in the class whose mangled form is" {
-  Fs.files["two.py"] =
-    concat(["class A:\n def f(self):\n  self._A__g()\nclass B:\n def f(self):\n  yield\n  pass\n"])
-
-  (range, message) = each(
-    ("3", "2 the name `__g` is already in use"),
-    ("7", "0"),
-    ("1", "the nearest range that can be extracted is 7-7"),
-  )
-  expect command("--method two.py {range} __g").ends_with(message)
-}
-
 test "a refusal says if --method would print a patch" {
   Fs.files["account.py"] = concat([
     """
@@ -1046,63 +973,11 @@ test "what runs after Ctrl-C can be extracted" {
   expect command("wait.py 9-10 save") == "0" and Stdout.out.contains("+        save(log)\n")
 }
 
-const load_py =
-  "def load(text):\n    from .parse import split\n    words = split(text)\n    return len(words)\n"
-
-test "in a package's `__init__.py`, the name of a module that it imports is in use" {
-  Fs.files["pkg/__init__.py"] = copy load_py.bytes
-  expect command("pkg/__init__.py 3 parse") == "2 the name `parse` is already in use"
-  expect Stdout.out == ""
-}
-
-test "it's in use even if the range would be refused" {
-  Fs.files["pkg/__init__.py"] = copy load_py.bytes
-  expect command("pkg/__init__.py 1 parse") == "2 the name `parse` is already in use"
-}
-
-test "it's free in any other file, and with --method" {
-  (option, path) =
-    each(("", "pkg/m.py"), ("", "pkg/my__init__.py"), ("--method", "pkg/__init__.py"))
-  Fs.files[path] = concat([load_py, "class C:\n def m(self):\n  pass\n"])
-  expect command("{option} {path} 7 parse") == "0"
-}
-
-test "a module's name doesn't change those of the call's own variables" {
-  Fs.files["pkg/__init__.py"] =
-    concat(["from .outcome.value import a\ndef f(p):\n if p: return 1\n p()\n"])
-
-  expect command("pkg/__init__.py 3 g") == "0" and Stdout.out.contains("+ outcome, value = g(p)\n")
-}
-
-const color_py = """
-  import enum
-
-  class Color(enum.Enum):
-      RED = 1
-
-      def show(self):
-          text = self.name.title()
-          return text
-
-  """
-
-test "a method's name can't have exactly one underscore at each end" {
-  Fs.files["color.py"] = copy color_py.bytes
-  expect command("--method color.py 7 _label_")
-    == "2 `_label_` can't be a method's name: enums reserve names with one underscore at each end"
-  expect Stdout.out == ""
-}
-
 test "a refusal only suggests --method for a name that a method can have" {
   Fs.files["c.py"] = concat(["class C(B):\n def m(self):\n  super().m()\n"])
   (name, fits) = each(("_g_", false), ("_g", true), ("g_", true), ("_g__", true), ("_", true))
   messages = command("c.py 3 {name}")
   expect messages.starts_with("1 ") and messages.ends_with("with --method") == fits
-}
-
-test "a function's name may have an underscore at each end" {
-  Fs.files["color.py"] = copy color_py.bytes
-  expect command("color.py 7 _label_") == "0"
 }
 
 test "a file with no final newline may end in a string whose last line starts with `#`" {
