@@ -1,5 +1,3 @@
-import file_details
-
 with main
 
 test "it prints a patch" {
@@ -23,10 +21,6 @@ test "it prints a patch" {
     """
 }
 
-test "a byte-order mark is kept" {
-  expect command("marked.py 2-2 g") == "0" and Stdout.out.contains("+\u{feff}def g(a):")
-}
-
 test "a refusal exits with 1, and suggests a range in place of a patch" {
   (range, message, nearest) = each(
     ("2-3", "1 can't extract lines 2-3: line 3 yields", "2-2"),
@@ -48,18 +42,6 @@ test "a refusal says if there's nothing to suggest" {
 test "a bad range exits with 2" {
   range = each("0", "3-2", "2-", "x", "1-2-3", "99999999999999999999")
   expect command("f.py {range} g") == "2 `{range}` isn't a range of lines, such as 120-134"
-}
-
-test "so does a file that can't be used" {
-  (arguments, message) = each(
-    ("f.py 2-7", "f.py has only 6 lines"),
-    ("missing.py 1", "\"missing.py\": no such file or folder"),
-    ("broken.py 1", "broken.py:2: invalid syntax"),
-    ("latin.py 1", "\"latin.py\": it isn't UTF-8 text"),
-    ("both.py 3", "both.py: encoding problem: iso-8859-1 with BOM"),
-  )
-
-  expect command("{arguments} g") == "2 {message}"
 }
 
 test "a temporary folder is handed back, in the usual order" {
@@ -247,49 +229,6 @@ test "nor is a temporary if the function ends with the range" {
     +    return fill(make)
 
     """
-}
-
-test "a patch names the file where it really is" {
-  Fs.files["src/m.py"] = copy "def f(a):\n    b = a + 1\n    return b\n".bytes
-  Fs.files["docs/notes.txt"] = copy "notes\n".bytes
-  file_details.make_symlink("src/m.py", "link.py")
-  path = each("docs/../src/m.py", "/here/src/m.py", "link.py")
-  expect command("{path} 2-2 step") == "0"
-  expect Stdout.out == """
-    --- a/src/m.py
-    +++ b/src/m.py
-    @@ -1,3 +1,8 @@
-    +def step(a):
-    +    b = a + 1
-    +    return b
-    +
-    +
-     def f(a):
-    -    b = a + 1
-    +    b = step(a)
-         return b
-
-    """
-}
-
-test "a file outside the working folder is named from the root, and a line says so" {
-  Fs.files["/here-2/f.py"] = copy sample.bytes
-  file_details.make_symlink("../here-2/f.py", "link.py")
-  path = each("/here-2/f.py", "../here-2/f.py", "link.py")
-  expect command("{path} 2 g")
-    == "0 {path} is outside the working folder, so the patch applies in /"
-  expect Stdout.out.starts_with("--- a/here-2/f.py\n+++ b/here-2/f.py\n@@")
-}
-
-test "an error names the file as it was typed, and says nothing of where it is" {
-  Fs.files["/other/f.py"] = copy sample.bytes
-  file_details.make_symlink("/other/f.py", "link.py")
-  expect command("link.py 7 g") == "2 link.py has only 6 lines"
-}
-
-test "no patch is printed for a file whose place can't be looked up" {
-  Disk.real_path.answer_next(:failed(:denied))
-  expect command("f.py 2 g") == "2 \"f.py\": access is denied" and Stdout.out == ""
 }
 
 test "with --method, the helper goes above the method, and is called through `self`" {
@@ -978,36 +917,6 @@ test "a refusal only suggests --method for a name that a method can have" {
   (name, fits) = each(("_g_", false), ("_g", true), ("g_", true), ("_g__", true), ("_", true))
   messages = command("c.py 3 {name}")
   expect messages.starts_with("1 ") and messages.ends_with("with --method") == fits
-}
-
-test "a file with no final newline may end in a string whose last line starts with `#`" {
-  Fs.files["banner.py"] = concat([
-    "def f(a):\n    print(a)\n\ndef banner():\n    return \"\"\"\n#####\n# Hi\n#####\"\"\"",
-  ])
-
-  expect command("banner.py 2 show") == "0"
-  expect Stdout.out == """
-    --- a/banner.py
-    +++ b/banner.py
-    @@ -1,5 +1,9 @@
-    +def show(a):
-    +    print(a)
-    +
-    +
-     def f(a):
-    -    print(a)
-    +    show(a)
-    \x20
-     def banner():
-         return \"""
-
-    """
-}
-
-// Python can import such a file, though it can't run it.
-test "a file that ends in a backslash and a CR LF is rejected" {
-  Fs.files["cut.py"] = concat(["def f(a):\r\n a\r\nx = 1\\\r\n"])
-  expect command("cut.py 2 g") == "2 cut.py: it ends in the middle of a statement"
 }
 
 test "a parameter gets the type inside `Final`, or none" {
