@@ -3,6 +3,22 @@ import system { FakeDisk, FakeEnv, FakeLog, FakeStdout }
 
 pub const sample = "def f(a):\n    b = a + 1\n    yield b\n    if a:\n        c = b\n    print(c)\n"
 
+pub const account_py = """
+  class Base:
+      def describe(self):
+          return "account"
+
+
+  class Account(Base):
+      __limit = 100
+
+      def describe(self):
+          text = super().describe()
+          text += f" up to \{self.__limit}"
+          return text.title()
+
+  """
+
 fn files() -> FakeDisk {
   var disk = FakeDisk.new()
   disk.files["f.py"] = copy sample.bytes

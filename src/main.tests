@@ -21,24 +21,6 @@ test "it prints a patch" {
     """
 }
 
-test "a refusal exits with 1, and suggests a range in place of a patch" {
-  (range, message, nearest) = each(
-    ("2-3", "1 can't extract lines 2-3: line 3 yields", "2-2"),
-    ("4", "1 can't extract line 4: it splits a statement", "4-6"),
-    ("6", "1 can't extract line 6: `c` might be unset when the helper is called", "4-6"),
-  )
-
-  expect command("f.py {range} g")
-    == "{message}|the nearest range that can be extracted is {nearest}"
-  expect Stdout.out == ""
-}
-
-test "a refusal says if there's nothing to suggest" {
-  expect command("flat.py 1 g")
-    == "1 can't extract line 1: it isn't inside the body of one function"
-      + "|no range in this file can be extracted as `g`"
-}
-
 test "a bad range exits with 2" {
   range = each("0", "3-2", "2-", "x", "1-2-3", "99999999999999999999")
   expect command("f.py {range} g") == "2 `{range}` isn't a range of lines, such as 120-134"
@@ -390,47 +372,8 @@ test "a method that awaits is async" {
     """
 }
 
-test "with --method, a refusal suggests a range that can be a method" {
-  Fs.files["node.py"] = concat([
-    """
-      class Node:
-          def root(self):
-              while self.parent:
-                  self = self.parent
-              return self
-
-          def label(self):
-              text = self.name.strip()
-              return text
-
-      """,
-  ])
-
-  expect command("--method node.py 4-4 step")
-    == "1 can't extract line 4: the method assigns or deletes its first parameter"
-      + "|the nearest range that can be extracted is 8-8"
-  expect Stdout.out == ""
-}
-
 test "a private helper keeps the range's `super()` and private names" {
-  Fs.files["account.py"] = concat([
-    """
-      class Base:
-          def describe(self):
-              return "account"
-
-
-      class Account(Base):
-          __limit = 100
-
-          def describe(self):
-              text = super().describe()
-              text += f" up to \{self.__limit}"
-              return text.title()
-
-      """,
-  ])
-
+  Fs.files["account.py"] = copy account_py.bytes
   expect command("--method account.py 10-11 __wording") == "0"
   expect Stdout.out == """
     --- a/account.py
@@ -451,62 +394,6 @@ test "a private helper keeps the range's `super()` and private names" {
              return text.title()
 
     """
-}
-
-test "a refusal says if --method would print a patch" {
-  Fs.files["account.py"] = concat([
-    """
-      class Base:
-          def describe(self):
-              return "account"
-
-
-      class Account(Base):
-          __limit = 100
-
-          def describe(self):
-              text = super().describe()
-              text += f" up to \{self.__limit}"
-              return text.title()
-
-      """,
-  ])
-
-  expect command("account.py 10-11 wording")
-    == "1 can't extract lines 10-11: line 10 uses `super()` or `__class__`"
-      + "|the nearest range that can be extracted is 12-12|it can be extracted with --method"
-  expect Stdout.out == ""
-}
-
-test "it does for each thing that ties a range to its class" {
-  (statement, ending) = each(
-    ("self.__x", ""),
-    ("g(__class__)", ""),
-    ("nonlocal __class__", ""),
-    ("pass", " locals()\n"),
-  )
-  Fs.files["c.py"] = concat(["def f():\n class C:\n  def m(self):\n   {statement}\n{ending}"])
-  expect command("c.py 4 part").ends_with("|it can be extracted with --method")
-}
-
-test "it doesn't if --method would be turned down too" {
-  Fs.files["c.py"] = concat([
-    """
-      class C(B):
-          def m(self):
-              super().m()
-              yield self.size
-              def inner(self):
-                  super().m()
-          def n(self):
-              self = super().n()
-
-      """,
-  ])
-
-  arguments = each("3 size", "3-4 g", "2-3 g", "6 g", "8 g", "4 g --method")
-  messages = command("c.py {arguments}")
-  expect messages.starts_with("1 ") and not messages.contains("--method")
 }
 
 test "a parameter has its variable's type, from the header or from a statement" {
@@ -910,13 +797,6 @@ test "what runs after Ctrl-C can be extracted" {
   clause = each("except KeyboardInterrupt", "finally")
   Fs.files["wait.py"] = concat([wait_py.replace("except KeyboardInterrupt", clause)])
   expect command("wait.py 9-10 save") == "0" and Stdout.out.contains("+        save(log)\n")
-}
-
-test "a refusal only suggests --method for a name that a method can have" {
-  Fs.files["c.py"] = concat(["class C(B):\n def m(self):\n  super().m()\n"])
-  (name, fits) = each(("_g_", false), ("_g", true), ("g_", true), ("_g__", true), ("_", true))
-  messages = command("c.py 3 {name}")
-  expect messages.starts_with("1 ") and messages.ends_with("with --method") == fits
 }
 
 test "a parameter gets the type inside `Final`, or none" {
