@@ -236,3 +236,11 @@ test "it may run later, when an object or a subclass is made" {
     "{metaclass}|class C(metaclass=M):| def {later}(a): a.m()| @staticmethod| def m():|>  pass"
   ) == "static_method C"
 }
+
+test "a method's own faults have their place among the range's" {
+  expect verdict("def f(self):|> yield") == "not_a_method"
+
+  handler = "class C:| @staticmethod| async def m(*, a):|  if a: x = 1|  try: g()|  except E:|>   "
+  expect verdict(handler + "await super().m(x)").starts_with("`x` might be unset")
+  expect verdict(handler + "await super().m()").starts_with("`super()` on line 7")
+}

@@ -144,3 +144,14 @@ test "a bare `raise` stays with its `except*`" {
   expect verdict(samples.function("try: g()|except* E:|> raise F")) == "ok"
   expect verdict(samples.function("try: g()|except E:|> raise")) == "ok"
 }
+
+test "a range with two faults is refused for the one that's checked first" {
+  (body, reason) = each(
+    ("return|>yield", "line 3 yields"),
+    ("return|try:|> await next(p)|except E: pass", "it can never run"),
+    ("try:| try: g()| except* E:|>  await next(p); raise|except F: pass", "an async helper"),
+    ("if p: x = 1|try: g()|except* E:|> g(x); raise", "the `raise` on line 5"),
+    ("if p: x = 1|try: g()|except E:|> await x", "`x` might be unset"),
+  )
+  expect async_verdict(body).starts_with(reason)
+}

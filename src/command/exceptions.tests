@@ -68,6 +68,26 @@ test "a range that awaits in a handler is extracted if it has the whole `try`" {
     """
 }
 
+test "a variable that might be unset is reported before an await in a handler" {
+  Fs.files["sync.py"] = concat([
+    """
+      async def sync(link, verbose):
+          if verbose:
+              note = "failed"
+          try:
+              await link.push()
+          except OSError:
+              await link.log(note)
+              raise
+
+      """,
+  ])
+
+  expect command("sync.py 7 report")
+    .starts_with("1 can't extract line 7: `note` might be unset when the helper is called|")
+  expect Stdout.out == ""
+}
+
 const wait_py = """
   def main(record):
       log = None

@@ -38,6 +38,16 @@ test "a method's name can't have exactly one underscore at each end" {
   expect Stdout.out == ""
 }
 
+test "a missing line is reported before a reserved name, and that before a name in use" {
+  Fs.files["tag.py"] = concat(["class Tag:\n    def show(self):\n        print(self._label_)\n"])
+  (line, message) = each(
+    (3, "`_label_` can't be a method's name: enums reserve names with one underscore at each end"),
+    (9, "tag.py has only 3 lines"),
+  )
+
+  expect command("--method tag.py {line} _label_") == "2 {message}" and Stdout.out == ""
+}
+
 test "a function's name may have an underscore at each end" {
   Fs.files["color.py"] = copy color_py.bytes
   expect command("color.py 7 _label_") == "0"
@@ -102,4 +112,73 @@ test "a module's name doesn't change those of the call's own variables" {
     concat(["from .outcome.value import a\ndef f(p):\n if p: return 1\n p()\n"])
 
   expect command("pkg/__init__.py 3 g") == "0" and Stdout.out.contains("+ outcome, value = g(p)\n")
+}
+
+test "in an `__init__.py`, the call's own variables still avoid the function's" {
+  Fs.files["pkg/__init__.py"] = concat([
+    """
+      from .value import parse
+
+
+      def load(text, outcome):
+          if not text:
+              return outcome
+          return parse(text)
+
+      """,
+  ])
+
+  expect command("pkg/__init__.py 5-6 check") == "0"
+  expect Stdout.out == """
+    --- a/pkg/__init__.py
+    +++ b/pkg/__init__.py
+    @@ -1,7 +1,14 @@
+     from .value import parse
+    \x20
+    \x20
+    +def check(text, outcome):
+    +    if not text:
+    +        return "return", outcome
+    +    return None, None
+    +
+    +
+     def load(text, outcome):
+    -    if not text:
+    -        return outcome
+    +    outcome_2, value = check(text, outcome)
+    +    if outcome_2 == "return":
+    +        return value
+         return parse(text)
+
+    """
+}
+
+const words_py = "from . import words as w\nfrom os import sep as s\n\n\ndef load(text):\n    print(text, s)\n    return w\n"
+
+test "a name after `from ... import` is in use if it could be the package's own submodule" {
+  Fs.files["pkg/__init__.py"] = copy words_py.bytes
+  expect command("pkg/__init__.py 6 words") == "2 the name `words` is already in use"
+  expect Stdout.out == ""
+}
+
+test "a name after `from ... import` is free if it comes from another package" {
+  Fs.files["pkg/__init__.py"] = copy words_py.bytes
+  expect command("pkg/__init__.py 6 sep") == "0"
+  expect Stdout.out == """
+    --- a/pkg/__init__.py
+    +++ b/pkg/__init__.py
+    @@ -2,6 +2,10 @@
+     from os import sep as s
+    \x20
+    \x20
+    +def sep(text):
+    +    print(text, s)
+    +
+    +
+     def load(text):
+    -    print(text, s)
+    +    sep(text)
+         return w
+
+    """
 }

@@ -299,3 +299,53 @@ test "with --method, the first parameter has its type" {
 
     """
 }
+
+test "an inner function's helper has quotes around a class that's defined further down" {
+  Fs.files["count.py"] = concat([
+    """
+      def counter(start):
+          count = start
+
+          def add(step: int):
+              nonlocal count
+              box: "Box" = make()
+              last: Box = box
+              count += step
+              print(box, last)
+              return count
+
+          return add
+
+
+      class Box:
+          pass
+
+      """,
+  ])
+
+  expect command("count.py 8-9 bump") == "0"
+  expect Stdout.out == """
+    --- a/count.py
+    +++ b/count.py
+    @@ -1,12 +1,16 @@
+     def counter(start):
+         count = start
+    \x20
+    +    def bump(step: int, box: "Box", last: "Box"):
+    +        nonlocal count
+    +        count += step
+    +        print(box, last)
+    +
+         def add(step: int):
+             nonlocal count
+             box: "Box" = make()
+             last: Box = box
+    -        count += step
+    -        print(box, last)
+    +        bump(step, box, last)
+             return count
+    \x20
+         return add
+
+    """
+}
