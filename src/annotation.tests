@@ -1,14 +1,10 @@
 import ./python { Form }
 import ./samples
-import ./selection
 
-// Declares x for the function that has the range. The file's lines are separated by `|`, apart from
-// Python's own, which has a space on each side.
+// Declares x for the function that has the range, in a file that's written for `samples.file`.
 fn declared(file: Str, form: Form = :function, name: Str = "x") -> Text {
-  text = file.replace("|", "\n").replace(" \n ", " | ")
-  lines = text.lines().map(line => if line.starts_with(">") { "{line}\n" } else { " {line}\n" })
-  (source, span) = samples.parse(lines.join(""), form)
-  declare(source.outline.functions[selection.select(source, span).function], [name])[0]
+  (function, _) = samples.select(samples.file(file), form)
+  declare(function, [name])[0]
 }
 
 test "each kind of named parameter has its type, without its default" {

@@ -2,11 +2,20 @@ import ./python { Form }
 import ./samples
 import ./selection
 
-fn patched(sample: Str, form: Form = :function) -> Text {
-  (source, span) = samples.parse(sample, form)
-  chosen = selection.select(source, span)
+fn patched_text(source: Source, range: Span) -> Text {
+  chosen = selection.select(source, range)
   extract(source, Graph.of(source.outline.functions[chosen.function]), chosen, "part")
     .patched_text()
+}
+
+fn patched(sample: Str, form: Form = :function) -> Text {
+  (source, range) = samples.parse(sample, form)
+  patched_text(source, range)
+}
+
+// Gives the patched text, or the reason why there's none.
+fn answer(text: Str, range: Span) -> Text {
+  patched_text(Source.parse(text), range) catch Refusal(refusal) { refusal.reason() }
 }
 
 test "the helper goes above the function, its decorators and its comment" {
@@ -225,18 +234,6 @@ test "a method that passes `super` on is still refused" {
 test "an attribute doesn't take the name of `outcome` or `value`" {
   sample = " class C:\n  def m(self):\n>  if self.outcome: return self.value\n   g()\n"
   expect patched(sample, :method).contains("outcome, value = self.part()")
-}
-
-// Gives the patched text, or the reason why there's none.
-fn answer(text: Str, range: Span) -> Text {
-  source = Source.parse(text)
-  {
-    chosen = selection.select(source, range)
-    extract(source, Graph.of(source.outline.functions[chosen.function]), chosen, "part")
-      .patched_text()
-  } catch Refusal(refusal) {
-    refusal.reason()
-  }
 }
 
 test "every range gets the same answer whether a loop is idle or sleeps" {

@@ -1,22 +1,34 @@
+import ./python { Function }
 import ./source { Source }
+
+// The body starts on line 2.
+fn function_of(body: Str) -> Function {
+  text = "async def f(p):\n" + body.lines().map(line => " {line}\n").join("")
+  Source.parse(text).outline.functions[0]
+}
+
+fn variables_where(function: Function, is_wanted: fn(Variable) -> Bool) -> Text {
+  var names = List<Text>()
+  for variable, name in function.variables {
+    if is_wanted(variable) { names.push(name) }
+  }
+
+  names.sorted().join(" ")
+}
 
 // Lists the variables that are marked at the start of the statement that ends in `# here`.
 fn marked_here(body: Str, marks: fn(Graph, Variable) -> List<Bool>) -> Text {
-  source = Source.parse("async def f(p):\n" + body.lines().map(line => " {line}\n").join(""))
-  line = (source.lines.find_where(text => text.contains("# here")) else panic("no marker")) + 1
-  function = source.outline.functions[0]
+  line = (body.lines().find_where(text => text.contains("# here")) else panic("no marker")) + 2
+  function = function_of(body)
   graph = Graph.of(function)
   entries = graph.edges.filter(edge => {
     graph.nodes[edge.to].line == line and graph.nodes[edge.from].line != line
   })
 
-  var names = List<Text>()
-  for variable, name in function.variables {
+  variables_where(function, variable => {
     marked = marks(graph, variable)
-    if entries.any(edge => marked[edge.to]) { names.push(name) }
-  }
-
-  names.sorted().join(" ")
+    entries.any(edge => marked[edge.to])
+  })
 }
 
 fn needed_here(body: Str) -> Text {
@@ -108,16 +120,11 @@ test "twelve `finally` clauses, each inside the last, don't exhaust memory" {
 
 // Lists the variables that the body gives a temporary file or folder.
 fn holders(body: Str) -> Text {
-  function = Source.parse(
-    "async def f(p):\n" + body.lines().map(line => " {line}\n").join("")
-  ).outline.functions[0]
+  function = function_of(body)
   graph = Graph.of(function)
-  var names = List<Text>()
-  for variable, name in function.variables {
-    if graph.nodes.any(node => node.access_to(variable) == :hold_temporary) { names.push(name) }
-  }
-
-  names.sorted().join(" ")
+  variables_where(function, variable => {
+    graph.nodes.any(node => node.access_to(variable) == :hold_temporary)
+  })
 }
 
 test "a temporary comes from a call of one of three names, bare or after a dot" {

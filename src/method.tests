@@ -2,13 +2,10 @@ import ./graph { Graph }
 import ./plan
 import ./region { Region }
 import ./samples
-import ./selection
 
-// Gives the helper's kind and receiver, or the objection. The lines are separated by `|`.
+// Gives the helper's kind and receiver, or the objection. The file is written for `samples.file`.
 fn verdict(file: Str) -> Text {
-  lines = file.split('|').map(line => if line.starts_with(">") { "{line}\n" } else { " {line}\n" })
-  (source, span) = samples.parse(lines.join(""), :method)
-  function = source.outline.functions[selection.select(source, span).function]
+  (function, span) = samples.select(samples.file(file), :method)
   graph = Graph.of(function)
   planned = plan.plan(function, Region.new(graph, span), :method) catch Refusal(refusal) {
     return if refusal is :method(objection) { objection.name } else { refusal.reason() }

@@ -1,10 +1,8 @@
 import ./graph { Graph }
 import ./samples
-import ./selection
 
 fn plan_of(sample: Str) -> Plan {
-  (source, span) = samples.parse(sample)
-  function = source.outline.functions[selection.select(source, span).function]
+  (function, span) = samples.select(sample)
   graph = Graph.of(function)
   plan(function, Region.new(graph, span))
 }
