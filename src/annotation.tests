@@ -24,13 +24,13 @@ test "a statement gives the type, wherever it is in the function's own body" {
   expect declared("def f(x):|> x| {body}") == "x: int"
 }
 
-test "the first in the text counts" {
+test "a variable's first annotation in the text counts" {
   expect declared("def f(x: int):| x: str|> x") == "x: int"
   body = each("x: int; x: str", "try: pass| except E: x: int| else: x: str| finally: x: bytes")
   expect declared("def f():| {body}|> x") == "x: int"
 }
 
-test "an annotation of anything else doesn't count" {
+test "an annotation of an attribute, an item or another scope's variable doesn't count" {
   other = each("def g(x: int): x: int", "class C: x: int", "a.x: int", "x.a: int", "x[0]: int")
   expect declared("def f(x, a: int):| {other}|> x") == "x"
   expect declared("x: int|def g(x: int):| def f(x):|>  x") == "x"
@@ -62,7 +62,7 @@ test "a type that uses one of the function's own names is left out, though a glo
   expect declared("T = int|def f():| {binding}| x: {type_text} = 1| x: int|> x") == "x"
 }
 
-test "so is one that uses a global, where the helper would see another variable" {
+test "a type that uses a global is left out if the helper would see another variable" {
   expect declared("T = int|def g(T):| def f():|  global T|  x: T = 1|>  x") == "x"
 }
 
@@ -83,20 +83,20 @@ test "the class's names go with a parameter's type only if the helper is a metho
   expect declared(file, :method) == "x: {type_text}"
 }
 
-test "they hide the names in a statement's type only if the helper is a method" {
+test "the class's names hide those in a statement's type only if the helper is a method" {
   file = "T = int|class C:| def m(self):|  x: T = 1|>  x| T = str"
   expect declared(file) == "x: T"
   expect declared(file, :method) == "x"
 }
 
-test "`Self` and private names need their class" {
+test "a type with `Self` or a private name is only copied inside its class" {
   type_text = each("Self", "t.Self", "list['Self']", "__T", "t.__T", "'__class__'")
   file = "class C:| def m(self, x: {type_text}):|>  x"
   expect declared(file) == "x"
   expect declared(file, :method) == "x: {type_text}"
 }
 
-test "a helper inside a function sees that function's names" {
+test "a type may use the names of the function that the helper is inside" {
   expect declared("def g():| class T: pass| def f():|  x: T = 1|>  x") == "x: T"
 }
 
@@ -120,7 +120,7 @@ test "a name that's sure to be set above the helper needs no quotes" {
   expect declared("def g(T):| def f():|  x: T = 1|>  x") == "x: T"
 }
 
-test "any other is put in quotes, since a statement's annotation never ran" {
+test "a name that might be unset is put in quotes, since a statement's annotation never ran" {
   above = each(
     "pass",
     "T: type",
@@ -136,14 +136,14 @@ test "any other is put in quotes, since a statement's annotation never ran" {
   expect after(above, "T") == "x: \"T\""
 }
 
-test "so is one that's only set further down" {
+test "a name that's only set further down is put in quotes" {
   name = each("T", "int")
   expect declared("def f():| x: {name} = 1|> x|class {name}: pass") == "x: \"{name}\""
   expect declared("{name} = str|def g():| def f():|  x: {name} = 1|>  x| {name} = bytes")
     == "x: \"{name}\""
 }
 
-test "so is the method's own class" {
+test "the name of a method's own class is put in quotes" {
   expect declared("class C:| def m(self):|  x: C = self|>  x", each(Form.all)) == "x: \"C\""
 }
 
@@ -153,7 +153,7 @@ test "a parameter's type ran already, so it's copied unless it might have an eff
   expect declared("def f(x: Annotated[int, g()]):|> x") == "x: \"Annotated[int, g()]\""
 }
 
-test "it's quoted if the method may never be defined, or its name may be set on the way there" {
+test "a parameter's type is quoted if its method may never be defined, or its name may change" {
   file = "class C:| if a:|  def m(self, x: T):|>   x"
   expect declared(file) == "x: \"T\"" and declared(file, :method) == "x: T"
   expect declared("def f(a=(T := int), x: T = 1):|> x") == "x: \"T\""
@@ -182,7 +182,7 @@ test "`[]` and `|` need no quotes where they work on built-ins" {
   expect after("from m import T", type_text) == "x: {type_text}"
 }
 
-test "they do where they fail, or might" {
+test "`.`, `[]` and `|` need quotes where they fail, or might" {
   type_text = each("T[int]", "T | None", "T.U", "map[int]", "'T' | None", "list[U]", "T()")
   expect after("from m import T", type_text) == "x: \"{type_text}\""
   expect after(each("list = 1", "from m import *"), "list[int]") == "x: \"list[int]\""
@@ -208,7 +208,7 @@ test "the usual standard types, and the file's own classes and aliases, need no 
   expect after(known, type_text) == "x: {type_text}"
 }
 
-test "they do if they're misused, and so does what isn't known" {
+test "a type that's misused, or isn't known, needs quotes" {
   type_text = each(
     "Dict[str]",
     "Optional[Pair]",

@@ -147,7 +147,7 @@ test "a long list of parameters is wrapped" {
       + "def f({a}, {b}):\n  part(\n    {a},\n    {b},\n  )\n"
 }
 
-test "a temporary doesn't hide one of the user's names" {
+test "`outcome` and `value` don't hide the user's names" {
   expect patched(" def f(value):\n> if value: return outcome\n  g()\n")
     .contains("outcome_2, value_2 = ")
 }
@@ -227,7 +227,7 @@ test "a method that's in a function isn't among that function's `locals()`" {
   expect patched(sample, :method).contains("self.part()")
 }
 
-test "a method that passes `super` on is still refused" {
+test "a method that passes `super` on is refused, even if its helper is to be a method" {
   expect patched(" class C:\n  def m(self):\n   s = super\n>  s()\n", :method) fails :obstacle(_)
 }
 

@@ -133,7 +133,7 @@ test "a temporary comes from a call of one of three names, bare or after a dot" 
   expect holders("a = {maker}\nb = {maker}.g()\nc = My{maker}()\nd = lambda: {maker}()") == ""
 }
 
-test "each variable that's assigned from such a call holds it" {
+test "each variable that's assigned from a call that makes a temporary holds it" {
   expect holders("a = [b, *c] = TemporaryFile()\nd: T = TemporaryFile()") == "a b c d"
   expect holders("p += [TemporaryFile()]\ng(a := TemporaryFile(), b := 1)") == "a p"
   expect holders("for a in [TemporaryFile()]: b = 1") == "a"
@@ -141,7 +141,7 @@ test "each variable that's assigned from such a call holds it" {
   expect holders("a = b = 1\ndef g():\n nonlocal a, b\n a = TemporaryFile()\n b = 2") == "a"
 }
 
-test "the variable of a `with` doesn't, nor does an object or an inner scope's variable" {
+test "a temporary isn't held by a `with`'s variable, an object or an inner scope's variable" {
   expect holders("with TemporaryFile() as a, (b := TemporaryFile()) as c: pass") == "b"
   expect holders("p.a = p[(b := 1)] = TemporaryFile()") == ""
   expect holders("def g(): p = TemporaryFile()\ng(lambda: (p := TemporaryFile()))") == ""

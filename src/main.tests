@@ -1,7 +1,7 @@
 // The command's main path. Its other tests are in command/, with a file for each subject.
 with main
 
-test "it prints a patch" {
+test "the command prints a patch" {
   expect command("f.py 2 add_one") == "0"
   expect Stdout.out == """
     --- a/f.py

@@ -48,12 +48,12 @@ test "only a function that a class's own body defines is a method" {
   expect verdict("def f():| class C:|  def m(self):|>   pass") == "ordinary self"
 }
 
-test "the first parameter has to be named and positional" {
+test "a method's first parameter has to be named and positional" {
   header = each("def m()", "def m(*self)", "def m(*, self)", "def m(**self)", "def __new__(*a)")
   expect with_header(header) == "no_first_parameter"
 }
 
-test "nothing may assign or delete it, in the range or out of it" {
+test "nothing may assign or delete the first parameter, in the range or out of it" {
   change = each(
     "self = 1",
     "self += 1",
@@ -73,7 +73,7 @@ test "nothing may assign or delete it, in the range or out of it" {
   expect verdict("class C:| @staticmethod| def m(self):|>  pass|  {change}") == "static_method C"
 }
 
-test "another variable of that name doesn't count" {
+test "changing an attribute, or another scope's `self`, doesn't change the first parameter" {
   other = each(
     "self.x = self[0] = 1",
     "self: C",
@@ -104,7 +104,7 @@ test "the class's body mustn't call the method" {
   expect verdict("class C:| for i in x:|  if i: m()|  def m(self):|>   pass") == "called_by_class"
 }
 
-test "it may name the method, or call something else of that name" {
+test "the class's body may name the method, or call something else of that name" {
   use = each(
     "@m.setter| def m(self, a): pass",
     "x = property(m)",
@@ -145,12 +145,12 @@ test "a static helper needs a name that surely means its class" {
     == "static_method C"
 }
 
-test "no other helper does" {
+test "a helper that isn't static doesn't need its class's name" {
   expect verdict("class B:| @g| class C:|  @classmethod|  def m(c):|>   pass|C = 1")
     == "class_method c"
 }
 
-test "nor may it call the method by another name, or have a built-in call it" {
+test "the class's body mustn't call the method by another name, or have a built-in call it" {
   use = each(
     "n = m| o = [n]| x = o[0](1)",
     "for n in a, m: n(1)",
@@ -226,7 +226,7 @@ test "a static method mustn't run while its class is being made" {
   expect verdict(file) == "static_method C"
 }
 
-test "it may run later, when an object or a subclass is made" {
+test "a static method may run when an object or a subclass is made" {
   later = each("__init__", "__init_subclass__")
   metaclass = "class M(type):| def __init__(c, *a): super().__init__(*a)"
   expect verdict(

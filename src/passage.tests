@@ -27,7 +27,7 @@ test "a value that may go unchanged has to flow in to be handed back" {
   expect x_in("x = 1|>if p: x = 2|print(x)") == "in next"
 }
 
-test "each exit has its own needs" {
+test "a value is handed back only on the exits that need it" {
   expect x_in("while True:|> if p:|>  x = 1|>  break|print(x)") == "breaks"
   expect x_in("x = 0|try:|> x = 1|> if not 0: return|finally: print(x)") == "returns"
   expect x_in(">while True:|> x = 1|> break|print(x)") == "next"
@@ -56,7 +56,7 @@ test "a `finally` can't change what a jump has handed back" {
   expect x_in(">try:|> if p: return|>finally: x = 1|print(x)") == "next"
 }
 
-test "nor can one that starts a jump of its own, and cancels it" {
+test "a `finally` that starts a jump and cancels it can't change what's been handed back" {
   start = "x = 0|while p:|> try: break|> finally:|>  x = 1|"
   expect x_in(
     start + ">  while 1:|>   try: return|>   finally: break|print(x)"
@@ -64,7 +64,7 @@ test "nor can one that starts a jump of its own, and cancels it" {
   expect x_in(start + ">  break|print(x)") == "in breaks"
 }
 
-test "a `finally` may change it on the way to a loop that's in the range" {
+test "a `finally` may change a result on the way to a loop that's in the range" {
   inner = "> while g():|>  try: break|>  finally: x = 1|"
   expect x_in("x = 0|while p:|{inner}> break|print(x)") == "in breaks"
 }
@@ -89,7 +89,7 @@ test "a closure from before the range mustn't miss a change, or make one" {
   ) fails :shared_with_closure
 }
 
-test "nor must a closure from the range" {
+test "a closure from the range mustn't miss a later change, or make one" {
   expect x_in("x = 1|>g = (x for _ in p)|x = 2") fails :shared_with_closure
   expect x_in("x = 1|>g = lambda: x|del x") fails :shared_with_closure
   expect x_in("x = 1|>g = ((x := i) for i in p)|print(x)") fails :shared_with_closure
@@ -144,7 +144,7 @@ test "a temporary is needed by any code that can run after the range" {
   expect x_in("while p:|> x = TemporaryFile()|> if not 0: break|g()") == "breaks"
 }
 
-test "it isn't needed if nothing of the function runs afterward" {
+test "a temporary isn't needed if nothing of the function runs afterward" {
   expect x_in(">x = TemporaryFile()|>return g(x)|g()") == ""
   expect x_in("if p:|> x = TemporaryFile()|else: g()") == ""
   expect x_in("while p:|> x = TemporaryFile()|> break") == ""
@@ -152,7 +152,7 @@ test "it isn't needed if nothing of the function runs afterward" {
   expect x_in(">x = TemporaryFile()|>if p: return|g()") == "next"
 }
 
-test "the usual rules apply to it" {
+test "a temporary is passed or refused as any other needed value is" {
   expect x_in("x = None|>if p: x = TemporaryFile()|g()") == "in next"
   expect x_in(">if p: x = TemporaryFile()|g()") fails :unset_on_exit
   expect x_in(">x = TemporaryFile()|>del x|g()") fails :unset_on_exit
@@ -168,7 +168,7 @@ test "after an exception, the function only goes on from a `with` that may swall
   expect x_in("with open(p):|> x = TemporaryFile()|> g()|g()") == "next"
 }
 
-test "other lifetimes don't count, nor does a temporary from outside the range" {
+test "an open file, a `with`'s temporary or one from above the range isn't kept alive" {
   expect x_in(">x = open(p)|g()") == ""
   expect x_in(">with TemporaryFile() as x: g(x)|g()") == ""
   expect x_in("x = TemporaryFile()|>x = None|g()") == ""

@@ -57,7 +57,7 @@ test "a range that needs its class is refused" {
   expect verdict(" class C:\n  def m(self):\n   def g():\n>   self.__x") == "ok"
 }
 
-test "so is one in a function that looks up its variables by name" {
+test "a range in a function that looks up its variables by name is refused" {
   lookup = each(
     "locals()",
     "vars()",
@@ -82,13 +82,13 @@ test "so is one in a function that looks up its variables by name" {
   expect verdict(samples.function(">x = 1|{harmless}")) == "ok"
 }
 
-test "so is one whose helper would turn up in the enclosing function's `locals()`" {
+test "a range whose helper would turn up in the enclosing function's `locals()` is refused" {
   expect verdict(samples.function("def g():|> print(p)|return locals()"))
     .starts_with("line 4 looks up the enclosing")
   expect verdict(samples.function("def g():| def h():|>  print(p)|return locals()")) == "ok"
 }
 
-test "other refusals say what's wrong" {
+test "a docstring, dead code and an unset variable are each refused with their own reason" {
   expect verdict(samples.function(">'''Does it.'''|pass")) == "line 2 is the function's docstring"
   expect verdict(samples.function("return|>print(p)")) == "it can never run"
   expect verdict(samples.function("if p: x = 1|>print(x)"))
@@ -105,7 +105,7 @@ test "an async helper can't raise StopIteration to its caller" {
   expect verdict(" async def f(p):\n> {manager} await next(p)\n") == "ok"
 }
 
-test "nor can it if the handler doesn't name it, but the range plainly raises it" {
+test "a range that awaits and plainly raises StopIteration is refused under any handler" {
   (above, below) = (" async def f(p):\n  try:\n", "  except Exception as e: log(e)\n")
   expect verdict("{above}>  await next(p)\n{below}").contains("StopIteration")
   expect verdict("{above}>  await next(p, None)\n{below}") == "ok"
@@ -122,7 +122,7 @@ test "a range that awaits is refused at any depth in an `except` or a `finally`"
     == "it awaits in an `except` or `finally` block, which might lose the exception"
 }
 
-test "it isn't if it's elsewhere in the `try`, has all of it, or doesn't await itself" {
+test "a range is accepted if it awaits outside the handlers, has the whole `try`, or doesn't await" {
   body = each(
     "try:|> await p|except E: await p|finally: await p",
     "try: g()|except E: pass|else:|> await p",

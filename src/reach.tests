@@ -9,7 +9,7 @@ fn is_reached(links: [(SmallNode, SmallNode)], roles: [Role], node: Size, steps:
   })
 }
 
-test "it marks just the nodes that a search finds" (
+test "`spread` marks just the nodes that a search finds" (
   links: List<(SmallNode, SmallNode)>,
   roles: [Role; 6],
 ) {

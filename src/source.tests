@@ -22,7 +22,7 @@ test "an expression may be as deep as Python allows, and no deeper" {
   expect Source.parse("def f(a):\n return a" + "+a".repeat(50_000)) fails InvalidSource { .. }
 }
 
-test "so may brackets" {
+test "brackets may be as deep as Python allows" {
   deepest = "(".repeat(200) + "a" + ")".repeat(200)
   expect Source.parse("def f(a):\n return 1, {deepest}").lines.size == 2
 }
@@ -66,7 +66,7 @@ test "a method's name is in use as an attribute, in a class's body or as a strin
   expect is_used(name, use.replace("NAME", written))
 }
 
-test "a function's name may be any of those" {
+test "a function's name may be that of an attribute, a class's member or a string" {
   expect not is_used("part", each("a.part", "class D: part = 1", "'part'"), :function)
 }
 

@@ -11,7 +11,7 @@ test "each part of a module's dotted name counts, wherever it's imported" {
     == "a b d e f"
 }
 
-test "what's taken from the package itself may be a module too" {
+test "a name that's imported from the package itself may be a module's" {
   expect names_in("from {each(".", "..")} import a as b, c") == "a c"
   expect names_in("from {each("pkg", "..pkg")} import a as b") == "pkg a"
   expect names_in("from .pkg import a") == "pkg"

@@ -21,7 +21,7 @@ test "the nearest range may be in another function, or there may be none" {
   expect suggestion(">import os\n def f():\n  yield\n") == "none"
 }
 
-test "it isn't in a function that uses the helper's name" {
+test "the nearest range isn't in a function that uses the helper's name" {
   expect suggestion(" def f():\n> yield\n def g(part):\n  pass\n def h():\n  pass\n") == "line 6"
 }
 
@@ -56,14 +56,22 @@ fn nearest_by_trial(source: Source, range: Span) -> Span? {
   })
 }
 
-test "no range that can be extracted is nearer" (pieces: [Piece; 4], a: u8, b: u8) {
+test "no range that can be extracted is nearer than the suggestion" (
+  pieces: [Piece; 4],
+  a: u8,
+  b: u8,
+) {
   set_time_limit(120s)
   (source, _) =
     samples.parse(samples.function(pieces.map(piece => piece.text).join("|") + "|>yield"))
   check_nearest(source, a, b)
 }
 
-test "nor is one that can be extracted as a method" (pieces: [Piece; 3], a: u8, b: u8) {
+test "no range that can be extracted as a method is nearer than the suggestion" (
+  pieces: [Piece; 3],
+  a: u8,
+  b: u8,
+) {
   set_time_limit(120s)
   headers = ["def m(self):|  super().m()", "def n(x):|  pass", "def o(self):|  pass"]
   var body = "class C:"
