@@ -1,16 +1,11 @@
 #!/usr/bin/env python3
 """Tries the corners of Python that behavior.py's random programs would seldom or never reach.
 
-Each family lists every combination of some choices, as programs that define f(). The range is the
-lines that begin with `>`. Python is the judge: unless the command turns the range down, f() has to
-end in the same way after the patch.
+Each family lists every combination of some choices, as samples for runner.py.
 """
-import os
-import subprocess
-import sys
-from concurrent.futures import ProcessPoolExecutor
-from itertools import product, repeat
-from pathlib import Path
+from itertools import product
+
+from runner import Case, Family, run
 
 
 def hidden_names():
@@ -193,44 +188,5 @@ def temporaries():
 FAMILIES = [hidden_names, frame_lookups, class_lookups, stopped_iterators, handled_exceptions, interrupts,
             bindings, returned_tuples, comprehension_scopes, long_strings, temporaries]
 
-
-def ending(path):
-    names = {}
-    try:
-        exec(compile(path.read_bytes(), "case", "exec"), names)
-        return repr(names["f"]())
-    except BaseException as error:
-        return f"raised {error!r}"
-
-
-def verdict(sample, options, name="helper"):
-    lines, path = sample.split("\n"), Path(f"corner{os.getpid()}.py")
-    marked = [number for number, line in enumerate(lines, 1) if line.startswith(">")]
-    path.write_bytes("".join(line.removeprefix(">") + "\n" for line in lines).encode())
-    before = ending(path)
-
-    command = [os.environ["PROGRAM"], *options, path, f"{marked[0]}-{marked[-1]}", name]
-    run = subprocess.run(command, capture_output=True)
-    if run.returncode == 1 and not run.stdout:
-        return "refused"
-    if run.returncode != 0:
-        return f"exit code {run.returncode}: {run.stderr.decode()}"
-    subprocess.run(["patch", "-s", "--binary", path], input=run.stdout, check=True)
-    after = ending(path)
-    return "same" if before == after else f"{before} became {after}"
-
-
-def count_failures(family, pool, options=(), allowed=("same", "refused")):
-    samples = list(family())
-    verdicts = list(pool.map(verdict, samples, repeat(options)))
-    failures = [f"{each}, in:\n{sample}" for sample, each in zip(samples, verdicts) if each not in allowed]
-    if "same" not in verdicts:
-        failures.append("no range was extracted")
-    tally = f"{verdicts.count('same')} the same, {verdicts.count('refused')} refused, {len(failures)} wrong"
-    print(*failures, f"{family.__name__}: {tally}", sep="\n\n")
-    return len(failures)
-
-
 if __name__ == "__main__":
-    with ProcessPoolExecutor(4) as pool:
-        sys.exit(sum(count_failures(family, pool) for family in FAMILIES) > 0)
+    run(Family(samples.__name__, map(Case, samples())) for samples in FAMILIES)

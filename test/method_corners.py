@@ -1,10 +1,9 @@
 #!/usr/bin/env python3
 """Tries the corners of Python's classes with --method, as corners.py does for plain functions."""
-import sys
-from concurrent.futures import ProcessPoolExecutor
-from itertools import product, repeat
+from itertools import product
 
 import corners
+from runner import Case, Family, run
 
 KINDS = ["def m(a):", "@classmethod\n def m(a):", "@staticmethod\n def m(a=0):"]
 
@@ -86,24 +85,19 @@ def creation_hooks():
         yield f"import enum\nclass C(enum.Enum):\n {mark}\n def _generate_next_value_(a, *b):\n>  return a\n x = enum.auto()\nf = C.x.__repr__"
 
 
-def count_name_failures(pool):
-    """Tries each way to put underscores around the helper's name, in each kind of class."""
+def name_cases():
+    """Each way to put underscores around the helper's name, in each kind of class."""
     bases = ["int", "enum.Enum", "enum.IntFlag"]
     samples = [f"import enum\nclass C({base}):\n x = 1\n def m(a):\n>  return 5\nf = C(1).m" for base in bases]
     names = ["_" * left + word + "_" * right for left, word, right in product(range(3), ["g", "g_h"], range(3))]
-    cases = list(product(samples, names + ["_"]))
-    verdicts = pool.map(corners.verdict, [sample for sample, _ in cases], repeat(["--method"]), [name for _, name in cases])
     rejected = ["_g_", "_g_h_", "__g__", "__g_h__"]
-    failures = [f"{name}: {found}, in:\n{sample}" for (sample, name), found in zip(cases, verdicts)
-                if not found.startswith("exit code 2:" if name in rejected else "same")]
-    print(*failures, f"names: {len(cases)} tried, {len(failures)} wrong", sep="\n\n")
-    return len(failures)
+    for sample, name in product(samples, names + ["_"]):
+        yield Case(sample, name, allowed=["rejected" if name in rejected else "same"])
 
 
 FAMILIES = [class_lookups, special_methods, class_bodies, class_names, interceptors, creation_hooks,
             corners.class_lookups]
 
 if __name__ == "__main__":
-    with ProcessPoolExecutor(4) as pool:
-        failures = sum(corners.count_failures(family, pool, ["--method"]) for family in FAMILIES)
-        sys.exit(failures + count_name_failures(pool) > 0)
+    families = [Family(samples.__name__, map(Case, samples()), ["--method"]) for samples in FAMILIES]
+    run([*families, Family("names", name_cases(), ["--method"])])

@@ -1,10 +1,8 @@
 #!/usr/bin/env python3
 """Tries the corners of a helper's types, as corners.py does for its behavior. No range here may be refused."""
-import sys
-from concurrent.futures import ProcessPoolExecutor
 from itertools import product
 
-import corners
+from runner import Case, Family, run
 
 # Each gives x the type TYPE. The range calls spy(x).
 FUNCTIONS = ["def f():\n x: TYPE = 1\n> return spy(x)",
@@ -68,16 +66,9 @@ def meanings(_):
                ">   return spy(x, wanted)\n return C().m\nf = g()")
 
 
-def count_failures(family, pool, places, options):
-    def samples():
-        return family(places)
-
-    samples.__name__ = " ".join([family.__name__, *options])
-    return corners.count_failures(samples, pool, options, allowed=["same"])
-
+FAMILIES = [unset_names, operators, deep_types, later_declarations, meanings]
+FORMS = [(FUNCTIONS + METHODS, []), (METHODS, ["--method"])]
 
 if __name__ == "__main__":
-    families = [unset_names, operators, deep_types, later_declarations, meanings]
-    runs = product(families, [(FUNCTIONS + METHODS, []), (METHODS, ["--method"])])
-    with ProcessPoolExecutor(4) as pool:
-        sys.exit(sum(count_failures(family, pool, *form) for family, form in runs) > 0)
+    run(Family(samples.__name__, [Case(sample, allowed=["same"]) for sample in samples(places)], options)
+        for samples, (places, options) in product(FAMILIES, FORMS))
