@@ -6,6 +6,7 @@ import diff
 import io
 import system
 import ./extract
+import ./failure { Failure }
 import ./graph { Graph }
 import ./helper
 import ./location { Location }
@@ -17,7 +18,7 @@ import ./region { Region }
 import ./selection { Selection }
 import ./source { Source, is_private, text_of }
 import ./submodule
-import ./suggest
+import ./suggest { Advice }
 
 // Prints a patch that turns some lines of a Python function into a helper function.
 data Options {
@@ -28,8 +29,6 @@ data Options {
 }
 
 Options is cli.Cli { file as "FILE", range as "FIRST-LAST", name as "NAME" }
-
-type Failure = refused(reason: Text, advice: List<Text>) | bad_input(Text) | lost_output(Text)
 
 fn parse_range(text: Str) -> Span? {
   (first_text, last_text) = text.cut('-')
@@ -80,20 +79,23 @@ fn patch_for(source: Source, range: Span, name: Str) -> Patch {
       == patch.rewritten(source.lines, helper.write(source, chosen, planned, name))
   }
 
-  if source.form == :method and is_reserved_in_classes(name) {
-    fail Failure.bad_input(
-      "`{name}` can't be a method's name: enums reserve names with one underscore at each end"
-    )
-  }
+  if source.form == :method and is_reserved_in_classes(name) { fail Failure.reserved_name(name) }
 
   // This comes first, or a bad range would get a suggestion that steers clear of its function.
-  if source.is_in_use_around(range, name) {
-    fail Failure.bad_input("the name `{name}` is already in use")
-  }
+  if source.is_in_use_around(range, name) { fail Failure.name_in_use(name) }
 
   chosen = selection.select(source, range)
   function = source.outline.functions[chosen.function]
   extract.extract(source, Graph.of(function), chosen, name)
+}
+
+fn advise(source: Source, range: Span, name: Str, refusal: Refusal) -> Advice {
+  // Asking about --method takes a second outline of the file, so it's only done if it might help.
+  might_fit = source.form == :function and refusal.depends_on_place()
+  Advice {
+    nearest: suggest.nearest(source, range, name),
+    fits_as_method: might_fit and fits_as_method(source, range, name),
+  }
 }
 
 fn fits_as_method(source: Source, range: Span, name: Str) -> Bool {
@@ -115,7 +117,7 @@ fn find_location(file: cli.File) -> Location {
       return Location { name: file.text(), is_outside: false, packages: packages_of([file.text()]) }
     }
 
-    fail Failure.bad_input("{e}")
+    fail Failure.unreadable(e)
   }
 
   // If the working folder has no path, as when it's been removed, a file that has one isn't in it.
@@ -150,75 +152,49 @@ fn run(options: Options) {
   claim io.write_stdout.calls.size <= 1
   claim succeeds == io.write_stdout returned _
 
-  range = parse_range(options.range)
-    else fail Failure.bad_input("`{options.range}` isn't a range of lines, such as 120-134")
+  range = parse_range(options.range) else fail Failure.bad_range(options.range)
 
   form: Form = if options.method { :method } else { :function }
 
-  if not is_helper_name(options.name, form) {
-    fail Failure.bad_input("`{options.name}` can't be a helper's name")
-  }
+  if not is_helper_name(options.name, form) { fail Failure.invalid_name(options.name) }
 
-  text = io.read_text(options.file.path()) catch e { fail Failure.bad_input("{e}") }
+  text = io.read_text(options.file.path()) catch e { fail Failure.unreadable(e) }
   found = find_location(options.file)
   source = {
     // A byte-order mark may clash with a coding line.
     if text.starts_with(patch.byte_order_mark) { Python.check_syntax(text) }
     Source.parse(text.trim_prefix(patch.byte_order_mark), form, found.packages)
   } catch InvalidSource(e) {
-    place = if e.line is some(line) { ":{line}" } else { "" }
-    fail Failure.bad_input("{options.file.text()}{place}: {e.message}")
+    fail Failure.invalid_source(options.file.text(), e)
   }
 
   if range.last > source.lines.size {
-    fail Failure.bad_input(
-      "{options.file.text()} has only {source.lines.size.with_noun("line", "lines")}"
-    )
+    fail Failure.too_short(options.file.text(), source.lines.size)
   }
 
   var changes = patch_for(source, range, options.name) catch Refusal(refusal) {
-    suggestion: Text = match suggest.nearest(source, range, options.name) {
-      some(nearest) => "the nearest range that can be extracted is {nearest.first}-{nearest.last}"
-      none => "no range in this file can be extracted as `{options.name}`"
-    }
-
-    var advice: List<Text> = [suggestion]
-
-    // Asking takes a second outline of the file, so it's only done if it might help.
-    if form == :function
-        and refusal.depends_on_place()
-        and fits_as_method(source, range, options.name) {
-      advice.push("it can be extracted with --method")
-    }
-
-    fail Failure.refused("can't extract {range.words()}: {refusal.reason()}", advice)
+    fail Failure.refused(range, options.name, refusal, advise(source, range, options.name, refusal))
   }
 
   if text.starts_with(patch.byte_order_mark) { changes.keep_byte_order_mark() }
   io.write_stdout(patch.header(found.name) + changes.hunks()) catch e {
-    fail Failure.lost_output("the patch is incomplete: {e}")
+    fail Failure.lost_output(e)
   }
 
   if found.is_outside {
-    _ = report(0, "{options.file.text()} is outside the working folder, so the patch applies in /")
+    tell("{options.file.text()} is outside the working folder, so the patch applies in /")
   }
 }
 
-fn report(exit_code: u8, message: Str) -> u8 {
-  io.report(exit_code, "extract-function: {system.unquoted_line(message)}")
+fn tell(message: Str) {
+  Log.line("extract-function: {system.unquoted_line(message)}")
 }
 
 fn main() -> u8 {
   options = cli.read<Options>("extract-function") catch e { return cli.report(e) }
   run(options) catch failure {
-    return match failure {
-      :refused(reason, advice) => {
-        for line in [reason] + advice { _ = report(1, line) }
-        1
-      }
-      :bad_input(message) => report(2, message)
-      :lost_output(message) => report(3, message)
-    }
+    for message in failure.messages() { tell(message) }
+    return failure.exit_code()
   }
 
   0

@@ -9,6 +9,9 @@ import ./region { Region }
 import ./selection { Selection }
 import ./source { Source }
 
+// What to try after a refusal.
+pub data Advice { nearest: Span?, fits_as_method: Bool }
+
 // The distance between two ranges is how far the first line moves, plus how far the last does. Of
 // two that are as near, the longer wins, and then the earlier.
 pub fn nearest(source: Source, range: Span, name: Str) -> Span? {
