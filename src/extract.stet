@@ -1,6 +1,7 @@
 // Takes a range from its lines to a patch.
 import ./graph { Graph }
 import ./helper
+import ./naming
 import ./patch { Patch, Rewrite, after, before, rewritten }
 import ./plan
 import ./python { Function, Python, Span }
@@ -29,7 +30,11 @@ pub spec fn has_obstacle(function: Function, code: Span) -> Bool {
 
 // `graph` is that of the selection's function.
 pub fn extract(source: Source, graph: Graph, selection: Selection, name: Str) -> Patch {
-  proved require not source.is_in_use(source.outline.functions[selection.function], name)
+  proved require not naming.clashes_as_helper(
+    source,
+    source.outline.functions[selection.function],
+    name,
+  )
 
   claim if succeeds {
     before(result) == source.lines and patch.keeps_first_line(result)

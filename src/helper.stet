@@ -1,6 +1,7 @@
 // Writes the text of a helper and of its call, in the file's own indentation and line endings.
 import ./annotation
 import ./method { Binding }
+import ./naming
 import ./patch { Rewrite }
 import ./plan { Plan }
 import ./protocol { Protocol }
@@ -123,7 +124,7 @@ fn protocol_for(source: Source, selection: Selection, plan: Plan, name: Str) -> 
     plan,
     function.variables,
     is_tail,
-    each => each == name or source.is_taken(function, each),
+    each => each == name or naming.clashes_as_variable(source, function, each),
   )
 }
 

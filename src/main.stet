@@ -10,13 +10,14 @@ import ./failure { Failure }
 import ./graph { Graph }
 import ./helper
 import ./location { Location }
+import ./naming
 import ./patch { Patch }
 import ./plan
 import ./python { Form, InvalidSource, LineNumber, Python, Span }
 import ./refusal { Refusal }
 import ./region { Region }
 import ./selection { Selection }
-import ./source { Source, is_private, text_of }
+import ./source { Source, text_of }
 import ./submodule
 import ./suggest { Advice }
 
@@ -35,20 +36,6 @@ fn parse_range(text: Str) -> Span? {
   first = try LineNumber.of(try first_text.parse_digits(10))
   last = try LineNumber.of(try (last_text else first_text).parse_digits(10))
   if first <= last { Span { first, last } } else { none }
-}
-
-// Python treats a name that starts with two underscores specially. In a class, it may be private.
-fn is_helper_name(name: Str, form: Form) -> Bool {
-  Python.is_identifier(name)
-    and (not name.starts_with("__") or (form == :method and is_private(name)))
-}
-
-// An enum can't have a method such as `_label_`, and any class might be one through its bases.
-fn is_reserved_in_classes(name: Str) -> Bool {
-  name.bytes is ['_', second, ..]
-    and second != '_'
-    and name.ends_with("_")
-    and not name.ends_with("__")
 }
 
 // The range is whole statements of a function, with no yield, and the text around it is kept.
@@ -79,10 +66,8 @@ fn patch_for(source: Source, range: Span, name: Str) -> Patch {
       == patch.rewritten(source.lines, helper.write(source, chosen, planned, name))
   }
 
-  if source.form == :method and is_reserved_in_classes(name) { fail Failure.reserved_name(name) }
-
   // This comes first, or a bad range would get a suggestion that steers clear of its function.
-  if source.is_in_use_around(range, name) { fail Failure.name_in_use(name) }
+  naming.check_for_range(source, range, name)
 
   chosen = selection.select(source, range)
   function = source.outline.functions[chosen.function]
@@ -155,8 +140,7 @@ fn run(options: Options) {
   range = parse_range(options.range) else fail Failure.bad_range(options.range)
 
   form: Form = if options.method { :method } else { :function }
-
-  if not is_helper_name(options.name, form) { fail Failure.invalid_name(options.name) }
+  naming.check_spelling(options.name, form)
 
   text = io.read_text(options.file.path()) catch e { fail Failure.unreadable(e) }
   found = find_location(options.file)

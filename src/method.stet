@@ -1,10 +1,10 @@
 // Decides what kind of method a helper is and what it's called through, or why it can't be one.
 import ./facts { changes }
 import ./graph { Graph }
+import ./naming { is_private }
 import ./passage { Passage }
 import ./python { Function, Method, Variable }
 import ./refusal { Refusal }
-import ./source { is_private }
 
 const first_parameter: Variable = 0
 

@@ -11,25 +11,15 @@ pub fn package_of(path: Str) -> Text? {
   }
 }
 
-// Lists the names that a file's imports may give to modules. `packages` are those that it's the
-// `__init__.py` of, so any other file has none.
-pub fn names(imports: [Import], packages: [Text]) -> List<Text> {
-  claim if packages.size == 0 { result.size == 0 }
-  claim if packages.size > 0 {
-    every each in imports {
-      every part in each.parts { result.has(part) }
-    }
-  }
+// True if a file's imports may give this name to a module. `packages` are those that it's the
+// `__init__.py` of, so in any other file they can't.
+pub fn may_have_name(imports: [Import], packages: [Text], name: Str) -> Bool {
+  claim if packages.size == 0 { not result }
+  claim if packages.size > 0 and any each in imports { each.parts.has(name) } { result }
 
-  var found = List<Text>()
-  if packages.is_empty() { return found }
-
-  for each in imports {
-    found.extend(each.parts)
-    if may_take_submodules(each, packages) { found.extend(each.members) }
-  }
-
-  found
+  not packages.is_empty() and imports.any(each => {
+    each.parts.has(name) or (each.members.has(name) and may_take_submodules(each, packages))
+  })
 }
 
 // True for `from . import a` and for `from pkg import a` in pkg, but not for `from .pkg import a`.

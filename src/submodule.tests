@@ -4,7 +4,12 @@ expect package_of("/a/pkg/__init__.py") == "pkg" and package_of("pkg/.//__init__
 expect package_of("__init__.py") == ""
 expect package_of(each("pkg/my__init__.py", "pkg/__init__.pyi", "__init__.py/m.py", "")) is none
 
-fn names_in(code: Str) -> Text { names(Source.parse(code).outline.imports, ["pkg"]).join(" ") }
+// Lists the words of the code that may be modules' names, if it's pkg's `__init__.py`.
+fn names_in(code: Str) -> Text {
+  imports = Source.parse(code).outline.imports
+  words = code.split_in(ascii_set(" \n.,:()"))
+  words.filter(word => may_have_name(imports, ["pkg"], word)).join(" ")
+}
 
 test "each part of a module's dotted name counts, wherever it's imported" {
   expect names_in("import a.b as c, d\nclass C:\n def m(self):\n  from ..e.f import g")

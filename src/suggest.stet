@@ -1,6 +1,7 @@
 // Finds the nearest range that can be extracted.
 import ./extract
 import ./graph { Graph }
+import ./naming
 import ./passage
 import ./plan
 import ./python { LineNumber, Span, Variable }
@@ -89,7 +90,7 @@ fn Search.can_extract(edit self, source: Source, candidate: Selection, name: Str
   function = source.outline.functions[candidate.function]
   plan.check_obstacles(function, candidate.code) catch _ { return false }
   plan.check_keeps_exception(function, candidate.code) catch _ { return false }
-  if source.is_in_use(function, name) {
+  if naming.clashes_as_helper(source, function, name) {
     @ruled_out.add(candidate.function)
     return false
   }
