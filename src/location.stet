@@ -1,11 +1,7 @@
 // Decides which folder a patch is for, and what the file is called from there.
 
 // `name` leads to the file from the working folder, or from the root if the file is outside that.
-pub data Location {
-  name: Text,
-  is_outside: Bool,
-  packages: List<Text> = [],  // those that it's the `__init__.py` of
-}
+pub data Location { name: Text, is_outside: Bool }
 
 // Both paths are real: they're absolute, with no link, `.` or `..`. Only the root ends in a slash.
 pub fn locate(file: Str, working_folder: Str?) -> Location {

@@ -9,16 +9,15 @@ import ./extract
 import ./failure { Failure }
 import ./graph { Graph }
 import ./helper
-import ./location { Location }
+import ./input { Input }
 import ./naming
 import ./patch { Patch }
 import ./plan
-import ./python { Form, InvalidSource, LineNumber, Python, Span }
+import ./python { Form, LineNumber, Span }
 import ./refusal { Refusal }
 import ./region { Region }
 import ./selection { Selection }
 import ./source { Source, text_of }
-import ./submodule
 import ./suggest { Advice }
 
 // Prints a patch that turns some lines of a Python function into a helper function.
@@ -95,26 +94,6 @@ fn fits_as_method(source: Source, range: Span, name: Str) -> Bool {
   true
 }
 
-fn find_location(file: cli.File) -> Location {
-  real_file = io.real_path(file.path()) catch e {
-    // A pipe, such as /dev/stdin, can be read but isn't in any folder.
-    if e.reason is :missing {
-      return Location { name: file.text(), is_outside: false, packages: packages_of([file.text()]) }
-    }
-
-    fail Failure.unreadable(e)
-  }
-
-  // If the working folder has no path, as when it's been removed, a file that has one isn't in it.
-  working_folder: Text? = io.real_path(".") catch _ { none }
-
-  // A link may lead to an `__init__.py`, or be one. Only the end of each path matters here.
-  packages = packages_of([real_file, "{working_folder else ""}/{file.text()}"])
-  Location { ..location.locate(real_file, working_folder), packages }
-}
-
-fn packages_of(paths: [Text]) -> List<Text> { paths.filter_map(path => submodule.package_of(path)) }
-
 fn run(options: Options) {
   // **What's printed fits the file that was read, and changes only the range that was asked for.**
   claim before io.write_stdout(output) {
@@ -126,7 +105,7 @@ fn run(options: Options) {
           and (source.form == :method) == options.method
           and text == mark + text_of(source.lines)
           and is_extraction(source, range, patch.after(changes))
-          and any find_location(_) returned found {
+          and any input.find_location(_, _) returned found {
             output.strip_prefix(patch.header(found.name)) is some(hunks)
               and diff.apply_exactly(text, hunks) == some(mark + text_of(patch.after(changes)))
           }
@@ -142,31 +121,17 @@ fn run(options: Options) {
   form: Form = if options.method { :method } else { :function }
   naming.check_spelling(options.name, form)
 
-  text = io.read_text(options.file.path()) catch e { fail Failure.unreadable(e) }
-  found = find_location(options.file)
-  source = {
-    // A byte-order mark may clash with a coding line.
-    if text.starts_with(patch.byte_order_mark) { Python.check_syntax(text) }
-    Source.parse(text.trim_prefix(patch.byte_order_mark), form, found.packages)
-  } catch InvalidSource(e) {
-    fail Failure.invalid_source(options.file.text(), e)
+  file = Input.read(options.file, form)
+  file.check_has_lines(range)
+
+  changes = patch_for(file.source, range, options.name) catch Refusal(refusal) {
+    advice = advise(file.source, range, options.name, refusal)
+    fail Failure.refused(range, options.name, refusal, advice)
   }
 
-  if range.last > source.lines.size {
-    fail Failure.too_short(options.file.text(), source.lines.size)
-  }
-
-  var changes = patch_for(source, range, options.name) catch Refusal(refusal) {
-    fail Failure.refused(range, options.name, refusal, advise(source, range, options.name, refusal))
-  }
-
-  if text.starts_with(patch.byte_order_mark) { changes.keep_byte_order_mark() }
-  io.write_stdout(patch.header(found.name) + changes.hunks()) catch e {
-    fail Failure.lost_output(e)
-  }
-
-  if found.is_outside {
-    tell("{options.file.text()} is outside the working folder, so the patch applies in /")
+  io.write_stdout(file.patch_text(changes)) catch e { fail Failure.lost_output(e) }
+  if file.location.is_outside {
+    tell("{file.typed_path} is outside the working folder, so the patch applies in /")
   }
 }
 
