@@ -1,21 +1,16 @@
 import ./python { Form }
 import ./samples
-import ./selection
-
-fn patched_text(source: Source, range: Span) -> Text {
-  chosen = selection.select(source, range)
-  extract(source, Graph.of(source.outline.functions[chosen.function]), chosen, "part")
-    .patched_text()
-}
 
 fn patched(sample: Str, form: Form = :function) -> Text {
   (source, range) = samples.parse(sample, form)
-  patched_text(source, range)
+  patch_for(source, range, "part").patched_text()
 }
 
 // Gives the patched text, or the reason why there's none.
 fn answer(text: Str, range: Span) -> Text {
-  patched_text(Source.parse(text), range) catch Refusal(refusal) { refusal.reason() }
+  patch_for(Source.parse(text), range, "part").patched_text() catch Refusal(refusal) {
+    refusal.reason()
+  }
 }
 
 test "the helper goes above the function, its decorators and its comment" {

@@ -5,20 +5,15 @@ import cli
 import diff
 import io
 import system
-import ./extract
+import ./extract { is_extraction, patch_for }
 import ./failure { Failure }
-import ./graph { Graph }
-import ./helper
 import ./input { Input }
 import ./naming
-import ./patch { Patch }
-import ./plan
+import ./patch
 import ./python { Form, LineNumber, Span }
 import ./refusal { Refusal }
-import ./region { Region }
-import ./selection { Selection }
-import ./source { Source, text_of }
-import ./suggest { Advice }
+import ./source { text_of }
+import ./suggest
 
 // Prints a patch that turns some lines of a Python function into a helper function.
 data Options {
@@ -30,68 +25,14 @@ data Options {
 
 Options is cli.Cli { file as "FILE", range as "FIRST-LAST", name as "NAME" }
 
-fn parse_range(text: Str) -> Span? {
-  (first_text, last_text) = text.cut('-')
-  first = try LineNumber.of(try first_text.parse_digits(10))
-  last = try LineNumber.of(try (last_text else first_text).parse_digits(10))
-  if first <= last { Span { first, last } } else { none }
-}
-
-// The range is whole statements of a function, with no yield, and the text around it is kept.
-spec fn is_extraction(source: Source, range: Span, new_lines: [Text]) -> Bool {
-  any chosen: Selection {
-    source.outline.functions.get(chosen.function) is some(function)
-      and selection.is_trimmed(source, range, [:blank], chosen.moved)
-      and selection.is_trimmed(source, range, [:blank, :comment], chosen.code)
-      and selection.is_whole(function, chosen.code)
-      and not extract.has_obstacle(function, chosen.code)
-      and extract.changes_only(source, function, chosen.moved, new_lines)
-  }
-}
-
-fn patch_for(source: Source, range: Span, name: Str) -> Patch {
-  claim if succeeds {
-    patch.before(result) == source.lines and patch.keeps_first_line(result)
+fn main() -> u8 {
+  options = cli.read<Options>("extract-function") catch e { return cli.report(e) }
+  run(options) catch failure {
+    for message in failure.messages() { tell(message) }
+    return failure.exit_code()
   }
 
-  claim if succeeds { is_extraction(source, range, patch.after(result)) }
-
-  // The claims about a plan hold for any graph, so it has to be that of the range's own function.
-  claim if succeeds {
-    chosen = selection.select(source, range)
-    function = source.outline.functions[chosen.function]
-    planned = plan.plan(function, Region.new(Graph.of(function), chosen.code), source.form)
-    patch.after(result)
-      == patch.rewritten(source.lines, helper.write(source, chosen, planned, name))
-  }
-
-  // This comes first, or a bad range would get a suggestion that steers clear of its function.
-  naming.check_for_range(source, range, name)
-
-  chosen = selection.select(source, range)
-  function = source.outline.functions[chosen.function]
-  extract.extract(source, Graph.of(function), chosen, name)
-}
-
-fn advise(source: Source, range: Span, name: Str, refusal: Refusal) -> Advice {
-  // Asking about --method takes a second outline of the file, so it's only done if it might help.
-  might_fit = source.form == :function and refusal.depends_on_place()
-  Advice {
-    nearest: suggest.nearest(source, range, name),
-    fits_as_method: might_fit and fits_as_method(source, range, name),
-  }
-}
-
-fn fits_as_method(source: Source, range: Span, name: Str) -> Bool {
-  claim if result {
-    any patch_for(tried, tried_range, tried_name) returned _ {
-      tried.form == :method and tried_range == range and tried_name == name
-    }
-  }
-
-  for_methods = Source.parse(source.lines.join(""), :method) catch _ { return false }
-  _ = patch_for(for_methods, range, name) catch _ { return false }
-  true
+  0
 }
 
 fn run(options: Options) {
@@ -116,20 +57,34 @@ fn run(options: Options) {
   claim io.write_stdout.calls.size <= 1
   claim succeeds == io.write_stdout returned _
 
-  range = parse_range(options.range) else fail Failure.bad_range(options.range)
-
-  form: Form = if options.method { :method } else { :function }
-  naming.check_spelling(options.name, form)
-
+  (range, form) = check_arguments(options)
   file = Input.read(options.file, form)
   file.check_has_lines(range)
-
   changes = patch_for(file.source, range, options.name) catch Refusal(refusal) {
-    advice = advise(file.source, range, options.name, refusal)
+    advice = suggest.advise(file.source, range, options.name, refusal)
     fail Failure.refused(range, options.name, refusal, advice)
   }
 
   io.write_stdout(file.patch_text(changes)) catch e { fail Failure.lost_output(e) }
+  tell_if_outside(file)
+}
+
+// These are checked before the file is read, so their errors come before any of its own.
+fn check_arguments(options: Options) -> (Span, Form) {
+  range = parse_range(options.range) else fail Failure.bad_range(options.range)
+  form: Form = if options.method { :method } else { :function }
+  naming.check_spelling(options.name, form)
+  (range, form)
+}
+
+fn parse_range(text: Str) -> Span? {
+  (first_text, last_text) = text.cut('-')
+  first = try LineNumber.of(try first_text.parse_digits(10))
+  last = try LineNumber.of(try (last_text else first_text).parse_digits(10))
+  if first <= last { Span { first, last } } else { none }
+}
+
+fn tell_if_outside(file: Input) {
   if file.location.is_outside {
     tell("{file.typed_path} is outside the working folder, so the patch applies in /")
   }
@@ -137,14 +92,4 @@ fn run(options: Options) {
 
 fn tell(message: Str) {
   Log.line("extract-function: {system.unquoted_line(message)}")
-}
-
-fn main() -> u8 {
-  options = cli.read<Options>("extract-function") catch e { return cli.report(e) }
-  run(options) catch failure {
-    for message in failure.messages() { tell(message) }
-    return failure.exit_code()
-  }
-
-  0
 }

@@ -1,4 +1,4 @@
-// Finds the nearest range that can be extracted.
+// Finds what to try after a refusal: the nearest range that can be extracted, or --method.
 import ./extract
 import ./graph { Graph }
 import ./naming
@@ -10,8 +10,28 @@ import ./region { Region }
 import ./selection { Selection }
 import ./source { Source }
 
-// What to try after a refusal.
 pub data Advice { nearest: Span?, fits_as_method: Bool }
+
+pub fn advise(source: Source, range: Span, name: Str, refusal: Refusal) -> Advice {
+  // Asking about --method takes a second outline of the file, so it's only done if it might help.
+  might_fit = source.form == :function and refusal.depends_on_place()
+  Advice {
+    nearest: nearest(source, range, name),
+    fits_as_method: might_fit and fits_as_method(source, range, name),
+  }
+}
+
+fn fits_as_method(source: Source, range: Span, name: Str) -> Bool {
+  claim if result {
+    any extract.patch_for(tried, tried_range, tried_name) returned _ {
+      tried.form == :method and tried_range == range and tried_name == name
+    }
+  }
+
+  for_methods = Source.parse(source.lines.join(""), :method) catch _ { return false }
+  _ = extract.patch_for(for_methods, range, name) catch _ { return false }
+  true
+}
 
 // The distance between two ranges is how far the first line moves, plus how far the last does. Of
 // two that are as near, the longer wins, and then the earlier.
