@@ -18,8 +18,7 @@ pub fn check_obstacles(function: Function, span: Span) {
   claim if function.obstacles.any(obstacle => span.first <= obstacle.line <= span.last) { fails }
 
   for obstacle in function.obstacles {
-    if span.has(obstacle.line)
-        or obstacle.kind is :passes_super_on | :inspects_frame | :would_see_helper {
+    if obstacle.kind.extent == :all_lines or span.has(obstacle.line) {
       fail Refusal.obstacle(obstacle)
     }
   }

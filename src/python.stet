@@ -76,15 +76,19 @@ pub type Step =
   | attempt(body: StepId, handler: StepId, otherwise: StepId)  // try, except and else
   | protect(body: StepId, cleanup: StepId)                     // try and finally
 
-// Code that would mean something else in another function.
-pub table ObstacleKind | reason: Str {
-  yields               | "yields"
-  docstring            | "is the function's docstring"
-  uses_super           | "uses `super()` or `__class__`"
-  passes_super_on      | "passes `super` on, so any line might call it"
-  private_name         | "has a private name, which only its class can use"
-  inspects_frame       | "looks up the function's variables by name, so none of them can move"
-  would_see_helper     | "looks up the enclosing function's variables, which would include the helper"
+// Which of its function's ranges an obstacle rules out.
+pub type Extent = own_line | all_lines
+
+// Code that would mean something else in another function. If it depends on the helper's place, it
+// may be no obstacle with --method.
+pub table ObstacleKind | extent: Extent | depends_on_place: Bool | reason: Str {
+  yields               | :own_line      | false                  | "yields"
+  docstring            | :own_line      | false                  | "is the function's docstring"
+  uses_super           | :own_line      | true                   | "uses `super()` or `__class__`"
+  passes_super_on      | :all_lines     | false                  | "passes `super` on, so any line might call it"
+  private_name         | :own_line      | true                   | "has a private name, which only its class can use"
+  inspects_frame       | :all_lines     | false                  | "looks up the function's variables by name, so none of them can move"
+  would_see_helper     | :all_lines     | true                   | "looks up the enclosing function's variables, which would include the helper"
 }
 
 pub data Obstacle { line: LineNumber, kind: ObstacleKind }

@@ -43,7 +43,7 @@ pub fn Refusal.reason(self) -> Text {
 // True if the range might be accepted with its helper somewhere else.
 pub fn Refusal.depends_on_place(self) -> Bool {
   match self {
-    :obstacle(obstacle) => obstacle.kind is :uses_super | :private_name | :would_see_helper
+    :obstacle(obstacle) => obstacle.kind.depends_on_place
     :method(_) | :changes_super(_) | :would_not_compile(_) => true
     :no_statements | :outside_function | :splits_statement | :never_runs => false
     :hides_stop_iteration | :loses_exception | :regroups_exception(_) => false
