@@ -71,6 +71,10 @@ fn run(options: Options) {
 
 // These are checked before the file is read, so their errors come before any of its own.
 fn check_arguments(options: Options) -> (Span, Form) {
+  claim if succeeds {
+    parse_range(options.range) == result.0 and (result.1 == :method) == options.method
+  }
+
   range = parse_range(options.range) else fail Failure.bad_range(options.range)
   form: Form = if options.method { :method } else { :function }
   naming.check_spelling(options.name, form)

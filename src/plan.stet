@@ -13,26 +13,9 @@ pub data Plan {
   binding: Binding? = none,  // if it's a method
 }
 
-pub fn check_obstacles(function: Function, span: Span) {
-  // **Yields are refused,** like all else that would mean something different in another function.
-  claim if function.obstacles.any(obstacle => span.first <= obstacle.line <= span.last) { fails }
-
-  for obstacle in function.obstacles {
-    if obstacle.kind.extent == :all_lines or span.has(obstacle.line) {
-      fail Refusal.obstacle(obstacle)
-    }
-  }
-}
-
-// When a failure resumes an async helper, Python doesn't show it what its caller is handling.
-pub fn check_keeps_exception(function: Function, span: Span) {
-  if awaits(function, span) and function.handling_blocks.any(block => block.has(span.first)) {
-    fail Refusal.loses_exception
-  }
-}
-
 pub fn plan(function: Function, region: Region, form: Form = :function) -> Plan {
   claim if function.obstacles.any(obstacle => region.span.has(obstacle.line)) { fails }
+  claim if is_plainly_refused(function, region.span) { fails }
   claim if succeeds { result.passages.size == function.variables.size }
   claim if succeeds {
     every variable in 0..result.passages.size {
@@ -70,42 +53,90 @@ pub fn plan(function: Function, region: Region, form: Form = :function) -> Plan 
     }
   }
 
+  // The first check that fails gives the reason that the user sees, so their order is part of the
+  // command's behavior. That's why the two on awaits are apart: a range that awaits in a handler is
+  // only refused for that if nothing else is wrong with it.
+  span = region.span
   binding: Binding? = if form == :method { method.bind(function, region.graph) } else { none }
-  check_obstacles(function, region.span)
-  if region.entries.is_empty() { fail Refusal.never_runs }
+  check_obstacles(function, span)
+  check_can_run(region)
+  check_keeps_stop_iteration(function, span)
+  check_group_reraises(function, span)
+  passages = check_variables(function, region)
+  check_super(function, span, binding, passages)
+  check_keeps_exception(function, span)
 
-  // Python turns a StopIteration that leaves a coroutine into a RuntimeError.
-  is_async = awaits(function, region.span)
-  if is_async and expects_stop_iteration(function, region.span) {
-    fail Refusal.hides_stop_iteration
+  Plan {
+    passages,
+    exits: Exit.all.filter(exit => region.departures.has(exit)),
+    jumps: region.jumps(),
+    is_async: awaits(function, span),
+    binding,
   }
+}
 
-  // From another frame, it would count as a new exception, and be wrapped in a new group.
+// A quick way to rule a range out, without the cost of making its Region. These two checks need
+// only its lines, and each can refuse nearly all the ranges of a long function.
+pub fn is_plainly_refused(function: Function, span: Span) -> Bool {
+  check_obstacles(function, span) catch _ { return true }
+  check_keeps_exception(function, span) catch _ { return true }
+  false
+}
+
+fn check_obstacles(function: Function, span: Span) {
+  // **Yields are refused,** like all else that would mean something different in another function.
+  claim if function.obstacles.any(obstacle => span.first <= obstacle.line <= span.last) { fails }
+
+  for obstacle in function.obstacles {
+    if obstacle.kind.extent == :all_lines or span.has(obstacle.line) {
+      fail Refusal.obstacle(obstacle)
+    }
+  }
+}
+
+fn check_can_run(region: Region) {
+  if region.entries.is_empty() { fail Refusal.never_runs }
+}
+
+// From another frame, a bare `raise` would count as a new exception, and be wrapped in a new group.
+fn check_group_reraises(function: Function, span: Span) {
   for reraise in function.group_reraises {
-    if region.span.has(reraise.line) and not region.span.has(reraise.clause_line) {
+    if span.has(reraise.line) and not span.has(reraise.clause_line) {
       fail Refusal.regroups_exception(reraise.line)
     }
   }
+}
 
+// Works out how each variable crosses the range's edges, and refuses the first that can't.
+fn check_variables(function: Function, region: Region) -> List<Passage> {
   var passages = List<Passage>()
   for variable, name in function.variables {
     found = passage.passage(region, variable) catch hazard { fail Refusal.variable(name, hazard) }
     passages.push(found)
   }
 
+  passages
+}
+
+fn check_super(function: Function, span: Span, binding: Binding?, passages: [Passage]) {
   if binding is some(bound) and not method.keeps_super(function, bound, passages) {
     for line in function.super_lines {
-      if region.span.has(line) { fail Refusal.changes_super(line) }
+      if span.has(line) { fail Refusal.changes_super(line) }
     }
   }
+}
 
-  check_keeps_exception(function, region.span)
-  Plan {
-    passages,
-    exits: Exit.all.filter(exit => region.departures.has(exit)),
-    jumps: region.jumps(),
-    is_async,
-    binding,
+// Python turns a StopIteration that leaves a coroutine into a RuntimeError.
+fn check_keeps_stop_iteration(function: Function, span: Span) {
+  if awaits(function, span) and expects_stop_iteration(function, span) {
+    fail Refusal.hides_stop_iteration
+  }
+}
+
+// When a failure resumes an async helper, Python doesn't show it what its caller is handling.
+fn check_keeps_exception(function: Function, span: Span) {
+  if awaits(function, span) and function.handling_blocks.any(block => block.has(span.first)) {
+    fail Refusal.loses_exception
   }
 }
 

@@ -104,12 +104,13 @@ fn Search.candidates(self, range: Span, distance: Int) -> List<Selection> {
   found
 }
 
+// `extract` decides. Apart from the name, what's checked before it only saves time, as there may be
+// millions of candidates.
 fn Search.can_extract(edit self, source: Source, candidate: Selection, name: Str) -> Bool {
   if @ruled_out.has(candidate.function) { return false }
 
   function = source.outline.functions[candidate.function]
-  plan.check_obstacles(function, candidate.code) catch _ { return false }
-  plan.check_keeps_exception(function, candidate.code) catch _ { return false }
+  if plan.is_plainly_refused(function, candidate.code) { return false }
   if naming.clashes_as_helper(source, function, name) {
     @ruled_out.add(candidate.function)
     return false
