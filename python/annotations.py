@@ -4,9 +4,10 @@ import ast
 from class_body import last_name
 from layout import end_of, start_of
 from rehearsal import Rehearsal
-from scopes import is_private, parameters
+from scopes import is_private
 from stet import Annotation
-from surroundings import identifiers, own_statements
+from surroundings import identifiers
+from walks import own_statements, parameters
 
 # Python never compiled what was in a string, and it gives up at about 3,000 levels. This many nodes are safe.
 SURE_TO_COMPILE = 1_000

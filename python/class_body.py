@@ -2,8 +2,9 @@
 import ast
 import collections
 
-from scopes import bound_names, own_nodes
+from scopes import bound_names
 from surroundings import builtin_name, inspects_frame, plain_name
+from walks import own_nodes, reachable
 
 # The functions that make a wrapper that calls its argument, and the attributes that lead back to that.
 WRAPPERS = "cache classmethod contextmanager lru_cache partial property staticmethod".split()
@@ -98,12 +99,3 @@ def callees(node):
 def last_name(node):
     """Gives f for `f` and for `a.b.f`."""
     return getattr(node, "id", None) or getattr(node, "attr", "")
-
-
-def reachable(starts, neighbors):
-    found, pending = set(starts), list(starts)
-    while pending:
-        new = set(neighbors(pending.pop())) - found
-        found |= new
-        pending += new
-    return found

@@ -3,9 +3,9 @@ import ast
 import collections
 import functools
 
-from class_body import last_name, reachable
-from layout import FUNCTIONS
-from scopes import binds, definitions, own_nodes
+from class_body import last_name
+from scopes import binds
+from walks import FUNCTIONS, own_nodes, own_statements, reachable
 
 
 class Hierarchy:
@@ -75,7 +75,7 @@ def class_names(base):
 
 def functions_of(scopes):
     found = collections.defaultdict(list)
-    for node in [node for scope in scopes for node in definitions(scope.body) if isinstance(node, FUNCTIONS)]:
+    for node in [node for scope in scopes for node in own_statements(scope.body, FUNCTIONS)]:
         found[node.name].append(node)
     return found
 

@@ -5,9 +5,8 @@ import re
 import tokenize
 
 from stet import InvalidSource, LineKind, Position, Span
+from walks import DEFINITIONS, bodies
 
-FUNCTIONS = (ast.FunctionDef, ast.AsyncFunctionDef)
-DEFINITIONS = (*FUNCTIONS, ast.ClassDef)
 LONE_BACKSLASH = "a statement starts with a lone backslash, so its indentation is unclear"
 
 
@@ -101,8 +100,3 @@ def start_of(node):
 
 def end_of(node):
     return Position(node.end_lineno, node.end_col_offset)
-
-
-def bodies(statement):
-    clauses = [statement, *getattr(statement, "handlers", []), *getattr(statement, "cases", [])]
-    return [getattr(clause, field, []) for clause in clauses for field in ("body", "orelse", "finalbody")]

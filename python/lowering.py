@@ -3,10 +3,11 @@ import ast
 import contextlib
 
 from layout import end_of, start_of
-from scopes import bound_names, outer_names, parameters
+from scopes import bound_names, outer_names
 from stet import Access, Catcher, Exit, Jump, Obstacle, ObstacleKind, ReturnValue, Span, Step
 from surroundings import inspects_frame, is_bare_super, names_stop_iteration, raises_stop_iteration
 from temporaries import holders
+from walks import parameters
 
 CONSUMERS = "all any dict frozenset list max min next set sorted sum tuple".split()
 

@@ -3,9 +3,10 @@ import ast
 
 from class_body import ClassBody
 from hierarchy import Hierarchy
-from scopes import binds, is_private, mangle, own_nodes
+from scopes import binds, is_private, mangle
 from stet import Class, Method
-from surroundings import identifiers, plain_name, walk
+from surroundings import identifiers, plain_name
+from walks import all_nodes, own_nodes
 
 DECORATORS = ["classmethod", "staticmethod"]
 
@@ -64,7 +65,7 @@ def member_names(tree):
 
 
 def attribute_names(statements):
-    nodes = walk(statements)
+    nodes = all_nodes(statements)
     # An f-string's text is only a part of it, if it has anything else.
     parts = {part for node in nodes if isinstance(node, ast.JoinedStr) and len(node.values) > 1 for part in node.values}
     names = set()

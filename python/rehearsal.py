@@ -5,9 +5,9 @@ import builtins
 import collections
 import functools
 
-from layout import DEFINITIONS, FUNCTIONS, bodies
-from scopes import binds, bound_names, is_private, mangle, parameters
+from scopes import binds, bound_names, is_private, mangle
 from stand_ins import FAILED, builtin_stand_in, global_stand_ins, try_out
+from walks import DEFINITIONS, FUNCTIONS, bodies, parameters
 
 # What a type is made of. Anything else, such as a call, might have an effect.
 PLAIN_NODES = (ast.Name, ast.Constant, ast.Attribute, ast.Subscript, ast.Slice, ast.Starred, ast.Tuple, ast.List,

@@ -8,8 +8,8 @@ import re
 import symtable
 import sys
 
-from layout import DEFINITIONS, FUNCTIONS, bodies, end_of, start_of
-from stet import Import
+from layout import end_of, start_of
+from walks import DEFINITIONS, FUNCTIONS, own_nodes, own_statements
 
 # The `site` module adds these to an ordinary Python, but isn't loaded in ours.
 SITE_BUILTINS = "copyright credits exit help license quit".split()
@@ -35,7 +35,7 @@ class Scope:
     def functions(self):
         """Lists the scopes of all the functions below this one, in the order of the text."""
         found = []
-        for definition in definitions(self.node.body):
+        for definition in own_statements(self.node.body, DEFINITIONS):
             child = Scope(definition, self.table_of(definition), self)
             found += [child] * isinstance(definition, FUNCTIONS) + child.functions()
         return found
@@ -108,7 +108,7 @@ class Scope:
     @functools.cached_property
     def definitions_in_loops(self):
         loops = [node for node in own_nodes(self.node.body) if isinstance(node, (ast.For, ast.AsyncFor, ast.While))]
-        return set(definitions(loops))
+        return set(own_statements(loops, DEFINITIONS))
 
     @functools.cached_property
     def has_star_import(self):
@@ -187,46 +187,6 @@ def is_private(name):
     return name.startswith("__") and not name.endswith("__")
 
 
-def definitions(statements):
-    found = []
-    for statement in statements:
-        if isinstance(statement, DEFINITIONS):
-            found.append(statement)
-        else:
-            for body in bodies(statement):
-                found += definitions(body)
-    return found
-
-
-def imports(statements):
-    found = []
-    for statement in statements:
-        match statement:
-            case ast.Import():
-                found += [Import(0, alias.name.split("."), []) for alias in statement.names]
-            case ast.ImportFrom(module=module):
-                parts = module.split(".") if module else []
-                found.append(Import(statement.level, parts, [alias.name for alias in statement.names]))
-        for body in bodies(statement):
-            found += imports(body)
-    return found
-
-
-def own_nodes(nodes):
-    """Lists these nodes and those below them, apart from the code and parameters of inner scopes."""
-    found = []
-    for node in nodes:
-        if isinstance(node, (*DEFINITIONS, ast.Lambda)):
-            body = set(node.body) if isinstance(node, DEFINITIONS) else {node.body}
-            children = [child for child in ast.iter_child_nodes(node) if child not in body]
-        elif isinstance(node, (ast.ListComp, ast.SetComp, ast.DictComp, ast.GeneratorExp)):
-            children = [node.generators[0].iter]
-        else:
-            children = ast.iter_child_nodes(node)
-        found += [node] * (not isinstance(node, ast.arg)) + own_nodes(children)
-    return found
-
-
 def binds(node):
     """Lists the names that this one node binds, deletes or moves to another scope."""
     match node:
@@ -243,11 +203,6 @@ def binds(node):
         case ast.AST(name=str()):  # a definition, a handler or a pattern
             return [node.name]
     return []
-
-
-def parameters(arguments):
-    listed = [*arguments.posonlyargs, *arguments.args, arguments.vararg, *arguments.kwonlyargs, arguments.kwarg]
-    return [parameter for parameter in listed if parameter]
 
 
 def bound_names(target):

@@ -6,7 +6,8 @@ import importlib
 import types
 
 from class_body import last_name
-from scopes import binds, own_nodes
+from scopes import binds
+from walks import own_nodes
 
 UNKNOWN = object()  # It may go inside brackets, but has no `.`, `[]` or `|` of its own.
 FAILED = object()

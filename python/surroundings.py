@@ -2,9 +2,9 @@
 import ast
 import itertools
 
-from layout import DEFINITIONS, bodies
 from scopes import is_private
 from stet import Declaration, GroupReraise, Obstacle, ObstacleKind, Span
+from walks import all_nodes, own_statements
 
 
 def obstacles(scope, as_method):
@@ -14,7 +14,7 @@ def obstacles(scope, as_method):
     found = []
     if ast.get_docstring(scope.node, clean=False) is not None:
         found.append(Obstacle(body[0].lineno, ObstacleKind.docstring))
-    for node in walk(body):
+    for node in all_nodes(body):
         if scope.class_name and finds_own_class(scope, node):
             if not as_method:
                 found.append(Obstacle(node.lineno, ObstacleKind.uses_super))
@@ -38,7 +38,7 @@ def declarations(scope, spellings):
             declaration = declared.setdefault(name, Declaration(keyword, spellings.get(name, name), [], []))
             declaration.lines.append(statement.lineno)
     # A name that only looks the same counts as a use, since a spare declaration does no harm.
-    for node in walk(scope.node.body) if declared else []:
+    for node in all_nodes(scope.node.body) if declared else []:
         if not isinstance(node, (ast.Attribute, ast.keyword)):
             for name in map(scope.mangle, identifiers(node)):
                 if name in declared:
@@ -60,18 +60,6 @@ def handling_blocks(scope, layout):
     attempts = own_statements(scope.node.body, (ast.Try, ast.TryStar))
     blocks = [clause.body for each in attempts for clause in each.handlers] + [each.finalbody for each in attempts]
     return [Span(layout.span(block[0]).first, block[-1].end_lineno) for block in blocks if layout.is_indented_block(block)]
-
-
-def own_statements(statements, kinds):
-    """Lists the statements of these kinds at any depth, apart from those of nested functions and classes."""
-    found = []
-    for statement in statements:
-        if isinstance(statement, kinds):
-            found.append(statement)
-        if not isinstance(statement, DEFINITIONS):
-            for body in bodies(statement):
-                found += own_statements(body, kinds)
-    return found
 
 
 def finds_own_class(scope, node):
@@ -135,11 +123,7 @@ def raises_stop_iteration(scope, node):
 def names_stop_iteration(statement):
     """True if it's named by one of a `try`'s handlers, or by a manager such as `suppress(StopIteration)`."""
     types = [handler.type for handler in getattr(statement, "handlers", []) if handler.type]
-    return any("StopIteration" in identifiers(node) for node in walk(types + getattr(statement, "items", [])))
-
-
-def walk(statements):
-    return [node for statement in statements for node in ast.walk(statement)]
+    return any("StopIteration" in identifiers(node) for node in all_nodes(types + getattr(statement, "items", [])))
 
 
 def identifiers(node):

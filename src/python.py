@@ -14,8 +14,9 @@ from annotations import Annotations, starred_parameters
 from layout import Layout
 from lowering import Lowering
 from methods import Methods, member_names, private_spellings
-from scopes import Scope, imports
-from stet import Form, Function, InvalidSource, Outline, Span
+from scopes import Scope
+from stet import Form, Function, Import, InvalidSource, Outline, Span
+from walks import all_statements
 
 # The recursion limit is shared by all threads, and decides how deep a program the compiler accepts.
 recursion_limit_lock = threading.Lock()
@@ -77,7 +78,18 @@ def describe_module(source, form):
     for scope in module.functions():
         functions[scope] = describe(scope, layout, methods, annotations, functions)
     members = member_names(tree) if methods else []
-    return Outline(layout.kinds, list(functions.values()), module.global_names(), members, imports(tree.body))
+    return Outline(layout.kinds, list(functions.values()), module.global_names(), members, imports(tree))
+
+
+def imports(tree):
+    found = []
+    for statement in all_statements(tree.body, (ast.Import, ast.ImportFrom)):
+        names = [alias.name for alias in statement.names]
+        if isinstance(statement, ast.Import):
+            found += [Import(0, name.split("."), []) for name in names]
+        else:
+            found.append(Import(statement.level, statement.module.split(".") if statement.module else [], names))
+    return found
 
 
 def describe(scope, layout, methods, annotations, described):
