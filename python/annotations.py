@@ -1,12 +1,10 @@
 """Finds the types that a function gives its variables, and what each would do in a helper's header."""
 import ast
 
-from class_body import last_name
 from layout import end_of, start_of
+from names import identifiers, is_private, last_name
 from rehearsal import Rehearsal
-from scopes import is_private
 from stet import Annotation
-from surroundings import identifiers
 from walks import own_statements, parameters
 
 # Python never compiled what was in a string, and it gives up at about 3,000 levels. This many nodes are safe.

@@ -2,8 +2,8 @@
 import ast
 import collections
 
-from scopes import bound_names
-from surroundings import builtin_name, inspects_frame, plain_name
+from names import bound_by_target, last_name, plain_name
+from surroundings import builtin_name, inspects_frame
 from walks import own_nodes, reachable
 
 # The functions that make a wrapper that calls its argument, and the attributes that lead back to that.
@@ -36,7 +36,7 @@ class ClassBody:
 
     def assign(self, targets, value):
         for name in self.functions(value):
-            self.holders[name].update(self.scope.mangle(each) for target in targets for each in bound_names(target))
+            self.holders[name].update(self.scope.mangle(each) for target in targets for each in bound_by_target(target))
 
     def functions(self, *nodes):
         """Lists the names whose functions these expressions may give or wrap, as `[f][0]` does, but not `f.setter`."""
@@ -94,8 +94,3 @@ def callees(node):
         case "sorted" | "sort" | "min" | "max":
             return [node.func, *[each for each in node.keywords if each.arg == "key"]]
     return [node.func]
-
-
-def last_name(node):
-    """Gives f for `f` and for `a.b.f`."""
-    return getattr(node, "id", None) or getattr(node, "attr", "")

@@ -3,15 +3,16 @@ import ast
 import collections
 import functools
 
-from class_body import last_name
-from scopes import binds
+from names import bound_by_node, last_name
 from walks import FUNCTIONS, own_nodes, own_statements, reachable
 
 
 class Hierarchy:
     def __init__(self, tree):
         self.classes = [node for node in ast.walk(tree) if isinstance(node, ast.ClassDef)]
-        self.members = {each: {name for node in own_nodes(each.body) for name in binds(node)} for each in self.classes}
+        self.members = {
+            each: {name for node in own_nodes(each.body) for name in bound_by_node(node)} for each in self.classes
+        }
         self.functions = functions_of([tree])
         self.descriptors = [each for each in self.classes if "__set_name__" in self.members[each]]
         self.by_name, self.aliases = collections.defaultdict(list), collections.defaultdict(list)
@@ -91,5 +92,5 @@ def mentions(function):
 
 
 def calls_variable(function):
-    bound = {name for node in ast.walk(function) for name in binds(node)}
+    bound = {name for node in ast.walk(function) for name in bound_by_node(node)}
     return any(isinstance(node, ast.Call) and getattr(node.func, "id", None) in bound for node in ast.walk(function))

@@ -3,7 +3,8 @@ import ast
 import contextlib
 
 from layout import end_of, start_of
-from scopes import bound_names, outer_names
+from names import bound_by_node, bound_by_target, bound_by_walrus
+from scopes import outer_names
 from stet import Access, Catcher, Exit, Jump, Obstacle, ObstacleKind, ReturnValue, Span, Step
 from surroundings import inspects_frame, is_bare_super, names_stop_iteration, raises_stop_iteration
 from temporaries import holders
@@ -107,8 +108,7 @@ class Lowering:
             case ast.Expr() | ast.Delete() | ast.Pass() | ast.Global() | ast.Nonlocal():
                 return self.values(*ast.iter_child_nodes(node))
             case ast.Import() | ast.ImportFrom():
-                names = [alias.asname or alias.name.partition(".")[0] for alias in node.names]
-                return self.sequence(*[self.bind(name) for name in names])
+                return self.sequence(*[self.bind(name) for alias in node.names for name in bound_by_node(alias)])
             case ast.FunctionDef() | ast.AsyncFunctionDef() | ast.ClassDef():
                 return self.definition(node)
             case ast.If():
@@ -142,7 +142,7 @@ class Lowering:
         """A variable's annotation never runs, but a `yield` there makes a generator, and a `:=` a local."""
         for part in ast.walk(node):
             self.note(part)
-        return self.sequence(*[self.access(Access.declare, name) for name in assigned_names(node)])
+        return self.sequence(*[self.access(Access.declare, name) for name in bound_by_walrus(node)])
 
     def definition(self, node):
         if isinstance(node, ast.ClassDef):
@@ -199,7 +199,7 @@ class Lowering:
         steps = [self.value(part) for part in ast.walk(node) if isinstance(part, ast.Name)]
         if not is_irrefutable(node):
             steps += [self.may_raise, self.may_be_false]
-        return self.sequence(*steps, *[self.access(Access.write, name) for name in bound_names(node)])
+        return self.sequence(*steps, *[self.access(Access.write, name) for name in bound_by_target(node)])
 
     def first_match(self, arms, otherwise):
         for test, body in reversed(arms):
@@ -323,7 +323,7 @@ class Lowering:
 
     def closure(self, node, is_deferred):
         evaluated = self.values(*defaults(node.args))
-        with self.inner_scope([each.arg for each in parameters(node.args)] + assigned_names(node.body), is_deferred):
+        with self.inner_scope([each.arg for each in parameters(node.args)] + bound_by_walrus(node.body), is_deferred):
             return self.sequence(evaluated, self.value(node.body))
 
     def comprehension(self, node, is_deferred):
@@ -356,14 +356,6 @@ class Lowering:
 
 def defaults(arguments):
     return [*arguments.defaults, *arguments.kw_defaults]
-
-
-def assigned_names(node):
-    """Lists the names that `:=` binds in an expression's own scope."""
-    if isinstance(node, ast.Lambda):
-        return assigned_names(node.args)
-    own = [node.target.id] if isinstance(node, ast.NamedExpr) else []
-    return own + [name for child in ast.iter_child_nodes(node) for name in assigned_names(child)]
 
 
 def is_irrefutable(pattern):

@@ -3,9 +3,8 @@ import ast
 
 from class_body import ClassBody
 from hierarchy import Hierarchy
-from scopes import binds, is_private, mangle
+from names import bound_by_node, identifiers, is_private, mangle, plain_name
 from stet import Class, Method
-from surroundings import identifiers, plain_name
 from walks import all_nodes, own_nodes
 
 DECORATORS = ["classmethod", "staticmethod"]
@@ -59,7 +58,7 @@ def member_names(tree):
     names = attribute_names([tree])
     for node in ast.walk(tree):
         if isinstance(node, ast.ClassDef):
-            bound = {name for each in own_nodes(node.body) for name in binds(each)}
+            bound = {name for each in own_nodes(node.body) for name in bound_by_node(each)}
             names |= bound | {mangle(node.name, name) for name in bound | attribute_names(node.body)}
     return sorted(names)
 

@@ -5,7 +5,7 @@ import builtins
 import collections
 import functools
 
-from scopes import binds, bound_names, is_private, mangle
+from names import bound_by_node, bound_by_targets_of, is_private, mangle
 from stand_ins import FAILED, builtin_stand_in, global_stand_ins, try_out
 from walks import DEFINITIONS, FUNCTIONS, bodies, parameters
 
@@ -80,7 +80,7 @@ class Rehearsal:
     def names_in(self, kinds):
         """Lists the names that nodes of these kinds bind or unbind anywhere in the file, as any class may mangle them."""
         nodes = [node for node in self.all_nodes if isinstance(node, kinds)]
-        names = {name for node in nodes for name in target_names(node) + binds(node)}
+        names = {name for node in nodes for name in bound_by_targets_of(node) + bound_by_node(node)}
         private = [name for name in names if is_private(name)]
         classes = [node for node in self.all_nodes if isinstance(node, ast.ClassDef)] if private else []
         return names | {mangle(each.name, name) for each in classes for name in private}
@@ -109,9 +109,9 @@ def set_spans(scope):
         blocks = [set_by_block(body) for body in bodies(statement)]
         match statement, blocks:
             case ast.Import() | ast.ImportFrom(), _:
-                return {name for alias in statement.names for name in binds(alias)}
+                return {name for alias in statement.names for name in bound_by_node(alias)}
             case ast.Assign() | ast.AnnAssign(), _ if statement.value:
-                return set(target_names(statement))
+                return set(bound_by_targets_of(statement))
             case ast.If(), [then, otherwise, _]:
                 return then & otherwise
             case ast.Try(), [body, otherwise, _, *handlers]:  # `bodies` lists three for each clause.
@@ -122,7 +122,3 @@ def set_spans(scope):
         spans[scope.mangle(parameter.arg)].append(range(scope.node.end_lineno + 1))
     set_by_block(scope.node.body)
     return spans
-
-
-def target_names(node):
-    return [name for target in getattr(node, "targets", [getattr(node, "target", None)]) for name in bound_names(target)]

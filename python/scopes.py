@@ -9,6 +9,7 @@ import symtable
 import sys
 
 from layout import end_of, start_of
+from names import bound_by_node, mangle
 from walks import DEFINITIONS, FUNCTIONS, own_nodes, own_statements
 
 # The `site` module adds these to an ordinary Python, but isn't loaded in ours.
@@ -93,7 +94,7 @@ class Scope:
     @functools.cached_property
     def binding_counts(self):
         """Counts the places that bind each name, in this scope or any below it."""
-        return collections.Counter(name for node in ast.walk(self.node) for name in binds(node))
+        return collections.Counter(name for node in ast.walk(self.node) for name in bound_by_node(node))
 
     @functools.cached_property
     def top_statements(self):
@@ -175,46 +176,3 @@ def is_bound(symbol):
 def is_local(symbol):
     # symtable mistakes a function named "top" for the module, so is_local isn't enough.
     return symbol.is_local() and not symbol.is_declared_global() and not symbol.is_free()
-
-
-def mangle(class_name, name):
-    """Inside class C, Python reads __x as _C__x."""
-    prefix = class_name.lstrip("_")
-    return f"_{prefix}{name}" if prefix and is_private(name) else name
-
-
-def is_private(name):
-    return name.startswith("__") and not name.endswith("__")
-
-
-def binds(node):
-    """Lists the names that this one node binds, deletes or moves to another scope."""
-    match node:
-        case ast.Name(ctx=ast.Store() | ast.Del()):
-            return [node.id]
-        case ast.alias():
-            return [node.asname or node.name.partition(".")[0]]
-        case ast.arg():
-            return [node.arg]
-        case ast.Global() | ast.Nonlocal():
-            return node.names
-        case ast.MatchMapping(rest=str()):
-            return [node.rest]
-        case ast.AST(name=str()):  # a definition, a handler or a pattern
-            return [node.name]
-    return []
-
-
-def bound_names(target):
-    """Lists the names that a target or a pattern binds."""
-    match target:
-        case ast.Name(id=name):
-            return [name]
-        case ast.Starred():
-            return bound_names(target.value)
-        case ast.Tuple() | ast.List():
-            return [name for item in target.elts for name in bound_names(item)]
-        case ast.pattern():
-            names = [getattr(part, "name", None) or getattr(part, "rest", None) for part in ast.walk(target)]
-            return [name for name in names if name]
-    return []

@@ -5,8 +5,7 @@ import collections
 import importlib
 import types
 
-from class_body import last_name
-from scopes import binds
+from names import bound_by_node, last_name
 from walks import own_nodes
 
 UNKNOWN = object()  # It may go inside brackets, but has no `.`, `[]` or `|` of its own.
@@ -44,7 +43,7 @@ def try_out(node, stand_in):
 
 def global_stand_ins(module, unsteady):
     """Maps each name that only one top-level statement binds to a stand-in. Other code may set those in `unsteady`."""
-    counts = collections.Counter(name for node in own_nodes(module.node.body) for name in binds(node))
+    counts = collections.Counter(name for node in own_nodes(module.node.body) for name in bound_by_node(node))
     found = {}
 
     def stand_in(name):
@@ -64,7 +63,11 @@ def builtin_stand_in(scope, name):
 def bindings(statement, stand_in):
     match statement:
         case ast.Import():  # `import a.b` binds a.
-            return [(name, standard(each.name if each.asname else name)) for each in statement.names for name in binds(each)]
+            return [
+                (name, standard(each.name if each.asname else name))
+                for each in statement.names
+                for name in bound_by_node(each)
+            ]
         case ast.ImportFrom(level=0):
             return [(each.asname or each.name, member(standard(statement.module), each.name)) for each in statement.names]
         case ast.ClassDef(keywords=[]) if all(map(is_dataclass, statement.decorator_list)):

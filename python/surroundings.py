@@ -2,7 +2,7 @@
 import ast
 import itertools
 
-from scopes import is_private
+from names import identifiers, is_private
 from stet import Declaration, GroupReraise, Obstacle, ObstacleKind, Span
 from walks import all_nodes, own_statements
 
@@ -96,14 +96,6 @@ def builtin_name(scope, node):
     return None
 
 
-def plain_name(node):
-    """Gives f for `f` and for `builtins.f`, and "" for any other expression."""
-    match node:
-        case ast.Name(id=name) | ast.Attribute(value=ast.Name(id="builtins"), attr=name):
-            return name
-    return ""
-
-
 def sure_arguments(scope, callee):
     """Lists the arguments before the first `*`. There are none if the expression isn't called on the spot."""
     call = scope.module.calls.get(callee)
@@ -124,11 +116,3 @@ def names_stop_iteration(statement):
     """True if it's named by one of a `try`'s handlers, or by a manager such as `suppress(StopIteration)`."""
     types = [handler.type for handler in getattr(statement, "handlers", []) if handler.type]
     return any("StopIteration" in identifiers(node) for node in all_nodes(types + getattr(statement, "items", [])))
-
-
-def identifiers(node):
-    """Lists the names in a node's own fields, of variables, attributes or anything else."""
-    if isinstance(node, ast.Constant):
-        return []
-    fields = [value if isinstance(value, list) else [value] for _, value in ast.iter_fields(node)]
-    return [part for values in fields for value in values if isinstance(value, str) for part in value.split(".")]

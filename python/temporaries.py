@@ -1,7 +1,7 @@
 """Finds the variables that are given a temporary file or folder, which lasts only while it's held."""
 import ast
 
-from scopes import bound_names
+from names import bound_by_target, last_name
 
 MAKERS = {"TemporaryDirectory", "NamedTemporaryFile", "TemporaryFile"}
 
@@ -19,11 +19,10 @@ def holders(node):
             value, targets = node.subject, [case.pattern for case in node.cases]
         case _:
             return []
-    return [name for target in targets for name in bound_names(target)] if calls_maker(value) else []
+    return [name for target in targets for name in bound_by_target(target)] if calls_maker(value) else []
 
 
 def calls_maker(value):
     # A lambda that's only stored calls nothing yet. One that's part of a larger expression might.
     evaluated = value.args if isinstance(value, ast.Lambda) else value
-    callees = [part.func for part in ast.walk(evaluated) if isinstance(part, ast.Call)]
-    return any(getattr(callee, "id", None) in MAKERS or getattr(callee, "attr", None) in MAKERS for callee in callees)
+    return any(isinstance(part, ast.Call) and last_name(part.func) in MAKERS for part in ast.walk(evaluated))
