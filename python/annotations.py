@@ -18,59 +18,98 @@ class Annotations:
         self.layout, self.rehearsal = layout, Rehearsal(module)
 
     def describe(self, scope, home, spellings):
-        """Lists those of a function's parameters and of its own statements, in the order of the text.
+        """Describes each of a function's annotations, for a helper that's defined just above `home`."""
+        return [
+            self.describe_one(spelled(scope, name, spellings), annotation, origin, scope, home)
+            for name, annotation, origin in annotations_of(scope)
+        ]
 
-        The helper is defined just above `home`. A parameter's annotation belongs to the scope around its function.
-        """
-        statements = own_statements(scope.node.body, ast.AnnAssign)
-        found = [(each.arg, each.annotation, scope.parent) for each in parameters(scope.node.args) if each.annotation]
-        found += [(each.target.id, each.annotation, scope) for each in statements if isinstance(each.target, ast.Name)]
-        found.sort(key=lambda each: (each[1].lineno, each[1].col_offset))
-        described = []
-        for name, annotation, origin in found:
-            node, string = without_final(annotation, None)
-            text = self.text_of(node, string, annotation) if node and node.lineno == node.end_lineno else None
-            is_kept = bool(node) and keeps_meaning(node, origin, home.parent, leaves_class=home is not scope)
-            runs_anyway = not string and origin is not scope and is_always_defined(scope, home)
-            can_compile = bool(text) and (not string or len(parts(node)) <= SURE_TO_COMPILE)
-            is_harmless = can_compile and is_kept and self.rehearsal.is_harmless(node, text, home, runs_anyway)
-            described.append(Annotation(spelled(scope, name, spellings), text, is_kept, is_harmless))
-        return described
+    def describe_one(self, variable, annotation, origin, scope, home):
+        given = without_final(Expression(annotation))
+        if not given:
+            return Annotation(variable, text=None, keeps_meaning=False, is_harmless=False)
+        text = self.text_of(given, annotation)
+        is_kept = keeps_meaning(given.node, origin, home.parent, leaves_class=home is not scope)
+        is_usable = text is not None and is_kept
+        return Annotation(variable, text, is_kept, is_usable and self.is_harmless(given, text, origin, scope, home))
 
-    def text_of(self, node, string, annotation):
-        if not string:
-            return self.written(node)
+    def text_of(self, given, annotation):
+        """Returns None for a type that can't be written on one line of this file."""
+        if given.node.lineno != given.node.end_lineno:
+            return None
+        if not given.was_quoted:
+            return self.written(given.node)
         # An escape in the string may stand for a character that the file's encoding can't hold.
-        text = ast.get_source_segment(string, node)
+        text = ast.get_source_segment(given.quoted_code, given.node)
         return text if text.isascii() or not self.written(annotation).isascii() else None
 
     def written(self, node):
         return self.layout.between(start_of(node), end_of(node))
 
+    def is_harmless(self, given, text, origin, scope, home):
+        if given.was_quoted:  # Python has neither compiled it nor run it.
+            is_small = len(parts(given.node)) <= SURE_TO_COMPILE
+            return is_small and self.rehearsal.is_harmless(given.node, text, home, runs_anyway=False)
+        # Python runs a parameter's annotation as it defines the function, and never runs a statement's.
+        runs_anyway = origin is not scope and is_always_defined(scope, home)
+        return self.rehearsal.is_harmless(given.node, text, home, runs_anyway)
 
-def without_final(node, string):
-    """Gives the type inside a `Final`, None if that doesn't hold just one, or else the node itself.
 
-    With it comes the text that it was parsed from, if that's a string's and not the file's.
+class Expression:
+    """A node in an annotation. If it was in quotes, its position is in `quoted_code` and not in the file."""
+
+    def __init__(self, node, quoted_code=None):
+        self.node, self.quoted_code = node, quoted_code
+
+    @property
+    def was_quoted(self):
+        return self.quoted_code is not None
+
+    def part(self, node):
+        return Expression(node, self.quoted_code)
+
+
+def annotations_of(scope):
+    """Lists those of a function's parameters and of its own statements, in the order of the text.
+
+    Each comes with its variable's name, and with its origin, which is the scope that its own names belong to.
+    A parameter's origin is the scope around its function.
     """
-    match node:
+    statements = own_statements(scope.node.body, ast.AnnAssign)
+    found = [(each.arg, each.annotation, scope.parent) for each in parameters(scope.node.args) if each.annotation]
+    found += [(each.target.id, each.annotation, scope) for each in statements if isinstance(each.target, ast.Name)]
+    return sorted(found, key=lambda each: (each[1].lineno, each[1].col_offset))
+
+
+def without_final(expression):
+    """Gives the type inside a `Final`, or None if that doesn't hold just one. Any other type is left as it is."""
+    final = find_final(expression)
+    if not final:
+        return expression
+    match final.node:
+        case ast.Subscript(slice=inner) if not isinstance(inner, (ast.Tuple, ast.Slice)):
+            return without_final(final.part(inner))
+    return None
+
+
+def find_final(expression):
+    """Gives the `Final` or `Final[...]` that a type is, even in quotes or in an `Annotated`, or else None."""
+    match node := expression.node:
         case ast.Name(id="Final") | ast.Attribute(attr="Final"):
-            return None, string
-        case ast.Subscript(slice=inner) if last_name(node.value) == "Final":
-            return (None, string) if isinstance(inner, (ast.Tuple, ast.Slice)) else without_final(inner, string)
+            return expression
+        case ast.Subscript() if last_name(node.value) == "Final":
+            return expression
         case ast.Subscript(slice=ast.Tuple(elts=[inner, *_])) if last_name(node.value) == "Annotated":
-            found = without_final(inner, string)
+            return find_final(expression.part(inner))
         case ast.Constant(value=str()) if "Final" in node.value and parts(node):  # Prose has no parts.
-            code = as_code(node)
-            inner = ast.parse(code, mode="eval").body
-            found = without_final(inner, code)
-        case _:
-            return node, string
-    return (node, string) if found[0] is inner else found
+            return find_final(unquoted(node.value))
+    return None
 
 
-def as_code(string):
-    return f"({string.value}\n)"
+def unquoted(text):
+    """Parses a type that was in quotes. It may have spaces around it, or take several lines."""
+    code = f"({text}\n)"
+    return Expression(ast.parse(code, mode="eval").body, code)
 
 
 def is_always_defined(scope, home):
@@ -93,7 +132,7 @@ def parts(node):
     match node:
         case ast.Constant(value=str()):
             try:
-                return parts(ast.parse(as_code(node), mode="eval").body)
+                return parts(unquoted(node.value).node)
             except (SyntaxError, ValueError, RecursionError, MemoryError):  # It's prose, and names nothing.
                 return []
         case ast.Subscript() if last_name(node.value) == "Literal":

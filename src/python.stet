@@ -1,5 +1,9 @@
-// What Python's own parser says about a source file. python.py answers the port, and only
-// describes the code. Every decision is made in Stet.
+// What Python's own parser says about a source file. python.py answers the port. It describes the
+// code, and Stet decides about the range, the name and the variables.
+//
+// Types are the exception, since judging one takes Python itself. python/annotations.py decides
+// what's left once `Final` is off, whether that keeps its meaning, and whether it's harmless. From
+// those answers, annotation.stet only chooses to copy it, quote it or leave it out.
 
 pub type LineNumber = Size where it >= 1
 
