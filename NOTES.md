@@ -37,7 +37,8 @@ README.md's limits list the known cases in which a patch still breaks rule 1, 2 
 ### The helper's name
 
 - It can't start with two underscores, unless `--method` is given and it doesn't end with two. With
-  `--method`, it can't have exactly one at each end as it's typed, though `_` alone is allowed.
+  `--method`, it can't have exactly one at each end as it's typed, since enums reserve such names as
+  `_label_`. `_` alone is allowed.
 - It can't be in use. It's in use if it's:
   - a built-in's, or a global that the file defines or reads. One that only an `import *` brings in
     isn't known unless the file reads it, and a class's body that reads it and also binds it doesn't
@@ -97,10 +98,11 @@ README.md's limits list the known cases in which a patch still breaks rule 1, 2 
 
 - If the variable's first annotation can't be used, the parameter stays bare. `*args` and `**kwargs`
   stay bare even if a statement annotates them.
-- For `Final[T]`, the rules below apply to `T` alone. `Final` goes by its spelling, so one that's
-  imported under another name is copied. It's also found as the type in an `Annotated`, whose metadata
-  is then dropped. A `Final` that doesn't hold just one type leaves the parameter bare. So does one in
-  quotes that's all ASCII, but has an escape for a character that isn't.
+- For `Final[T]`, the rules below apply to `T` alone. `Final` goes by its spelling, bare or after a
+  dot, and in quotes or not, so one that's imported under another name is copied. It's also found as
+  the type in an `Annotated`, whose metadata is then dropped. A `Final` that doesn't hold just one type
+  leaves the parameter bare. So does one in quotes that's all ASCII, but has an escape for a character
+  that isn't.
 - It's copied as it's written, but without parentheses around the whole of it. Those don't count
   toward its lines either. It counts toward the header's length.
 - It's left out if a name in it, even in a string, would mean something else in the helper's header:

@@ -76,8 +76,8 @@ A refusal's last line tells you if that option would give a patch.
 | a `@classmethod`, `__new__`, `__init_subclass__` or `__class_getitem__` | a `@classmethod` | `cls.NAME(...)` |
 | any other `@staticmethod` | a `@staticmethod` | `ClassName.NAME(...)` |
 
-The helper's name may be private too, as in `extract-function --method account.py 10-11 __wording`.
-That guards against a subclass in another file that uses the same name.
+The helper's name may be private too, such as `__wording`. Python mangles that with the class's name,
+which guards against a clash with a subclass in another file.
 
 ### Types
 
